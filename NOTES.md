@@ -1,0 +1,19 @@
+# Notes
+
+## Open questions
+- **May the words of one cache line be saved out of order?** The spec says that lines may be written
+  back in any order, and is silent on the words inside one. We take a write-back to be a snapshot
+  of its line, as on x86, so a cut keeps the first few of a line's stores and loses the rest. If
+  words could overtake each other, every store of a shift would need a flush of its own, and the
+  spec's two flushes for a line couldn't be met.
+- **Do the tree's upper levels have to be persistent?** The spec asks for as few flushes as
+  possible, so only the leaves are on the device. The levels above are rebuilt in ordinary memory
+  when a tree is opened, which reads every leaf and writes nothing.
+
+## Rules that always hold
+1. After a cut at any store, a lookup never gives me another key's value.
+2. Every operation that finished survives a cut.
+3. The operation that was cut either happened or didn't, and no other key is touched.
+4. A scan shows each key in its range once, in order. It never shows a leftover duplicate.
+5. An insertion without a split flushes each cache line that it changes at most twice.
+6. The flushes and fences that an operation reports are the ones that it used.
