@@ -2,9 +2,12 @@
 //
 // A store changes one eight-byte word in the cache. It's only sure to survive a power cut once its
 // line has been flushed, and a fence has followed. Until then the device may write the line back at
-// any moment, or never, whatever happens to other lines.
+// any moment, or never, whatever happens to other lines. A write-back is a snapshot of its line,
+// so a cut keeps the first few of a line's unsaved stores, and loses the rest.
 
 pub module
+
+import random
 
 pub const words_per_line = 8
 
@@ -23,6 +26,15 @@ pub fn Cost.since(self, earlier: Cost) -> Cost {
 // A store has a word's address and its new contents. A flush has a line's number.
 pub type Event = store(Size, u64) | flush(Size) | fence
 
+// The device has lost power, and does no more work until it's restarted.
+pub data PowerCut {}
+
+PowerCut is Shown {
+  fn text(self) -> Text { "the device has lost power" }
+}
+
+type Power = on | cut_after(Size) | off
+
 // A store that a cut could still undo. This is the simulator's bookkeeping, and no reader sees it.
 type UnsavedStore { address: Size, previous: u64, is_flushed: Bool = false }
 
@@ -34,6 +46,7 @@ pub type Device {
   // What has happened since the latest call of `start_trace`, if there was one.
   pub readonly trace: List<Event> = [],
   is_tracing: Bool = false,
+  power: Power = :on,
   unsaved: List<UnsavedStore> = [],
 }
 
@@ -48,19 +61,26 @@ pub fn Device.lines(self) -> Size { @words.size / words_per_line }
 
 pub fn Device.has_unsaved_stores(self) -> Bool { not @unsaved.is_empty() }
 
-pub fn Device.store(edit self, address: Size, word: u64) {
+pub fn Device.store(edit self, address: Size, word: u64) fails PowerCut {
   require address < @words.size
 
+  @check_power()
   @unsaved.push(UnsavedStore { address, previous: @words[address] })
   @words[address] = word
   @cost.stores += 1
   @record(:store(address, word))
+
+  if @power is :cut_after(stores) {
+    @power = if stores > 1 { :cut_after(stores - 1) } else { :off }
+    @check_power()
+  }
 }
 
 // Starts to write back a line's stores so far. Like a fence, it looks at every unsaved store.
-pub fn Device.flush(edit self, line: Size) {
+pub fn Device.flush(edit self, line: Size) fails PowerCut {
   require line < @lines()
 
+  @check_power()
   for edit store in @unsaved {
     if line_of(store.address) == line { store.is_flushed = true }
   }
@@ -70,7 +90,8 @@ pub fn Device.flush(edit self, line: Size) {
 }
 
 // Waits until every store that has been flushed is saved.
-pub fn Device.fence(edit self) {
+pub fn Device.fence(edit self) fails PowerCut {
+  @check_power()
   @unsaved.retain(store => not store.is_flushed)
   @cost.fences += 1
   @record(:fence)
@@ -84,4 +105,65 @@ pub fn Device.start_trace(edit self) {
 
 fn Device.record(edit self, event: Event) {
   if @is_tracing { @trace.push(event) }
+}
+
+pub fn Device.check_power(self) fails PowerCut {
+  if @power is :off { fail PowerCut {} }
+}
+
+// Arranges for the power to fail after this many more stores. The last of them reaches the cache,
+// and then fails with PowerCut. A cut at a flush or a fence could leave nothing that a cut at the
+// store before it couldn't.
+pub fn Device.cut_power_after(edit self, stores: Size) {
+  require stores >= 1
+
+  if @power is not :off { @power = :cut_after(stores) }
+}
+
+// Cuts the power if it's still on, and brings it back. The seed chooses which unsaved stores were
+// written back in time.
+pub fn Device.restart(edit self, seed: Int) {
+  var rng = random.new(seed), lost = @unsaved_by_line()
+  for _, edit count in lost { count = rng.below(count + 1) }
+  @restart_without(lost)
+}
+
+// Returns a restarted copy of the device for each thing that a cut could leave. Their number is
+// exponential in the number of lines that have unsaved stores.
+pub fn Device.possible_restarts(self) -> List<Device> {
+  var losses: List<Map<Size, Int>> = [Map()]
+  for line, unsaved in @unsaved_by_line() {
+    for loss in replace(edit losses, []) {
+      for count in 0..=unsaved {
+        var extended = copy loss
+        extended[line] = count
+        losses.push(extended)
+      }
+    }
+  }
+
+  losses.map(lost => {
+    var restarted = copy self
+    restarted.restart_without(lost)
+    restarted
+  })
+}
+
+fn Device.unsaved_by_line(self) -> Map<Size, Int> {
+  var counts = Map<Size, Int>()
+  for store in @unsaved { counts.increment(line_of(store.address)) }
+  counts
+}
+
+// `lost` says, for each line with unsaved stores, how many of the latest ones to undo.
+fn Device.restart_without(edit self, take lost: Map<Size, Int>) {
+  while @unsaved.pop() is some(store) {
+    edit count = lost[line_of(store.address)]
+    if count > 0 {
+      @words[store.address] = store.previous
+      count -= 1
+    }
+  }
+
+  @power = :on
 }

@@ -35,3 +35,65 @@ test "a trace has what happened since it was started" {
   expect device.trace == [:store(1, 2), :flush(0), :fence]
   expect device.cost.since(earlier) == Cost { stores: 1, flushes: 1, fences: 1 }
 }
+
+// What each possible restart has at two addresses.
+fn outcomes(device: Device, first: Size, second: Size) -> List<(u64, u64)> {
+  device.possible_restarts().map(each => (each.words[first], each.words[second])).sorted()
+}
+
+test "lines are written back in any order, even if they were flushed in order" {
+  var device = Device(2)
+  device.store(0, 1)
+  device.flush(0)
+  device.store(8, 2)
+  device.flush(1)
+  expect outcomes(device, 0, 8) == [(0, 0), (0, 2), (1, 0), (1, 2)]
+}
+
+test "a fence puts flushed lines in order" {
+  var device = Device(2)
+  device.store(0, 1)
+  device.flush(0)
+  device.fence()
+  device.store(8, 2)
+  expect outcomes(device, 0, 8) == [(1, 0), (1, 2)]
+}
+
+test "a cut keeps the first few stores of a line" {
+  var device = Device(1)
+  device.store(1, 1)
+  device.store(0, 2)
+  device.store(1, 3)
+  expect outcomes(device, 0, 1) == [(0, 0), (0, 1), (2, 1), (2, 3)]
+}
+
+test "seeds choose among all of the possible restarts" {
+  var device = Device(2), seen = Set<(u64, u64)>()
+  device.store(0, 1)
+  device.store(8, 2)
+  device.store(0, 3)
+  for seed in 0..100 {
+    var restarted = copy device
+    restarted.restart(seed)
+    expect not restarted.has_unsaved_stores()
+    _ = seen.add((restarted.words[0], restarted.words[8]))
+  }
+
+  expect seen.keys().sorted() == outcomes(device, 0, 8)
+}
+
+test "nothing works from a cut until a restart" {
+  var device = Device(1)
+  device.cut_power_after(2)
+  device.store(0, 1)
+  expect device.store(1, 2) fails PowerCut {}
+
+  device.cut_power_after(5)
+  expect device.store(1, 3) fails PowerCut {}
+  expect device.flush(0) fails PowerCut {}
+  expect device.fence() fails PowerCut {}
+  expect outcomes(device, 0, 1) == [(0, 0), (1, 0), (1, 2)]
+
+  device.restart(0)
+  expect device.store(1, 3) succeeds
+}
