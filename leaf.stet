@@ -1,0 +1,135 @@
+// A leaf of the tree: four cache lines on the device, which hold up to 15 entries in key order.
+//
+//     | low | unused | key 0 | value 0 | key 1 | value 1 | ... | key 14 | value 14 |
+//
+// Two rules make a leaf readable after any store:
+// - A slot is vacant if its key is at least the leaf's `high`. The vacant slots come last.
+// - A slot is a duplicate if the next slot has the same key. Its value means nothing.
+//
+// Either kind is a gap, which readers skip. An entry moves by having its value stored in a gap,
+// where nobody sees it, and then one store of a key reveals that slot and hides the old one. So a
+// leaf has at most one duplicate, and only while a change is unfinished.
+
+import ./device { words_per_line }
+import ./writer { Writer }
+
+pub const slots = 15
+pub const words_per_leaf = 4 * words_per_line
+
+// No leaf's `high` is above this key. Keys are stored inverted, so zeroed memory is vacant.
+pub const vacant: u64 = 0xffff_ffff_ffff_ffff
+
+pub data Entry { key: u64, value: u64 }
+
+// `start` is the address of the leaf's first word, and all of its keys are less than `high`.
+pub data Leaf { start: Size, high: u64 }
+
+fn Leaf.key_address(self, slot: Int) -> Size { @start + 2 + 2 * slot }
+
+fn Leaf.value_address(self, slot: Int) -> Size { @start + 3 + 2 * slot }
+
+fn Leaf.key(self, words: [u64], slot: Int) -> u64 { ~words[@key_address(slot)] }
+
+pub fn Leaf.value(self, words: [u64], slot: Int) -> u64 { words[@value_address(slot)] }
+
+// Counts the slots whose keys are less than `bound`. Unlike a search, it has no branch to
+// mispredict, and the four lines are loaded side by side.
+fn Leaf.slots_below(self, words: [u64], bound: u64) -> Int {
+  leaf = words[@start..@start + words_per_leaf]
+  var count = 0
+  for slot in 0..slots { count += Int(~leaf[2 + 2 * slot] < bound) }
+  count
+}
+
+// Counts the slots that aren't vacant.
+fn Leaf.used_slots(self, words: [u64]) -> Int { @slots_below(words, @high) }
+
+fn Leaf.is_duplicate(self, words: [u64], slot: Int) -> Bool {
+  slot + 1 < slots and @key(words, slot) == @key(words, slot + 1)
+}
+
+// Returns the leaf's duplicate, or else its first vacant slot, or none if it's full.
+pub fn Leaf.first_gap(self, words: [u64]) -> Int? {
+  for slot in 0..slots {
+    if @key(words, slot) >= @high or @is_duplicate(words, slot) { return slot }
+  }
+
+  none
+}
+
+// Returns the slot that has a key's value, which is the last one with that key.
+pub fn Leaf.find(self, words: [u64], key: u64) -> Int? {
+  require key < @high
+
+  slot = @slots_below(words, key + 1) - 1
+  if slot >= 0 and @key(words, slot) == key { slot } else { none }
+}
+
+// Visits the entries in key order.
+pub fn Leaf.each(self, words: [u64], visit: fn(Entry)) {
+  for slot in 0..@used_slots(words) {
+    if not @is_duplicate(words, slot) {
+      visit(Entry { key: @key(words, slot), value: @value(words, slot) })
+    }
+  }
+}
+
+pub fn Leaf.entries(self, words: [u64]) -> List<Entry> {
+  var entries = List<Entry>()
+  entries.reserve(slots + 1)
+  @each(words, entry => entries.push(entry))
+  entries
+}
+
+pub fn Leaf.set_value(self, edit writer: Writer, slot: Int, value: u64) {
+  writer.store(@value_address(slot), value)
+}
+
+fn Leaf.set_key(self, edit writer: Writer, slot: Int, key: u64) {
+  writer.store(@key_address(slot), ~key)
+}
+
+// Adds a new key to a leaf that isn't full. If a cut left a duplicate, this uses it up. The gap
+// moves one way, so no line is flushed twice.
+pub fn Leaf.insert(self, edit writer: Writer, entry: Entry) {
+  require entry.key < @high
+
+  gap = @first_gap(writer.device.words) else panic("a full leaf is split first")
+  place = @slots_below(writer.device.words, entry.key)
+  if gap >= place {
+    @move_gap_left(edit writer, gap, place)
+    @fill_gap(edit writer, place, entry)
+  } else {
+    @move_gap_right(edit writer, gap, place - 1)
+    @fill_gap(edit writer, place - 1, entry)
+  }
+}
+
+// The value has to go first, since the key is what reveals it.
+fn Leaf.fill_gap(self, edit writer: Writer, gap: Int, entry: Entry) {
+  @set_value(edit writer, gap, entry.value)
+  @set_key(edit writer, gap, entry.key)
+}
+
+// Filling a gap with the entry on its left turns that entry's old slot into a duplicate.
+fn Leaf.move_gap_left(self, edit writer: Writer, from: Int, to: Int) {
+  for slot in reverse to..from {
+    key = @key(writer.device.words, slot)
+    @fill_gap(edit writer, slot + 1, Entry { key, value: @value(writer.device.words, slot) })
+  }
+}
+
+// A duplicate already has the key of the entry on its right. It takes that entry's value too, and
+// is revealed when the entry's old slot is hidden.
+fn Leaf.move_gap_right(self, edit writer: Writer, from: Int, to: Int) {
+  for slot in from..to {
+    @set_value(edit writer, slot, @value(writer.device.words, slot + 1))
+    @hide(edit writer, slot + 1)
+  }
+}
+
+// Turns a slot into a gap with one store: a duplicate of the next slot, or vacant if it's the last.
+fn Leaf.hide(self, edit writer: Writer, slot: Int) {
+  next = if slot + 1 < slots { @key(writer.device.words, slot + 1) } else { vacant }
+  @set_key(edit writer, slot, if next < @high { next } else { vacant })
+}
