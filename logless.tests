@@ -1,0 +1,69 @@
+fn keys(entries: [Entry]) -> List<u64> { entries.map(entry => entry.key) }
+
+fn tree_of(lines: Size, contents: [u64]) -> Tree {
+  var tree = Tree.open(Device(lines))
+  for key in contents { _ = tree.insert(key, ~key) }
+  tree
+}
+
+fn reopened(take tree: Tree, seed: Int = 0) -> Tree {
+  var memory = tree.close()
+  memory.restart(seed)
+  Tree.open(memory)
+}
+
+test "a value can be inserted, replaced and found after a restart" {
+  var tree = tree_of(5, [])
+  expect tree.get(0) is none and tree.scan().is_empty()
+  expect tree.insert(0, 0).previous is none
+  expect tree.insert(7, 70).previous is none
+  expect tree.insert(7, 71).previous == 70
+
+  tree = reopened(tree)
+  expect tree.get(0) == 0 and tree.get(7) == 71 and tree.get(8) is none
+}
+
+test "a scan includes both ends of its range, and stops at its limit" {
+  tree = tree_of(5, [40, 10, 30, 20])
+  expect keys(tree.scan()) == [10, 20, 30, 40]
+  expect keys(tree.scan(20, 30)) == [20, 30]
+  expect keys(tree.scan(11, 39)) == [20, 30]
+  expect keys(tree.scan(20, limit: 2)) == [20, 30]
+  expect tree.scan(30, 20).is_empty() and tree.scan(limit: 0).is_empty()
+}
+
+test "an insertion reports its stores, flushes and fences" {
+  var tree = tree_of(5, [10, 20, 30])
+  expect tree.insert(40, 1).cost == Cost { stores: 2, flushes: 1, fences: 1 }
+  expect tree.insert(5, 1).cost == Cost { stores: 10, flushes: 2, fences: 2 }
+  expect tree.insert(5, 2).cost == Cost { stores: 1, flushes: 1, fences: 1 }
+  expect tree.insert(5, 2).cost == Cost {}
+}
+
+test "a full device refuses a new key and stays as it was" {
+  var tree = tree_of(5, List.filled_by(15, i => u64(2 * i)))
+  tree.start_trace()
+  expect tree.insert(3, 1) fails Full {}
+  expect tree.insert(99, 1) fails Full {}
+  expect tree.device().trace.is_empty()
+  expect tree.insert(2, 1) succeeds
+}
+
+test "nothing works from a cut until the device is restarted" {
+  var tree = tree_of(5, [10])
+  tree.cut_power_after(1)
+  expect tree.insert(5, 1) fails PowerCut {}
+  expect tree.insert(10, ~10) fails PowerCut {}
+  expect tree.get(10) fails PowerCut {}
+  expect tree.scan() fails PowerCut {}
+  expect Tree.open(tree.device()) fails PowerCut {}
+  expect keys(reopened(tree).scan()) == [10]
+}
+
+test "a device that's too small or has unsaved stores isn't opened" {
+  expect Tree.open(Device(each(0..4))) fails OpenError.too_small
+
+  var memory = Device(5)
+  memory.store(0, 1)
+  expect Tree.open(memory) fails OpenError.unsaved_stores
+}
