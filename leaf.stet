@@ -24,6 +24,10 @@ pub data Entry { key: u64, value: u64 }
 // `start` is the address of the leaf's first word, and all of its keys are less than `high`.
 pub data Leaf { start: Size, high: u64 }
 
+// Returns the least key that the leaf at `start` may have, which is also the previous leaf's
+// `high`.
+pub fn low_of(words: [u64], start: Size) -> u64 { words[start] }
+
 fn Leaf.key_address(self, slot: Int) -> Size { @start + 2 + 2 * slot }
 
 fn Leaf.value_address(self, slot: Int) -> Size { @start + 3 + 2 * slot }
@@ -133,3 +137,21 @@ fn Leaf.hide(self, edit writer: Writer, slot: Int) {
   next = if slot + 1 < slots { @key(writer.device.words, slot + 1) } else { vacant }
   @set_key(edit writer, slot, if next < @high { next } else { vacant })
 }
+
+// Writes the slots from `first` on, with these entries and then vacant ones. The slots have to be
+// out of every reader's sight until the next `set_low`, so their order doesn't matter. The header's
+// line comes last, so that in a split it's flushed just once.
+pub fn Leaf.stage(self, edit writer: Writer, first: Int, entries: [Entry]) {
+  require first + entries.size <= slots
+
+  for slot in reverse first..slots {
+    if entries.get(slot - first) is some(entry) {
+      writer.store_hidden(@value_address(slot), entry.value)
+      writer.store_hidden(@key_address(slot), ~entry.key)
+    } else if @key(writer.device.words, slot) < @high {
+      writer.store_hidden(@key_address(slot), ~vacant)
+    }
+  }
+}
+
+pub fn Leaf.set_low(self, edit writer: Writer, low: u64) { writer.store(@start, low) }

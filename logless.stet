@@ -4,7 +4,8 @@
 pub module
 
 import ./device
-import ./leaf { Leaf, vacant, words_per_leaf }
+import ./directory { Directory, first_leaf }
+import ./leaf { Leaf, slots, vacant, words_per_leaf }
 import ./writer { Writer }
 
 pub type Cost = device.Cost
@@ -14,8 +15,11 @@ pub type PowerCut = device.PowerCut
 
 pub const largest_key: u64 = 0xffff_ffff_ffff_ffff
 
+// A split moves this many entries, which with the header fill exactly two cache lines.
+const moved_by_split = 7
+
 // What an operation found, and what it cost.
-pub data Receipt { previous: u64?, cost: Cost }
+pub data Receipt { previous: u64?, cost: Cost, did_split: Bool = false }
 
 // An insertion needed a new leaf, and the device has no room for one. Nothing was changed.
 pub data Full {}
@@ -35,17 +39,17 @@ OpenError is Shown {
   }
 }
 
-pub type Tree { writer: Writer, root: Leaf }
+pub type Tree { writer: Writer, directory: Directory }
 
 // Opens the tree that's on a device, without writing to it. A new device has an empty tree.
 pub fn Tree.open(take memory: Device) -> Tree fails OpenError | device.PowerCut {
   memory.check_power()
-  if memory.words.size < words_per_leaf { fail OpenError.too_small }
+  if memory.words.size < first_leaf + words_per_leaf { fail OpenError.too_small }
 
   // An operation could build on such a store and finish, and a later cut would then undo it.
   if memory.has_unsaved_stores() { fail OpenError.unsaved_stores }
 
-  Tree { writer: Writer(memory), root: Leaf { start: 0, high: vacant } }
+  Tree { directory: Directory.read(memory.words), writer: Writer(memory) }
 }
 
 // The device, to look at or to copy.
@@ -70,7 +74,8 @@ fn Tree.words(self) -> [u64] { @writer.device.words }
 // Returns a key's value. Like a scan, this never stores, flushes or fences.
 pub fn Tree.get(self, key: u64) -> u64? fails device.PowerCut {
   @writer.device.check_power()
-  @root.value(@words(), try @root.find(@words(), key))
+  home = @directory.leaf_for(key)
+  home.value(@words(), try home.find(@words(), key))
 }
 
 // Returns the entries from key `first` to key `last`, including both, in order. If there are more
@@ -79,8 +84,12 @@ pub fn Tree.scan(self, first: u64 = 0, last: u64 = largest_key, limit: Size? = n
     fails device.PowerCut {
   @writer.device.check_power()
   var found = List<Entry>()
-  @root.each(@words(), entry => {
-    if first <= entry.key <= last and found.size != limit { found.push(entry) }
+  @directory.each_from(first, current => {
+    current.each(@words(), entry => {
+      if first <= entry.key <= last and found.size != limit { found.push(entry) }
+    })
+
+    current.high <= last and found.size != limit
   })
 
   found
@@ -90,15 +99,38 @@ pub fn Tree.scan(self, first: u64 = 0, last: u64 = largest_key, limit: Size? = n
 pub fn Tree.insert(edit self, key: u64, value: u64) -> Receipt fails Full | device.PowerCut {
   @writer.device.check_power()
   earlier = @writer.device.cost
-  var previous: u64? = none
-  if @root.find(@words(), key) is some(slot) {
-    previous = @root.value(@words(), slot)
-    @root.set_value(edit @writer, slot, value)
+  home = @directory.leaf_for(key)
+  var previous: u64? = none, did_split = false
+  if home.find(@words(), key) is some(slot) {
+    previous = home.value(@words(), slot)
+    home.set_value(edit @writer, slot, value)
+  } else if home.first_gap(@words()) is not none {
+    home.insert(edit @writer, Entry { key, value })
   } else {
-    if @root.first_gap(@words()) is none { fail Full {} }
-    @root.insert(edit @writer, Entry { key, value })
+    @split(home, Entry { key, value })
+    did_split = true
   }
 
   @writer.finish()
-  Receipt { previous, cost: @writer.device.cost.since(earlier) }
+  Receipt { previous, cost: @writer.device.cost.since(earlier), did_split }
+}
+
+// Copies a full leaf's last entries to a free leaf, and commits with one store to that leaf's
+// header. That lowers the old leaf's `high`, which vacates the slots that were copied for nothing.
+fn Tree.split(edit self, full: Leaf, entry: Entry) {
+  right = Leaf { start: @directory.allocate() else fail Full {}, high: full.high }
+  var entries = full.entries(@words())
+  place = entries.partition_point(other => other.key < entry.key)
+  entries.insert(place, entry)
+
+  // When keys arrive in order, the old leaf will get no more, so it's left full.
+  is_append = place == slots and full.high == vacant
+  moved = entries.last_items(if is_append { 1 } else { moved_by_split })
+  left = Leaf { start: full.start, high: moved[0].key }
+  right.stage(edit @writer, 0, moved)
+  right.set_low(edit @writer, left.high)
+  @directory.put(left)
+  @directory.put(right)
+
+  if entry.key < left.high { left.insert(edit @writer, entry) }
 }

@@ -67,3 +67,19 @@ test "a device that's too small or has unsaved stores isn't opened" {
   memory.store(0, 1)
   expect Tree.open(memory) fails OpenError.unsaved_stores
 }
+
+test "a split flushes two lines of the new leaf, and the old leaf only for the new key" {
+  var tree = tree_of(9, List.filled_by(15, i => u64(10 * i + 10)))
+  var other = copy tree
+  expect tree.insert(145, 1)
+    == Receipt { previous: none, cost: Cost { stores: 15, flushes: 2, fences: 2 }, did_split: true }
+  expect other.insert(75, 1).cost == Cost { stores: 19, flushes: 3, fences: 3 }
+  expect keys(reopened(tree).scan(85, 145)) == [90, 100, 110, 120, 130, 140, 145]
+  expect keys(reopened(other).scan(70, limit: 4)) == [70, 75, 80, 90]
+}
+
+test "keys that arrive in order take one flush each, and fill their leaves" {
+  var tree = tree_of(41, [])
+  for key in 0..150 { expect tree.insert(u64(key), 1).cost.flushes == 1 }
+  expect tree.insert(150, 1) fails Full {}
+}

@@ -1,0 +1,141 @@
+// Checks the rules in NOTES.md from outside the package, against a Map.
+
+import logless { Cost, Device, Entry, PowerCut, Receipt, Tree }
+import random
+
+type Model = Map<u64, u64>
+type Change = insert(u64, u64)
+
+fn apply(edit tree: Tree, change: Change) -> Receipt {
+  match change {
+    :insert(key, value) => tree.insert(key, value)
+  }
+}
+
+fn changed(take model: Model, change: Change) -> Model {
+  match change {
+    :insert(key, value) => model[key] = value
+  }
+
+  model
+}
+
+fn key_of(change: Change) -> u64 {
+  match change {
+    :insert(key, _) => key
+  }
+}
+
+fn entries_of(model: Model) -> List<Entry> {
+  model.map((key, value) => Entry { key, value }).sorted_by(entry => entry.key)
+}
+
+// Opens what a cut left, and expects all of `change` or none of it, by scan and by lookup alike.
+fn expect_all_or_nothing(device: Device, before: Model, change: Change) -> (Tree, Model) {
+  tree = Tree.open(device)
+  expect tree.device().cost == device.cost
+
+  key = key_of(change)
+  model = if tree.get(key) == before.get(key) { copy before } else { changed(before, change) }
+  expect tree.scan() == entries_of(model)
+  expect tree.get(key) == model.get(key)
+  for other, value in model { expect tree.get(other) == value }
+  (tree, model)
+}
+
+// Makes a change with no cut, and checks its receipt against the device's trace.
+fn finish(edit tree: Tree, edit model: Model, change: Change) -> Receipt {
+  words = copy tree.device().words
+  tree.start_trace()
+  receipt = apply(edit tree, change)
+  expect receipt.previous == model.get(key_of(change))
+  model = changed(model, change)
+  expect tree.scan() == entries_of(model)
+  expect not tree.device().has_unsaved_stores()
+
+  trace = tree.device().trace
+  expect receipt.cost == Cost {
+    stores: trace.count(event => event is :store(_, _)),
+    flushes: trace.count(event => event is :flush(_)),
+    fences: trace.count(event => event is :fence),
+  }
+
+  if change is :insert(_, _) and not receipt.did_split {
+    for line in 0..words.size / 8 {
+      is_changed = words.chunk(line, 8) != tree.device().words.chunk(line, 8)
+      expect trace.count(event => event == :flush(line)) == Int(is_changed)
+    }
+  }
+
+  receipt
+}
+
+// Cuts a change at each of its stores, and checks all that the device could be left with.
+fn cut_everywhere(tree: Tree, model: Model, change: Change) {
+  var whole = copy tree, after = copy model
+  for stores in 1..=finish(edit whole, edit after, change).cost.stores {
+    var cut = copy tree
+    cut.cut_power_after(stores)
+    expect apply(edit cut, change) fails PowerCut {}
+    for device in cut.device().possible_restarts() {
+      _ = expect_all_or_nothing(device, model, change)
+    }
+  }
+}
+
+// Returns a tree with these keys, whose device has room for this many leaves.
+fn tree_with(keys: [Int], leaves: Int) -> (Tree, Model) {
+  var tree = Tree.open(Device(1 + 4 * leaves)), model = Model()
+  for key in keys {
+    _ = finish(edit tree, edit model, :insert(u64(key), u64(9000 + key)))
+  }
+
+  (tree, model)
+}
+
+fn tens(count: Int) -> List<Int> { List.filled_by(count, i => 10 * i + 10) }
+
+test "a split survives every cut, in each of three leaves and wherever the new key goes" {
+  set_time_limit(120s)
+  (tree, model) = tree_with(tens(45), 4)
+  key = 10 * each(0..=45) + 5
+  cut_everywhere(tree, model, :insert(u64(key), 1))
+}
+
+// Keys come from both ends of their range, and values often repeat.
+fn random_key(edit rng: random.Rng) -> u64 {
+  offset = u64(rng.below(60))
+  if rng.chance(0.7) { offset } else { ~(offset + 1) }
+}
+
+fn random_change(edit rng: random.Rng) -> Change {
+  key = random_key(edit rng)
+  :insert(key, if rng.chance(0.3) { u64(rng.below(2)) } else { rng.next() })
+}
+
+test "a long run with cut after cut agrees with a Map" (seed: Int) {
+  set_time_limit(120s)
+  var rng = random.new(seed)
+  var (tree, model) = tree_with([], 31)
+  for _ in 0..400 {
+    change = random_change(edit rng)
+    var trial = copy tree
+    stores = apply(edit trial, change).cost.stores
+    if stores > 0 and rng.chance(0.3) {
+      tree.cut_power_after(1 + rng.below(stores))
+      expect apply(edit tree, change) fails PowerCut {}
+      var device = tree.close()
+      device.restart(rng.below(1 << 30))
+      (tree, model) = expect_all_or_nothing(device, model, change)
+    } else {
+      _ = finish(edit tree, edit model, change)
+    }
+
+    first = random_key(edit rng)
+    last = random_key(edit rng)
+    limit = rng.below(40)
+    in_range = entries_of(model).filter(entry => first <= entry.key <= last)
+    expect tree.scan(first, last) == in_range
+    expect tree.scan(first, last, limit) == in_range.first_items(limit)
+  }
+}
