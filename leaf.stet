@@ -109,6 +109,21 @@ pub fn Leaf.insert(self, edit writer: Writer, entry: Entry) {
   }
 }
 
+// Removes a key that the leaf has. One store hides it, and the rest close the gap.
+pub fn Leaf.remove(self, edit writer: Writer, key: u64) {
+  // A duplicate that a cut left goes first, so that cuts can't pile them up.
+  if @first_gap(writer.device.words) is some(gap) { @close_gap(edit writer, gap) }
+
+  slot = @find(writer.device.words, key) else panic("the caller has found the key")
+  @hide(edit writer, slot)
+  @close_gap(edit writer, slot)
+}
+
+// Moves a duplicate past the last entry, where it's vacant. A vacant slot is already there.
+fn Leaf.close_gap(self, edit writer: Writer, gap: Int) {
+  @move_gap_right(edit writer, gap, @used_slots(writer.device.words) - 1)
+}
+
 // The value has to go first, since the key is what reveals it.
 fn Leaf.fill_gap(self, edit writer: Writer, gap: Int, entry: Entry) {
   @set_value(edit writer, gap, entry.value)

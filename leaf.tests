@@ -104,3 +104,16 @@ test "every insertion survives every cut, and flushes each line that it changes 
     }
   }
 }
+
+test "every removal survives every cut" {
+  set_time_limit(120s)
+  size = each(1..=15)
+  entries = sample_entries(size)
+  for duplicate in duplicate_places(size) {
+    before = sample_device(entries, duplicate)
+    for place, entry in entries {
+      expected = entries[..place] + entries[place + 1..]
+      _ = cut_everywhere(before, expected, (edit writer) => subject.remove(edit writer, entry.key))
+    }
+  }
+}

@@ -134,3 +134,16 @@ fn Tree.split(edit self, full: Leaf, entry: Entry) {
 
   if entry.key < left.high { left.insert(edit @writer, entry) }
 }
+
+// Removes a key, if it's there. Once this has returned, the change survives any cut.
+pub fn Tree.remove(edit self, key: u64) -> Receipt fails device.PowerCut {
+  @writer.device.check_power()
+  earlier = @writer.device.cost
+  home = @directory.leaf_for(key)
+  slot = home.find(@words(), key) else return Receipt { previous: none, cost: Cost {} }
+  previous = home.value(@words(), slot)
+  home.remove(edit @writer, key)
+
+  @writer.finish()
+  Receipt { previous, cost: @writer.device.cost.since(earlier) }
+}

@@ -54,6 +54,7 @@ test "nothing works from a cut until the device is restarted" {
   tree.cut_power_after(1)
   expect tree.insert(5, 1) fails PowerCut {}
   expect tree.insert(10, ~10) fails PowerCut {}
+  expect tree.remove(99) fails PowerCut {}
   expect tree.get(10) fails PowerCut {}
   expect tree.scan() fails PowerCut {}
   expect Tree.open(tree.device()) fails PowerCut {}
@@ -82,4 +83,14 @@ test "keys that arrive in order take one flush each, and fill their leaves" {
   var tree = tree_of(41, [])
   for key in 0..150 { expect tree.insert(u64(key), 1).cost.flushes == 1 }
   expect tree.insert(150, 1) fails Full {}
+}
+
+test "a removal reports the value and its cost, and frees a slot" {
+  var tree = tree_of(5, List.filled_by(15, i => u64(i)))
+  expect tree.remove(99) == Receipt { previous: none, cost: Cost {} }
+  expect tree.remove(14)
+    == Receipt { previous: ~14, cost: Cost { stores: 1, flushes: 1, fences: 1 } }
+  expect tree.remove(0).cost == Cost { stores: 27, flushes: 4, fences: 4 }
+  expect tree.insert(99, 1) succeeds
+  expect keys(reopened(tree).scan(limit: 2)) == [1, 2]
 }

@@ -4,17 +4,19 @@ import logless { Cost, Device, Entry, PowerCut, Receipt, Tree }
 import random
 
 type Model = Map<u64, u64>
-type Change = insert(u64, u64)
+type Change = insert(u64, u64) | remove(u64)
 
 fn apply(edit tree: Tree, change: Change) -> Receipt {
   match change {
     :insert(key, value) => tree.insert(key, value)
+    :remove(key) => tree.remove(key)
   }
 }
 
 fn changed(take model: Model, change: Change) -> Model {
   match change {
     :insert(key, value) => model[key] = value
+    :remove(key) => _ = model.swap_remove(key)
   }
 
   model
@@ -22,7 +24,7 @@ fn changed(take model: Model, change: Change) -> Model {
 
 fn key_of(change: Change) -> u64 {
   match change {
-    :insert(key, _) => key
+    :insert(key, _) | :remove(key) => key
   }
 }
 
@@ -108,8 +110,10 @@ fn random_key(edit rng: random.Rng) -> u64 {
   if rng.chance(0.7) { offset } else { ~(offset + 1) }
 }
 
-fn random_change(edit rng: random.Rng) -> Change {
+fn random_change(edit rng: random.Rng, model: Model, is_growing: Bool) -> Change {
   key = random_key(edit rng)
+  if rng.chance(0.1) { return :remove(key) }
+  if not is_growing and rng.chance(0.9) { return :remove(rng.choice(model.keys()) else key) }
   :insert(key, if rng.chance(0.3) { u64(rng.below(2)) } else { rng.next() })
 }
 
@@ -117,8 +121,8 @@ test "a long run with cut after cut agrees with a Map" (seed: Int) {
   set_time_limit(120s)
   var rng = random.new(seed)
   var (tree, model) = tree_with([], 31)
-  for _ in 0..400 {
-    change = random_change(edit rng)
+  for step in 0..500 {
+    change = random_change(edit rng, model, is_growing: step % 250 < 150)
     var trial = copy tree
     stores = apply(edit trial, change).cost.stores
     if stores > 0 and rng.chance(0.3) {
