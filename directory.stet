@@ -40,6 +40,14 @@ pub fn Directory.leaf_for(self, key: u64) -> Leaf {
   Leaf { start: found.value, high: found.key }
 }
 
+pub fn Directory.previous(self, words: [u64], leaf: Leaf) -> Leaf? {
+  if leaf.start == first_leaf { none } else { @leaf_for(low_of(words, leaf.start) - 1) }
+}
+
+pub fn Directory.next(self, leaf: Leaf) -> Leaf? {
+  if leaf.high == vacant { none } else { @leaf_for(leaf.high) }
+}
+
 // Visits the leaves in order, from the one for `key`, until `visit` returns false.
 pub fn Directory.each_from(self, key: u64, visit: fn(Leaf) -> Bool) {
   for found in @starts.iter().greater_than(key) {
@@ -52,3 +60,10 @@ pub fn Directory.put(edit self, leaf: Leaf) { _ = @starts.put(leaf.high, leaf.st
 
 // Returns the start of a leaf that was free.
 pub fn Directory.allocate(edit self) -> Size? { @free.pop() }
+
+// Gives a leaf's keys to the leaf before it, and frees it.
+pub fn Directory.join(edit self, left: Leaf, right: Leaf) {
+  _ = @starts.remove(left.high)
+  @put(Leaf { start: left.start, high: right.high })
+  @free.push(right.start)
+}

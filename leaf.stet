@@ -46,7 +46,7 @@ fn Leaf.slots_below(self, words: [u64], bound: u64) -> Int {
 }
 
 // Counts the slots that aren't vacant.
-fn Leaf.used_slots(self, words: [u64]) -> Int { @slots_below(words, @high) }
+pub fn Leaf.used_slots(self, words: [u64]) -> Int { @slots_below(words, @high) }
 
 fn Leaf.is_duplicate(self, words: [u64], slot: Int) -> Bool {
   slot + 1 < slots and @key(words, slot) == @key(words, slot + 1)
@@ -59,6 +59,12 @@ pub fn Leaf.first_gap(self, words: [u64]) -> Int? {
   }
 
   none
+}
+
+// Counts the entries.
+pub fn Leaf.size(self, words: [u64]) -> Int {
+  used = @used_slots(words)
+  if @first_gap(words) is some(gap) and gap < used { used - 1 } else { used }
 }
 
 // Returns the slot that has a key's value, which is the last one with that key.

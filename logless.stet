@@ -3,7 +3,7 @@
 
 pub module
 
-import ./device
+import ./device { line_of }
 import ./directory { Directory, first_leaf }
 import ./leaf { Leaf, slots, vacant, words_per_leaf }
 import ./writer { Writer }
@@ -18,8 +18,11 @@ pub const largest_key: u64 = 0xffff_ffff_ffff_ffff
 // A split moves this many entries, which with the header fill exactly two cache lines.
 const moved_by_split = 7
 
+// Two neighboring leaves are merged before they have fewer entries than this between them.
+const fewest_in_pair = 8
+
 // What an operation found, and what it cost.
-pub data Receipt { previous: u64?, cost: Cost, did_split: Bool = false }
+pub data Receipt { previous: u64?, cost: Cost, did_split: Bool = false, did_merge: Bool = false }
 
 // An insertion needed a new leaf, and the device has no room for one. Nothing was changed.
 pub data Full {}
@@ -40,6 +43,13 @@ OpenError is Shown {
 }
 
 pub type Tree { writer: Writer, directory: Directory }
+
+// Returns a size of device, in cache lines, that's never Full while it has at most this many keys,
+// whatever is inserted and removed. Keys that are only ever inserted need about half of it or less.
+pub fn lines_for(keys: Size) -> Size {
+  leaves = keys / fewest_in_pair * 2 + 1
+  line_of(first_leaf + leaves * words_per_leaf)
+}
 
 // Opens the tree that's on a device, without writing to it. A new device has an empty tree.
 pub fn Tree.open(take memory: Device) -> Tree fails OpenError | device.PowerCut {
@@ -142,8 +152,40 @@ pub fn Tree.remove(edit self, key: u64) -> Receipt fails device.PowerCut {
   home = @directory.leaf_for(key)
   slot = home.find(@words(), key) else return Receipt { previous: none, cost: Cost {} }
   previous = home.value(@words(), slot)
-  home.remove(edit @writer, key)
+  pair = @pair_to_merge(home)
+  if pair is some((left, right)) {
+    @merge_without(left, right, key)
+  } else {
+    home.remove(edit @writer, key)
+  }
 
   @writer.finish()
-  Receipt { previous, cost: @writer.device.cost.since(earlier) }
+  Receipt { previous, cost: @writer.device.cost.since(earlier), did_merge: pair is not none }
+}
+
+// Returns a leaf and its neighbor, in order, if removing one of its entries would leave them with
+// too few. Only the first leaf may be left empty.
+fn Tree.pair_to_merge(self, home: Leaf) -> (Leaf, Leaf)? {
+  remaining = home.size(@words()) - 1
+  if remaining >= fewest_in_pair { return none }
+
+  if @directory.previous(@words(), home) is some(left) {
+    if remaining == 0 or left.size(@words()) + remaining < fewest_in_pair { return (left, home) }
+  }
+
+  right = try @directory.next(home)
+  if remaining + right.size(@words()) < fewest_in_pair { (home, right) } else { none }
+}
+
+// Undoes a split, and removes a key. The right leaf's entries are copied to the left one's vacant
+// slots, where they're out of sight until one store frees the right leaf and raises the left one's
+// `high`. Merging comes before removing, so that a cut can't leave a pair with too few entries.
+fn Tree.merge_without(edit self, left: Leaf, right: Leaf, key: u64) {
+  merged = Leaf { start: left.start, high: right.high }
+  moved = right.entries(@words()).filter(entry => entry.key != key)
+  merged.stage(edit @writer, left.used_slots(@words()), moved)
+  right.set_low(edit @writer, 0)
+  @directory.join(left, right)
+
+  if key < left.high { merged.remove(edit @writer, key) }
 }

@@ -94,3 +94,34 @@ test "a removal reports the value and its cost, and frees a slot" {
   expect tree.insert(99, 1) succeeds
   expect keys(reopened(tree).scan(limit: 2)) == [1, 2]
 }
+
+test "keys that a split left behind don't come back when their range does" {
+  var tree = tree_of(9, List.filled_by(15, i => u64(i + 1)) + [0])
+  for key in 9..15 { expect not tree.remove(u64(key)).did_merge }
+  expect tree.remove(15).did_merge
+  expect keys(tree.scan(7)) == [7, 8]
+  expect keys(reopened(tree).scan(7)) == [7, 8]
+}
+
+test "a queue runs for ever on a small device" {
+  var tree = tree_of(lines_for(20), [])
+  for key in 0..2000 {
+    if key >= 20 { expect tree.remove(u64(key - 20)).previous == u64(key - 20) }
+    _ = tree.insert(u64(key), u64(key))
+  }
+}
+
+test "leaves that are thinned out make room for other keys" {
+  var tree = tree_of(lines_for(300), List.filled_by(300, i => u64(i)))
+  is_ascending = each(true, false)
+  for round in 0..10 {
+    present = keys(tree.scan())
+    for i, key in if is_ascending { present } else { present.reversed() } {
+      if i % 15 != 0 { _ = tree.remove(key) }
+    }
+
+    for i in 0..280 { _ = tree.insert(u64(1000 * (round + 1) + i), 1) }
+  }
+
+  expect tree.scan().size == 300
+}

@@ -1,6 +1,6 @@
 // Checks the rules in NOTES.md from outside the package, against a Map.
 
-import logless { Cost, Device, Entry, PowerCut, Receipt, Tree }
+import logless { Cost, Device, Entry, PowerCut, Receipt, Tree, lines_for }
 import random
 
 type Model = Map<u64, u64>
@@ -32,6 +32,13 @@ fn entries_of(model: Model) -> List<Entry> {
   model.map((key, value) => Entry { key, value }).sorted_by(entry => entry.key)
 }
 
+// Reads the leaves' headers, and expects no more of them in use than `lines_for` allows for.
+fn expect_no_waste(device: Device, model: Model) {
+  var leaves = 1
+  for start in 32..device.words.size - 31 by 32 { leaves += Int(device.words[start] != 0) }
+  expect 4 * leaves <= lines_for(model.size)
+}
+
 // Opens what a cut left, and expects all of `change` or none of it, by scan and by lookup alike.
 fn expect_all_or_nothing(device: Device, before: Model, change: Change) -> (Tree, Model) {
   tree = Tree.open(device)
@@ -42,6 +49,7 @@ fn expect_all_or_nothing(device: Device, before: Model, change: Change) -> (Tree
   expect tree.scan() == entries_of(model)
   expect tree.get(key) == model.get(key)
   for other, value in model { expect tree.get(other) == value }
+  expect_no_waste(device, model)
   (tree, model)
 }
 
@@ -54,6 +62,7 @@ fn finish(edit tree: Tree, edit model: Model, change: Change) -> Receipt {
   model = changed(model, change)
   expect tree.scan() == entries_of(model)
   expect not tree.device().has_unsaved_stores()
+  expect_no_waste(tree.device(), model)
 
   trace = tree.device().trace
   expect receipt.cost == Cost {
@@ -102,6 +111,47 @@ test "a split survives every cut, in each of three leaves and wherever the new k
   (tree, model) = tree_with(tens(45), 4)
   key = 10 * each(0..=45) + 5
   cut_everywhere(tree, model, :insert(u64(key), 1))
+}
+
+// Cuts a change at one store, and keeps all that it had stored.
+fn cut_at(edit tree: Tree, edit model: Model, change: Change, stores: Size) {
+  tree.cut_power_after(stores)
+  expect apply(edit tree, change) fails PowerCut {}
+  restarts = tree.device().possible_restarts()
+  device = restarts.first_where(each => each.words == tree.device().words) else panic("none kept")
+  (tree, model) = expect_all_or_nothing(device, model, change)
+}
+
+test "a merge survives every cut, whichever leaf has the key, or a leftover duplicate" {
+  set_time_limit(120s)
+  left_size = each(0..8)
+  var (tree, model) = tree_with(tens(40), 3)
+  for key in tens(15)[left_size..] + tens(30)[23 - left_size..] {
+    expect not finish(edit tree, edit model, :remove(u64(key))).did_merge
+  }
+
+  // The first two stores of a shift copy a leaf's last entry.
+  if left_size > 0 and each(false, true) { cut_at(edit tree, edit model, :insert(5, 1), 2) }
+  if left_size < 7 and each(false, true) { cut_at(edit tree, edit model, :insert(165, 1), 2) }
+
+  for key in tens(left_size) + tens(23 - left_size)[15..] {
+    var trial = copy tree
+    expect trial.remove(u64(key)).did_merge
+    cut_everywhere(tree, model, :remove(u64(key)))
+  }
+}
+
+test "a leaf that was freed can be split into, whatever it had" {
+  set_time_limit(120s)
+  var (tree, model) = tree_with(tens(30), 2)
+  for key in tens(30)[15..] {
+    cut_everywhere(tree, model, :remove(u64(key)))
+    _ = finish(edit tree, edit model, :remove(u64(key)))
+  }
+
+  // A split that's cut just before it commits fills the free leaf with keys again.
+  cut_at(edit tree, edit model, :insert(145, 1), 14)
+  for key in [5, 95, 155] { cut_everywhere(tree, model, :insert(u64(key), 2)) }
 }
 
 // Keys come from both ends of their range, and values often repeat.
