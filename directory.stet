@@ -6,9 +6,11 @@
 // from one leaf to another.
 
 import sorted { SortedMap }
+import ./device { words_per_line }
 import ./leaf { Leaf, low_of, vacant, words_per_leaf }
 
-pub const first_leaf = 0
+// The line before the first leaf is for the largest key.
+pub const first_leaf = words_per_line
 
 pub type Directory {
   // Each leaf's start, by its `high`.

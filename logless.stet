@@ -5,6 +5,7 @@ pub module
 
 import ./device { line_of }
 import ./directory { Directory, first_leaf }
+import ./largest
 import ./leaf { Leaf, slots, vacant, words_per_leaf }
 import ./writer { Writer }
 
@@ -12,8 +13,6 @@ pub type Cost = device.Cost
 pub type Device = device.Device
 pub type Entry = leaf.Entry
 pub type PowerCut = device.PowerCut
-
-pub const largest_key: u64 = 0xffff_ffff_ffff_ffff
 
 // A split moves this many entries, which with the header fill exactly two cache lines.
 const moved_by_split = 7
@@ -52,7 +51,7 @@ pub fn lines_for(keys: Size) -> Size {
 }
 
 // Opens the tree that's on a device, without writing to it. A new device has an empty tree.
-pub fn Tree.open(take memory: Device) -> Tree fails OpenError | device.PowerCut {
+pub fn Tree.open(take memory: Device) -> Tree fails OpenError | PowerCut {
   memory.check_power()
   if memory.words.size < first_leaf + words_per_leaf { fail OpenError.too_small }
 
@@ -82,16 +81,18 @@ pub fn Tree.start_trace(edit self) { @writer.device.start_trace() }
 fn Tree.words(self) -> [u64] { @writer.device.words }
 
 // Returns a key's value. Like a scan, this never stores, flushes or fences.
-pub fn Tree.get(self, key: u64) -> u64? fails device.PowerCut {
+pub fn Tree.get(self, key: u64) -> u64? fails PowerCut {
   @writer.device.check_power()
+  if key == largest.key { return largest.get(@words()) }
+
   home = @directory.leaf_for(key)
   home.value(@words(), try home.find(@words(), key))
 }
 
 // Returns the entries from key `first` to key `last`, including both, in order. If there are more
 // than `limit`, it returns the first ones.
-pub fn Tree.scan(self, first: u64 = 0, last: u64 = largest_key, limit: Size? = none) -> List<Entry>
-    fails device.PowerCut {
+pub fn Tree.scan(self, first: u64 = 0, last: u64 = largest.key, limit: Size? = none) -> List<Entry>
+    fails PowerCut {
   @writer.device.check_power()
   var found = List<Entry>()
   @directory.each_from(first, current => {
@@ -102,23 +103,32 @@ pub fn Tree.scan(self, first: u64 = 0, last: u64 = largest_key, limit: Size? = n
     current.high <= last and found.size != limit
   })
 
+  if last == largest.key and found.size != limit and largest.get(@words()) is some(value) {
+    found.push(Entry { key: largest.key, value })
+  }
+
   found
 }
 
 // Adds a key or replaces its value. Once this has returned, the change survives any cut.
-pub fn Tree.insert(edit self, key: u64, value: u64) -> Receipt fails Full | device.PowerCut {
+pub fn Tree.insert(edit self, key: u64, value: u64) -> Receipt fails Full | PowerCut {
   @writer.device.check_power()
   earlier = @writer.device.cost
-  home = @directory.leaf_for(key)
   var previous: u64? = none, did_split = false
-  if home.find(@words(), key) is some(slot) {
-    previous = home.value(@words(), slot)
-    home.set_value(edit @writer, slot, value)
-  } else if home.first_gap(@words()) is not none {
-    home.insert(edit @writer, Entry { key, value })
+  if key == largest.key {
+    previous = largest.get(@words())
+    largest.put(edit @writer, value)
   } else {
-    @split(home, Entry { key, value })
-    did_split = true
+    home = @directory.leaf_for(key)
+    if home.find(@words(), key) is some(slot) {
+      previous = home.value(@words(), slot)
+      home.set_value(edit @writer, slot, value)
+    } else if home.first_gap(@words()) is not none {
+      home.insert(edit @writer, Entry { key, value })
+    } else {
+      @split(home, Entry { key, value })
+      did_split = true
+    }
   }
 
   @writer.finish()
@@ -146,21 +156,28 @@ fn Tree.split(edit self, full: Leaf, entry: Entry) {
 }
 
 // Removes a key, if it's there. Once this has returned, the change survives any cut.
-pub fn Tree.remove(edit self, key: u64) -> Receipt fails device.PowerCut {
+pub fn Tree.remove(edit self, key: u64) -> Receipt fails PowerCut {
   @writer.device.check_power()
   earlier = @writer.device.cost
-  home = @directory.leaf_for(key)
-  slot = home.find(@words(), key) else return Receipt { previous: none, cost: Cost {} }
-  previous = home.value(@words(), slot)
-  pair = @pair_to_merge(home)
-  if pair is some((left, right)) {
-    @merge_without(left, right, key)
+  var previous: u64? = none, did_merge = false
+  if key == largest.key {
+    previous = largest.get(@words())
+    largest.remove(edit @writer)
   } else {
-    home.remove(edit @writer, key)
+    home = @directory.leaf_for(key)
+    if home.find(@words(), key) is some(slot) {
+      previous = home.value(@words(), slot)
+      if @pair_to_merge(home) is some((left, right)) {
+        @merge_without(left, right, key)
+        did_merge = true
+      } else {
+        home.remove(edit @writer, key)
+      }
+    }
   }
 
   @writer.finish()
-  Receipt { previous, cost: @writer.device.cost.since(earlier), did_merge: pair is not none }
+  Receipt { previous, cost: @writer.device.cost.since(earlier), did_merge }
 }
 
 // Returns a leaf and its neighbor, in order, if removing one of its entries would leave them with

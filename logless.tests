@@ -62,7 +62,7 @@ test "nothing works from a cut until the device is restarted" {
 }
 
 test "a device that's too small or has unsaved stores isn't opened" {
-  expect Tree.open(Device(each(0..4))) fails OpenError.too_small
+  expect Tree.open(Device(each(0..5))) fails OpenError.too_small
 
   var memory = Device(5)
   memory.store(0, 1)
@@ -124,4 +124,16 @@ test "leaves that are thinned out make room for other keys" {
   }
 
   expect tree.scan().size == 300
+}
+
+test "the largest key is a key like any other" {
+  top = u64.max_value()
+  var tree = reopened(tree_of(5, [top, top - 1, 0]))
+  expect tree.get(top) == 0 and tree.get(top - 1) == 1
+  expect keys(tree.scan()) == [0, top - 1, top]
+  expect keys(tree.scan(top)) == [top]
+  expect keys(tree.scan(last: top - 1)) == [0, top - 1]
+  expect keys(tree.scan(limit: 2)) == [0, top - 1]
+  expect tree.remove(top).previous == 0
+  expect reopened(tree).get(top) is none
 }

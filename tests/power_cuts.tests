@@ -35,8 +35,8 @@ fn entries_of(model: Model) -> List<Entry> {
 // Reads the leaves' headers, and expects no more of them in use than `lines_for` allows for.
 fn expect_no_waste(device: Device, model: Model) {
   var leaves = 1
-  for start in 32..device.words.size - 31 by 32 { leaves += Int(device.words[start] != 0) }
-  expect 4 * leaves <= lines_for(model.size)
+  for start in 40..device.words.size - 31 by 32 { leaves += Int(device.words[start] != 0) }
+  expect 1 + 4 * leaves <= lines_for(model.size)
 }
 
 // Opens what a cut left, and expects all of `change` or none of it, by scan and by lookup alike.
@@ -154,10 +154,19 @@ test "a leaf that was freed can be split into, whatever it had" {
   for key in [5, 95, 155] { cut_everywhere(tree, model, :insert(u64(key), 2)) }
 }
 
+test "a change to the largest key survives every cut" {
+  var (tree, model) = tree_with(tens(3), 1)
+  top = u64.max_value()
+  for change in [Change.insert(top, 1), :insert(top, 2), :remove(top), :insert(top, 3)] {
+    cut_everywhere(tree, model, change)
+    _ = finish(edit tree, edit model, change)
+  }
+}
+
 // Keys come from both ends of their range, and values often repeat.
 fn random_key(edit rng: random.Rng) -> u64 {
   offset = u64(rng.below(60))
-  if rng.chance(0.7) { offset } else { ~(offset + 1) }
+  if rng.chance(0.7) { offset } else { ~offset }
 }
 
 fn random_change(edit rng: random.Rng, model: Model, is_growing: Bool) -> Change {
