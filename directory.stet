@@ -18,8 +18,10 @@ pub type Directory {
   free: List<Size>,
 }
 
-// Reads the header of every leaf on a device.
-pub fn Directory.read(words: [u64]) -> Directory {
+// Reads every leaf on a device. Returns none if they aren't something that a tree could have left.
+pub fn Directory.read(words: [u64]) -> Directory? {
+  if low_of(words, first_leaf) != 0 { return none }
+
   var used = List<(u64, Size)>(), free = List<Size>()
   for number in reverse 0..(words.size - first_leaf) / words_per_leaf {
     start = first_leaf + number * words_per_leaf
@@ -30,7 +32,9 @@ pub fn Directory.read(words: [u64]) -> Directory {
   used.sort()
   var directory = Directory { starts: SortedMap.new(), free }
   for i, (_, start) in used {
-    directory.put(Leaf { start, high: if i + 1 < used.size { used[i + 1].0 } else { vacant } })
+    leaf = Leaf { start, high: if i + 1 < used.size { used[i + 1].0 } else { vacant } }
+    if not leaf.is_well_formed(words) { return none }
+    directory.put(leaf)
   }
 
   directory

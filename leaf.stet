@@ -91,6 +91,21 @@ pub fn Leaf.entries(self, words: [u64]) -> List<Entry> {
   entries
 }
 
+// Whether the leaf keeps the rules above, as it does after any cut.
+pub fn Leaf.is_well_formed(self, words: [u64]) -> Bool {
+  var floor = low_of(words, @start), duplicates = 0
+  if floor >= @high { return false }
+
+  for slot in 0..@used_slots(words) {
+    key = @key(words, slot)
+    if not floor <= key < @high { return false }
+    floor = key
+    duplicates += Int(@is_duplicate(words, slot))
+  }
+
+  duplicates <= 1
+}
+
 pub fn Leaf.set_value(self, edit writer: Writer, slot: Int, value: u64) {
   writer.store(@value_address(slot), value)
 }

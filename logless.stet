@@ -30,13 +30,14 @@ Full is Shown {
   fn text(self) -> Text { "the device has no room for another leaf" }
 }
 
-pub type OpenError = too_small | unsaved_stores
+pub type OpenError = too_small | unsaved_stores | damaged
 
 OpenError is Shown {
   fn text(self) -> Text {
     match self {
       :too_small => "the device has no room for a tree"
       :unsaved_stores => "the device has stores that aren't saved"
+      :damaged => "the device has something other than a tree"
     }
   }
 }
@@ -58,7 +59,10 @@ pub fn Tree.open(take memory: Device) -> Tree fails OpenError | PowerCut {
   // An operation could build on such a store and finish, and a later cut would then undo it.
   if memory.has_unsaved_stores() { fail OpenError.unsaved_stores }
 
-  Tree { directory: Directory.read(memory.words), writer: Writer(memory) }
+  Tree {
+    directory: Directory.read(memory.words) else fail OpenError.damaged,
+    writer: Writer(memory),
+  }
 }
 
 // The device, to look at or to copy.

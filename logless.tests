@@ -137,3 +137,45 @@ test "the largest key is a key like any other" {
   expect tree.remove(top).previous == 0
   expect reopened(tree).get(top) is none
 }
+
+// Returns a device with leaves for the keys 10 to 150 and 160 to 300, and a free one, after these
+// stores. The leaves start at 8, 40 and 72.
+fn overwritten(stores: [(Size, u64)]) -> Device {
+  var memory = tree_of(13, List.filled_by(30, i => u64(10 * i + 10))).close()
+  for (address, word) in stores {
+    memory.store(address, word)
+    memory.flush(line_of(address))
+  }
+
+  memory.fence()
+  memory
+}
+
+test "a device that no cut could have left is refused" {
+  expect Tree.open(overwritten([(10, ~20)])) succeeds  // One duplicate
+
+  damage: List<List<(Size, u64)>> = [
+    [(10, ~20), (14, ~40)],  // Two duplicates
+    [(10, ~25)],             // Keys out of order
+    [(12, 0)],               // A vacant slot before a used one
+    [(42, ~155)],            // A key below its leaf's low
+    [(8, 5)],                // No leaf for the smallest keys
+    [(72, 160)],             // Two leaves for the same keys
+    [(72, ~0)],              // A leaf for no keys
+  ]
+
+  for stores in damage {
+    expect Tree.open(overwritten(stores)) fails OpenError.damaged
+  }
+}
+
+test "a damaged device is refused, or else works as an index" (address: u8, word: u16, key: u16) {
+  stored = if each(false, true) { ~u64(word % 400) } else { u64(word % 400) }
+  var tree = Tree.open(overwritten([(Int(address) % 104, stored)])) catch OpenError.damaged {
+    return
+  }
+
+  _ = tree.insert(u64(key), 1) catch Full(_) {}
+  for entry in tree.scan() { expect tree.remove(entry.key).previous == entry.value }
+  expect reopened(tree).scan().is_empty()
+}
