@@ -23,6 +23,13 @@ pub fn Cost.since(self, earlier: Cost) -> Cost {
   }
 }
 
+Cost is Shown {
+  fn text(self) -> Text {
+    stores = @stores.with_noun("store", "stores")
+    "{stores}, {@flushes.with_noun("flush", "flushes")}, {@fences.with_noun("fence", "fences")}"
+  }
+}
+
 // A store has a word's address and its new contents. A flush has a line's number.
 pub type Event = store(Size, u64) | flush(Size) | fence
 

@@ -91,6 +91,14 @@ pub fn Leaf.entries(self, words: [u64]) -> List<Entry> {
   entries
 }
 
+// Returns the slots that aren't vacant, including any duplicate.
+pub fn Leaf.raw_slots(self, words: [u64]) -> List<Entry> {
+  List.filled_by(@used_slots(words), slot => Entry {
+    key: @key(words, slot),
+    value: @value(words, slot),
+  })
+}
+
 // Whether the leaf keeps the rules above, as it does after any cut.
 pub fn Leaf.is_well_formed(self, words: [u64]) -> Bool {
   var floor = low_of(words, @start), duplicates = 0

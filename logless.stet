@@ -82,6 +82,18 @@ pub fn Tree.cut_power_after(edit self, stores: Size) {
 // Has the device record each store, flush and fence from now on, in its `trace`.
 pub fn Tree.start_trace(edit self) { @writer.device.start_trace() }
 
+// Returns each leaf's slots as they are on the device, with any duplicate that a cut has left. This
+// is for seeing how the tree works. To read its entries, use `scan`.
+pub fn Tree.raw_leaves(self) -> List<List<Entry>> {
+  var leaves = List<List<Entry>>()
+  @directory.each_from(0, current => {
+    leaves.push(current.raw_slots(@words()))
+    true
+  })
+
+  leaves
+}
+
 fn Tree.words(self) -> [u64] { @writer.device.words }
 
 // Returns a key's value. Like a scan, this never stores, flushes or fences.
