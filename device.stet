@@ -151,7 +151,7 @@ pub fn Device.possible_restarts(self) -> List<Device> {
 
   losses.map(lost => {
     var restarted = copy self
-    restarted.restart_without(lost)
+    restarted.restart_without(copy lost)
     restarted
   })
 }

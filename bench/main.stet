@@ -1,0 +1,69 @@
+// Times each operation, and counts its flushes and fences. The argument is the number of keys.
+
+import logless { Device, Full, PowerCut, Tree, lines_for }
+import random
+
+// Runs `work`, which makes `count` operations, and prints their averages.
+fn measure(name: Str, edit tree: Tree, count: Int, work: fn(edit Tree) fails Full | PowerCut) {
+  earlier = tree.device().cost
+  start = Clock.monotonic()
+  work(edit tree)
+  nanoseconds = (Clock.monotonic() - start).micros() * 1000
+  cost = tree.device().cost.since(earlier)
+  columns = [nanoseconds, cost.flushes, cost.fences].map(
+    total => (F64(total) / F64(count)).to_fixed(2).pad_start(10)
+  )
+  Console.print("{name.pad_end(20)}{columns.join("")}")
+}
+
+fn run(order: Str, keys: [u64]) {
+  var tree = Tree.open(Device(lines_for(keys.size)))
+  measure("insert, {order}", edit tree, keys.size, (edit index) => {
+    for key in keys { _ = index.insert(key, ~key) }
+  })
+
+  start = Clock.monotonic()
+  tree = Tree.open(tree.close())
+  opening = Clock.monotonic() - start
+
+  measure("get", edit tree, keys.size, (edit index) => {
+    for key in keys {
+      if index.get(key) != ~key { panic("a key was lost") }
+    }
+  })
+
+  measure("scan, per entry", edit tree, keys.size, (edit index) => {
+    if index.scan().size != keys.size { panic("a scan missed or repeated a key") }
+  })
+
+  measure("remove", edit tree, keys.size, (edit index) => {
+    for key in keys {
+      if index.remove(key).previous != ~key { panic("a key was lost") }
+    }
+  })
+
+  Console.print("opening took {opening}\n")
+}
+
+fn main() -> u8 {
+  count = match Env.args() {
+    [] => some(1_000_000)
+    [argument] => argument.to_int()
+    else => none
+  }
+
+  if count is not some(size) or size < 1 {
+    Log.line("usage: bench [number of keys]")
+    return 2
+  }
+
+  Console.print("{size.with_commas().pad_end(20)}        ns   flushes    fences")
+  var keys = List.filled_by(size, i => u64(i))
+  run("ascending", keys)
+  keys.reverse()
+  run("descending", keys)
+  var rng = random.new(1)
+  rng.shuffle(edit keys)
+  run("random", keys)
+  0
+}
