@@ -70,6 +70,7 @@ pub fn Leaf.size(self, words: [u64]) -> Int {
 // Returns the slot that has a key's value, which is the last one with that key.
 pub fn Leaf.find(self, words: [u64], key: u64) -> Int? {
   require key < @high
+  claim if result is some(slot) { 0 <= slot < slots and @key(words, slot) == key }
 
   slot = @slots_below(words, key + 1) - 1
   if slot >= 0 and @key(words, slot) == key { slot } else { none }

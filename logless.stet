@@ -53,6 +53,8 @@ pub fn lines_for(keys: Size) -> Size {
 
 // Opens the tree that's on a device, without writing to it. A new device has an empty tree.
 pub fn Tree.open(take memory: Device) -> Tree fails OpenError | PowerCut {
+  claim if succeeds { identical(result.device(), old memory) }
+
   memory.check_power()
   if memory.words.size < first_leaf + words_per_leaf { fail OpenError.too_small }
 
@@ -128,6 +130,13 @@ pub fn Tree.scan(self, first: u64 = 0, last: u64 = largest.key, limit: Size? = n
 
 // Adds a key or replaces its value. Once this has returned, the change survives any cut.
 pub fn Tree.insert(edit self, key: u64, value: u64) -> Receipt fails Full | PowerCut {
+  claim if succeeds {
+    result.cost == @device().cost.since((old self).device().cost)
+  }
+
+  claim if fails Full(_) { identical(@device(), (old self).device()) }
+  tested claim if succeeds { @get(key) == value and not @device().has_unsaved_stores() }
+
   @writer.device.check_power()
   earlier = @writer.device.cost
   var previous: u64? = none, did_split = false
@@ -152,7 +161,7 @@ pub fn Tree.insert(edit self, key: u64, value: u64) -> Receipt fails Full | Powe
 }
 
 // Copies a full leaf's last entries to a free leaf, and commits with one store to that leaf's
-// header. That lowers the old leaf's `high`, which vacates the slots that were copied for nothing.
+// header. That lowers the old leaf's `high`, which vacates the copied slots without a store.
 fn Tree.split(edit self, full: Leaf, entry: Entry) {
   right = Leaf { start: @directory.allocate() else fail Full {}, high: full.high }
   var entries = full.entries(@words())
@@ -173,6 +182,12 @@ fn Tree.split(edit self, full: Leaf, entry: Entry) {
 
 // Removes a key, if it's there. Once this has returned, the change survives any cut.
 pub fn Tree.remove(edit self, key: u64) -> Receipt fails PowerCut {
+  claim if succeeds {
+    result.cost == @device().cost.since((old self).device().cost)
+  }
+
+  tested claim if succeeds { @get(key) is none and not @device().has_unsaved_stores() }
+
   @writer.device.check_power()
   earlier = @writer.device.cost
   var previous: u64? = none, did_merge = false
