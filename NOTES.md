@@ -17,3 +17,13 @@
 4. A scan shows each key in its range once, in order. It never shows a leftover duplicate.
 5. An insertion without a split flushes each cache line that it changes at most twice.
 6. The flushes and fences that an operation reports are the ones that it used.
+
+## Other rules
+- Every `u64` can be a key or a value, and values may repeat.
+- Splits and merges happen by themselves. There's no call that asks for one.
+- A duplicate that a cut left may stay until a key is next added to its leaf or removed from it.
+- Storing the value that a key already has, or removing a key that isn't there, costs nothing.
+- A device never grows. Past the keys that `lines_for` allowed for, an insertion can fail with `Full`
+  while other leaves have room. Replacing a value and removing a key never fail that way.
+- `open` also refuses a device that has fewer than five lines, has no power, or has unsaved stores.
+- A tree has one owner, so nothing reads it while it's being changed. A copy has its own device.

@@ -12,6 +12,7 @@ import ./writer { Writer }
 pub type Cost = device.Cost
 pub type Device = device.Device
 pub type Entry = leaf.Entry
+pub type Event = device.Event
 pub type PowerCut = device.PowerCut
 
 // A split moves this many entries, which with the header fill exactly two cache lines.
@@ -45,7 +46,7 @@ OpenError is Shown {
 pub type Tree { writer: Writer, directory: Directory }
 
 // Returns a size of device, in cache lines, that's never Full while it has at most this many keys,
-// whatever is inserted and removed. Keys that are only ever inserted need about half of it or less.
+// whatever is inserted and removed. Keys that are only ever inserted need a good deal less.
 pub fn lines_for(keys: Size) -> Size {
   leaves = keys / fewest_in_pair * 2 + 1
   line_of(first_leaf + leaves * words_per_leaf)
