@@ -16,6 +16,10 @@ pub data Cost { stores: Int = 0, flushes: Int = 0, fences: Int = 0 }
 
 // Returns the work that was done between two readings of a device's cost.
 pub fn Cost.since(self, earlier: Cost) -> Cost {
+  claim earlier.stores + result.stores == @stores
+  claim earlier.flushes + result.flushes == @flushes
+  claim earlier.fences + result.fences == @fences
+
   Cost {
     stores: @stores - earlier.stores,
     flushes: @flushes - earlier.flushes,
