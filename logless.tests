@@ -103,6 +103,20 @@ test "keys that a split left behind don't come back when their range does" {
   expect keys(reopened(tree).scan(7)) == [7, 8]
 }
 
+test lines_for {
+  0         => 5
+  7         => 5
+  8         => 13
+  100       => 101
+  1_000_000 => 1_000_005
+}
+
+// Each key goes just past the end of the same full leaf, which mustn't get a new leaf every time.
+test "a device of lines_for takes keys that fall towards a full leaf" {
+  var tree = tree_of(lines_for(100), List.filled_by(15, i => u64(i + 1)))
+  for i in 0..85 { expect tree.insert(u64(1000 - i), 1) succeeds }
+}
+
 test "a queue runs for ever on a small device" {
   var tree = tree_of(lines_for(20), [])
   for key in 0..2000 {

@@ -32,11 +32,17 @@ fn entries_of(model: Model) -> List<Entry> {
   model.map((key, value) => Entry { key, value }).sorted_by(entry => entry.key)
 }
 
-// Reads the leaves' headers, and expects no more of them in use than `lines_for` allows for.
-fn expect_no_waste(device: Device, model: Model) {
+// Reads the leaves' headers, and expects no more of them in use than `lines_for` allows for. It
+// also expects what that relies on, since one thin pair of leaves is hidden by the others' slack.
+fn expect_no_waste(tree: Tree, model: Model) {
+  device = tree.device()
   var leaves = 1
   for start in 40..device.words.size - 31 by 32 { leaves += Int(device.words[start] != 0) }
   expect 1 + 4 * leaves <= lines_for(model.size)
+
+  sizes = tree.raw_leaves().map(slots => Set.of(slots.map(entry => entry.key)).size)
+  expect sizes.size == leaves
+  for i in 1..leaves { expect sizes[i] >= 1 and sizes[i - 1] + sizes[i] >= 8 }
 }
 
 // Opens what a cut left, and expects all of `change` or none of it, by scan and by lookup alike.
@@ -49,7 +55,7 @@ fn expect_all_or_nothing(device: Device, before: Model, change: Change) -> (Tree
   expect tree.scan() == entries_of(model)
   expect tree.get(key) == model.get(key)
   for other, value in model { expect tree.get(other) == value }
-  expect_no_waste(device, model)
+  expect_no_waste(tree, model)
   (tree, model)
 }
 
@@ -62,7 +68,7 @@ fn finish(edit tree: Tree, edit model: Model, change: Change) -> Receipt {
   model = changed(model, change)
   expect tree.scan() == entries_of(model)
   expect not tree.device().has_unsaved_stores()
-  expect_no_waste(tree.device(), model)
+  expect_no_waste(tree, model)
 
   trace = tree.device().trace
   expect receipt.cost == Cost {
@@ -110,6 +116,12 @@ test "a split survives every cut, in each of three leaves and wherever the new k
   set_time_limit(120s)
   (tree, model) = tree_with(tens(45), 4)
   key = 10 * each(0..=45) + 5
+  cut_everywhere(tree, model, :insert(u64(key), 1))
+}
+
+test "a split leaves enough keys beside a leaf that has just one" {
+  (tree, model) = tree_with(tens(16), 3)
+  key = 10 * each(0..=15) + 5
   cut_everywhere(tree, model, :insert(u64(key), 1))
 }
 
