@@ -14,6 +14,20 @@ fn change(edit tree: Tree, key: u64, is_insert: Bool) {
   _ = if is_insert { tree.insert(key, ~key) } else { tree.remove(key) }
 }
 
+// A scan that didn't stop would read half of the tree on average, so these would take as long as
+// 2,000 whole scans. They should take far less than one, and the limit leaves room for noise.
+fn check_short_scans(tree: Tree) {
+  start = Clock.monotonic()
+  entries = tree.scan()
+  deadline = Clock.monotonic() + (Clock.monotonic() - start) * 100
+  for i in 0..key_count by key_count / 2000 {
+    ten = entries[i..i + 10]
+    check(tree.scan(ten[0].key, last: ten[9].key) == ten)
+    check(tree.scan(ten[0].key, limit: 10) == ten)
+    if Clock.monotonic() > deadline { panic("a short scan reads too much of the tree") }
+  }
+}
+
 fn main() {
   var rng = random.new(1), tree = Tree.open(Device(lines_for(key_count)))
   var keys = List.filled_by(key_count, _ => rng.next())
@@ -34,6 +48,7 @@ fn main() {
       check(tree.get(key) == if is_insert { some(~key) } else { none })
     }
 
+    if is_insert { check_short_scans(tree) }
     rng.shuffle(edit keys)
   }
 
