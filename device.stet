@@ -9,6 +9,8 @@ pub module
 
 import random
 
+part proofs/device
+
 pub const words_per_line = 8
 
 // An amount of work that a device has been asked to do.
@@ -60,9 +62,97 @@ pub type Device {
   power: Power = :on,
   unsaved: List<UnsavedStore> = [],
 }
+  claim @words.size % words_per_line == 0
+  claim every store in @unsaved { store.address < @words.size }
+  claim is_flushed_in_order(@unsaved)
+
+// What a cut can keep. An image is a list of words that the device might have after a restart.
+// Each of its lines is as that line is now, or as it was before some of its unsaved stores.
+pub spec fn Device.could_leave(self, image: [u64]) -> Bool {
+  opaque
+  image.size == @words.size
+    and every line in 0..@words.size / words_per_line { @could_leave_line(image, line) }
+}
+
+pub spec fn Device.could_leave_line(self, image: [u64], line: Int) -> Bool {
+  had_line(@words, @unsaved, image, line)
+}
+
+// Undoes the line's stores, latest first, until it looks as it does in the image.
+spec fn had_line(words: [u64], stores: [UnsavedStore], image: [u64], line: Int) -> Bool {
+  opaque
+
+  decreases stores.size
+
+  if is_same_line(words, image, line) { return true }
+  if stores.size == 0 { return false }
+  latest = stores[stores.size - 1]
+  had_line(undone(words, latest, line), stores[..stores.size - 1], image, line)
+}
+
+spec fn undone(words: [u64], store: UnsavedStore, line: Int) -> [u64] {
+  if store.address / words_per_line == line and store.address < words.size {
+    words.with_item_at(store.address, store.previous)
+  } else {
+    words
+  }
+}
+
+pub spec fn is_same_line(words: [u64], image: [u64], line: Int) -> Bool {
+  image.size == words.size and every address in 0..words.size {
+    if address / words_per_line == line { image[address] == words[address] }
+  }
+}
+
+// No cut can undo a store to this line.
+pub spec fn Device.is_saved(self, line: Int) -> Bool {
+  every store in @unsaved { store.address / words_per_line != line }
+}
+
+// The next fence will save this line.
+pub spec fn Device.is_flushed(self, line: Int) -> Bool {
+  every store in @unsaved { store.address / words_per_line != line or store.is_flushed }
+}
+
+// A cut always could leave the words as they are, and a saved line can't be any other way.
+pub proof fn Device.keeps_saved_lines(self) {
+  claim @could_leave(@words)
+  claim every line: Int {
+    every image: List<u64> {
+      if @is_saved(line) {
+        @could_leave_line(image, line) == is_same_line(@words, image, line)
+      }
+    }
+  } by {
+    saved_line_stays(@words, @unsaved, image, line)
+  }
+}
+
+// With no unsaved stores, a cut changes nothing.
+pub proof fn Device.keeps_everything(self) {
+  require not @has_unsaved_stores()
+  claim every image: List<u64> { @could_leave(image) == (image == @words) }
+
+  @keeps_saved_lines()
+  prove every image: List<u64> {
+    every address in 0..@words.size {
+      if @could_leave(image) { image[address] == @words[address] }
+    }
+  } by {
+    prove @could_leave_line(image, address / words_per_line)
+  }
+}
+
+pub spec fn Device.has_power(self) -> Bool { @power is not :off }
+
+// The power is on, and no cut has been arranged.
+pub spec fn Device.has_steady_power(self) -> Bool { @power is :on }
 
 // Returns a device with this many cache lines, all zero.
 pub fn Device.new(lines: Size) -> Device {
+  claim result.words.size == lines * words_per_line and every word in result.words { word == 0 }
+  claim result.has_steady_power() and not result.has_unsaved_stores()
+
   Device { words: List.filled(lines * words_per_line, u64(0)) }
 }
 
@@ -74,8 +164,28 @@ pub fn Device.has_unsaved_stores(self) -> Bool { not @unsaved.is_empty() }
 
 pub fn Device.store(edit self, address: Size, word: u64) fails PowerCut {
   require address < @words.size
+  claim fails == not @has_power()
+  claim if (old self).has_steady_power() { @has_steady_power() }
+  claim if not (old self).has_power() { identical(self, old self) }
+  claim if (old self).has_power() { @words == (old @words).with_item_at(address, word) }
+
+  // A cut can leave what it could before, or else this line as it is now.
+  claim every image: List<u64> {
+    every line in 0..@words.size / words_per_line {
+      @could_leave_line(image, line)
+        == ((old self).could_leave_line(image, line) or is_same_line(@words, image, line))
+    }
+  }
+
+  claim every line: Int {
+    if line != address / words_per_line {
+      @is_saved(line) == (old self).is_saved(line)
+        and @is_flushed(line) == (old self).is_flushed(line)
+    }
+  }
 
   @check_power()
+  proof store_adds_a_moment(@words, @unsaved, address, word)
   @unsaved.push(UnsavedStore { address, previous: @words[address] })
   @words[address] = word
   @cost.stores += 1
@@ -90,10 +200,28 @@ pub fn Device.store(edit self, address: Size, word: u64) fails PowerCut {
 // Starts to write back a line's stores so far. Like a fence, it looks at every unsaved store.
 pub fn Device.flush(edit self, line: Size) fails PowerCut {
   require line < @lines()
+  claim fails == not @has_power()
+  claim @words == old @words and @power == old @power
+
+  // A flush saves nothing by itself.
+  claim every image: List<u64> { @could_leave(image) == (old self).could_leave(image) }
+  claim every other: Int {
+    @is_saved(other) == (old self).is_saved(other)
+      and @is_flushed(other) == ((old self).is_flushed(other) or (succeeds and other == line))
+  }
 
   @check_power()
+  spec before = @unsaved
   for edit store in @unsaved {
     if line_of(store.address) == line { store.is_flushed = true }
+  }
+
+  prove every image: List<u64> {
+    every each: Int {
+      had_line(@words, @unsaved, image, each) == had_line(@words, before, image, each)
+    }
+  } by {
+    flushes_are_ignored(@words, @unsaved, before, image, each)
   }
 
   @cost.flushes += 1
@@ -102,7 +230,27 @@ pub fn Device.flush(edit self, line: Size) fails PowerCut {
 
 // Waits until every store that has been flushed is saved.
 pub fn Device.fence(edit self) fails PowerCut {
+  claim fails == not @has_power()
+  claim @words == old @words and @power == old @power
+  claim every image: List<u64> {
+    if @could_leave(image) { (old self).could_leave(image) }
+  }
+
+  claim every line: Int {
+    if succeeds { @is_saved(line) == (old self).is_flushed(line) }
+  }
+
   @check_power()
+  prove every image: List<u64> {
+    every line: Int {
+      if had_line(@words, @unsaved.filter(store => not store.is_flushed), image, line) {
+        had_line(@words, @unsaved, image, line)
+      }
+    }
+  } by {
+    fence_adds_nothing(@words, @unsaved, image, line)
+  }
+
   @unsaved.retain(store => not store.is_flushed)
   @cost.fences += 1
   @record(:fence)
@@ -134,6 +282,8 @@ pub fn Device.cut_power_after(edit self, stores: Size) {
 // Cuts the power if it's still on, and brings it back. The seed chooses which unsaved stores were
 // written back in time.
 pub fn Device.restart(edit self, seed: Int) {
+  claim (old self).could_leave(@words) and @has_steady_power() and not @has_unsaved_stores()
+
   var rng = random.new(seed), lost = @unsaved_by_line()
   for _, edit count in lost { count = rng.below(count + 1) }
   @restart_without(lost)
@@ -142,6 +292,12 @@ pub fn Device.restart(edit self, seed: Int) {
 // Returns a restarted copy of the device for each thing that a cut could leave. Their number is
 // exponential in the number of lines that have unsaved stores.
 pub fn Device.possible_restarts(self) -> List<Device> {
+  claim every restarted in result {
+    @could_leave(restarted.words)
+      and restarted.has_steady_power()
+      and not restarted.has_unsaved_stores()
+  }
+
   var losses: List<Map<Size, Int>> = [Map()]
   for line, unsaved in @unsaved_by_line() {
     for loss in replace(edit losses, []) {
@@ -168,11 +324,40 @@ fn Device.unsaved_by_line(self) -> Map<Size, Int> {
 
 // `lost` says, for each line with unsaved stores, how many of the latest ones to undo.
 fn Device.restart_without(edit self, take lost: Map<Size, Int>) {
+  claim (old self).could_leave(@words) and @has_steady_power() and not @has_unsaved_stores()
+
   while @unsaved.pop() is some(store) {
-    edit count = lost[line_of(store.address)]
-    if count > 0 {
+    invariant @words.size == old @words.size
+    invariant every each in @unsaved { each.address < @words.size }
+    invariant every line: Int { (old self).could_leave_line(@words, line) }
+    invariant every line: Size {
+      if lost.get(line) is some(count) and count > 0 {
+        every image: List<u64> {
+          if had_line(@words, @unsaved, image, line) { (old self).could_leave_line(image, line) }
+        }
+      }
+    }
+
+    if edit lost.get(line_of(store.address)) is some(count) and count > 0 {
+      spec before = @words
       @words[store.address] = store.previous
       count -= 1
+      prove every line: Int {
+        every image: List<u64> {
+          if had_line(@words, @unsaved, image, line) {
+            had_line(before, @unsaved + [store], image, line)
+          }
+        }
+      } by {
+        other_lines_are_ignored(@words, undone(before, store, line), @unsaved, line)
+      }
+
+      prove had_line(@words, @unsaved, @words, line_of(store.address))
+      prove every line: Int { (old self).could_leave_line(@words, line) } by {
+        if line != line_of(store.address) {
+          only_the_line_is_compared(old @words, old @unsaved, @words, before, line)
+        }
+      }
     }
   }
 
