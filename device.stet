@@ -117,6 +117,10 @@ pub spec fn Device.is_flushed(self, line: Int) -> Bool {
 // A cut always could leave the words as they are, and a saved line can't be any other way.
 pub proof fn Device.keeps_saved_lines(self) {
   claim @could_leave(@words)
+  claim @has_unsaved_stores() == any line: Size { not @is_saved(line) } by {
+    if @has_unsaved_stores() { prove not @is_saved(line_of(@unsaved[0].address)) }
+  }
+
   claim every line: Int {
     every image: List<u64> {
       if @is_saved(line) {
@@ -140,6 +144,15 @@ pub proof fn Device.keeps_everything(self) {
     }
   } by {
     prove @could_leave_line(image, address / words_per_line)
+  }
+}
+
+// How one line is left has no bearing on any other.
+pub proof fn Device.keeps_lines_apart(self, a: [u64], b: [u64]) {
+  claim every line: Int {
+    if is_same_line(a, b, line) { @could_leave_line(a, line) == @could_leave_line(b, line) }
+  } by {
+    only_the_line_is_compared(@words, @unsaved, a, b, line)
   }
 }
 

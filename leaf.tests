@@ -59,7 +59,7 @@ fn cut_everywhere(
 ) -> Device {
   before = subject.entries(device.words)
   var whole = Writer(device)
-  whole.device.start_trace()
+  whole.start_trace()
   change(edit whole)
   whole.finish()
   expect not whole.device.has_unsaved_stores()
@@ -68,7 +68,7 @@ fn cut_everywhere(
 
   for stores in 1..=whole.device.cost.since(device.cost).stores {
     var cut = Writer(device)
-    cut.device.cut_power_after(stores)
+    cut.cut_power_after(stores)
     expect change(edit cut) fails PowerCut {}
     for restarted in cut.device.possible_restarts() { expect_either(restarted, before, after) }
   }

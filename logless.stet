@@ -72,18 +72,18 @@ pub fn Tree.open(take memory: Device) -> Tree fails OpenError | PowerCut {
 pub fn Tree.device(self) -> read Device { @writer.device }
 
 // Gives the device back. There's nothing to save, since each operation saves its own work.
-pub fn Tree.close(take self) -> Device { take @writer.device }
+pub fn Tree.close(take self) -> Device { (take @writer).close() }
 
 // Arranges for the power to fail at one of the next stores, counting from 1. That operation and all
 // later ones fail with PowerCut. To carry on, restart the device and open it again.
 pub fn Tree.cut_power_after(edit self, stores: Size) {
   require stores >= 1
 
-  @writer.device.cut_power_after(stores)
+  @writer.cut_power_after(stores)
 }
 
 // Has the device record each store, flush and fence from now on, in its `trace`.
-pub fn Tree.start_trace(edit self) { @writer.device.start_trace() }
+pub fn Tree.start_trace(edit self) { @writer.start_trace() }
 
 // Returns each leaf's slots as they are on the device, with any duplicate that a cut has left. This
 // is for seeing how the tree works. To read its entries, use `scan`.

@@ -1,6 +1,6 @@
 fn traced_writer() -> Writer {
   var writer = Writer(Device(3))
-  writer.device.start_trace()
+  writer.start_trace()
   writer
 }
 
