@@ -13,6 +13,8 @@
 import ./device { words_per_line }
 import ./writer { Writer }
 
+part spec/leaf, proofs/leaf
+
 pub const slots = 15
 pub const words_per_leaf = 4 * words_per_line
 
@@ -26,35 +28,76 @@ pub data Leaf { start: Size, high: u64 }
 
 // Returns the least key that the leaf at `start` may have, which is also the previous leaf's
 // `high`.
-pub fn low_of(words: [u64], start: Size) -> u64 { words[start] }
+pub fn low_of(words: [u64], start: Size) -> u64 {
+  proved require start < words.size
+  claim result == low_at(words, start)
+
+  words[start]
+}
 
 fn Leaf.key_address(self, slot: Int) -> Size { @start + 2 + 2 * slot }
 
 fn Leaf.value_address(self, slot: Int) -> Size { @start + 3 + 2 * slot }
 
-fn Leaf.key(self, words: [u64], slot: Int) -> u64 { ~words[@key_address(slot)] }
+fn Leaf.key(self, words: [u64], slot: Int) -> u64 {
+  proved require @fits(words) and 0 <= slot < slots
+  claim result == key_at(words, @start, slot)
 
-pub fn Leaf.value(self, words: [u64], slot: Int) -> u64 { words[@value_address(slot)] }
+  ~words[@key_address(slot)]
+}
+
+pub fn Leaf.value(self, words: [u64], slot: Int) -> u64 {
+  proved require @fits(words) and 0 <= slot < slots
+  claim result == value_at(words, @start, slot)
+
+  words[@value_address(slot)]
+}
 
 // Counts the slots whose keys are less than `bound`. Unlike a search, it has no branch to
 // mispredict, and the four lines are loaded side by side.
 fn Leaf.slots_below(self, words: [u64], bound: u64) -> Int {
+  proved require @fits(words)
+  claim 0 <= result <= slots
+  claim result == count_below(words, @start, bound, slots)
+  claim if @is_sound(words) and bound <= @high { is_divide(words, @start, bound, result) }
+
   leaf = words[@start..@start + words_per_leaf]
   var count = 0
-  for slot in 0..slots { count += Int(~leaf[2 + 2 * slot] < bound) }
+  for slot in 0..slots {
+    invariant count == count_below(words, @start, bound, slot)
+
+    count += Int(~leaf[2 + 2 * slot] < bound)
+  }
+
+  proof count_finds_divide(words, @start, bound, slots)
   count
 }
 
 // Counts the slots that aren't vacant.
-pub fn Leaf.used_slots(self, words: [u64]) -> Int { @slots_below(words, @high) }
+pub fn Leaf.used_slots(self, words: [u64]) -> Int {
+  proved require @fits(words)
+  claim 0 <= result <= slots
+  claim result == count_below(words, @start, @high, slots)
+  claim if @is_sound(words) { is_divide(words, @start, @high, result) }
+
+  @slots_below(words, @high)
+}
 
 fn Leaf.is_duplicate(self, words: [u64], slot: Int) -> Bool {
+  proved require @fits(words) and 0 <= slot < slots
+
   slot + 1 < slots and @key(words, slot) == @key(words, slot + 1)
 }
 
 // Returns the leaf's duplicate, or else its first vacant slot, or none if it's full.
 pub fn Leaf.first_gap(self, words: [u64]) -> Int? {
+  proved require @is_sound(words)
+  claim result != slots and @has_gap_at(words, result else slots)
+  claim (result else slots) == @gap(words)
+
   for slot in 0..slots {
+    invariant slot <= @gap(words)
+
     if @key(words, slot) >= @high or @is_duplicate(words, slot) { return slot }
   }
 
@@ -63,6 +106,9 @@ pub fn Leaf.first_gap(self, words: [u64]) -> Int? {
 
 // Counts the entries.
 pub fn Leaf.size(self, words: [u64]) -> Int {
+  proved require @is_sound(words)
+  claim result == @entry_count(words)
+
   used = @used_slots(words)
   if @first_gap(words) is some(gap) and gap < used { used - 1 } else { used }
 }
@@ -70,30 +116,57 @@ pub fn Leaf.size(self, words: [u64]) -> Int {
 // Returns the slot that has a key's value, which is the last one with that key.
 pub fn Leaf.find(self, words: [u64], key: u64) -> Int? {
   require key < @high
-  claim if result is some(slot) { 0 <= slot < slots and @key(words, slot) == key }
+  proved require @is_sound(words)
+  claim if result is some(slot) { 0 <= slot < slots and key_at(words, @start, slot) == key }
+  claim (result else -1) == last_slot(words, @start, key, slots)
 
   slot = @slots_below(words, key + 1) - 1
   if slot >= 0 and @key(words, slot) == key { slot } else { none }
 }
 
-// Visits the entries in key order.
-pub fn Leaf.each(self, words: [u64], visit: fn(Entry)) {
-  for slot in 0..@used_slots(words) {
-    if not @is_duplicate(words, slot) {
-      visit(Entry { key: @key(words, slot), value: @value(words, slot) })
+// Adds the entries from key `first` to key `last` to a list, until that has `limit` of them.
+pub fn Leaf.scan(self, words: [u64], first: u64, last: u64, limit: Size?, edit found: List<Entry>) {
+  proved require @is_sound(words)
+  claim @has_scanned(words, first, last, limit, old found, found, @high)
+
+  used = @used_slots(words)
+  for slot in 0..used {
+    spec next = if slot < used { key_at(words, @start, slot) } else { @high }
+
+    invariant @has_scanned(words, first, last, limit, old found, found, next)
+
+    key = @key(words, slot)
+    if not @is_duplicate(words, slot) and first <= key <= last and found.size != limit {
+      found.push(Entry { key, value: @value(words, slot) })
     }
   }
 }
 
 pub fn Leaf.entries(self, words: [u64]) -> List<Entry> {
+  proved require @is_sound(words)
+  claim @has_entries(words, result) and result.size == @entry_count(words)
+
   var entries = List<Entry>()
   entries.reserve(slots + 1)
-  @each(words, entry => entries.push(entry))
+  used = @used_slots(words)
+  for slot in 0..used {
+    spec next = if slot < used { key_at(words, @start, slot) } else { @high }
+
+    invariant @has_scanned(words, 0, vacant, none, [], entries, next)
+    invariant entries.size == slot - Int(@gap(words) < slot)
+
+    if not @is_duplicate(words, slot) {
+      entries.push(Entry { key: @key(words, slot), value: @value(words, slot) })
+    }
+  }
+
   entries
 }
 
 // Returns the slots that aren't vacant, including any duplicate.
 pub fn Leaf.raw_slots(self, words: [u64]) -> List<Entry> {
+  proved require @fits(words)
+
   List.filled_by(@used_slots(words), slot => Entry {
     key: @key(words, slot),
     value: @value(words, slot),
@@ -102,16 +175,43 @@ pub fn Leaf.raw_slots(self, words: [u64]) -> List<Entry> {
 
 // Whether the leaf keeps the rules above, as it does after any cut.
 pub fn Leaf.is_well_formed(self, words: [u64]) -> Bool {
+  proved require @fits(words)
+  claim result == @is_sound(words)
+
   var floor = low_of(words, @start), duplicates = 0
   if floor >= @high { return false }
 
-  for slot in 0..@used_slots(words) {
+  used = @used_slots(words)
+  spec gap = @gap(words)
+  for slot in 0..used {
+    invariant floor
+      == if slot == 0 { low_at(words, @start) } else { key_at(words, @start, slot - 1) }
+    invariant every done in 0..slot {
+      low_at(words, @start) <= key_at(words, @start, done) <= floor < @high
+    }
+
+    invariant Int(gap < slot) <= duplicates <= slot
+    invariant if @is_sound(words) { duplicates == Int(gap < slot) }
+    invariant if duplicates <= 1 and slot > 0 and slot < slots and slot - 1 != gap {
+      key_at(words, @start, slot) != floor
+    }
+
+    invariant if duplicates <= 1 {
+      every later in 0..slot {
+        every earlier in 0..later {
+          key_at(words, @start, earlier) < key_at(words, @start, later)
+            or (earlier == gap and later == gap + 1)
+        }
+      }
+    }
+
     key = @key(words, slot)
     if not floor <= key < @high { return false }
     floor = key
     duplicates += Int(@is_duplicate(words, slot))
   }
 
+  proof count_finds_divide(words, @start, @high, slots)
   duplicates <= 1
 }
 

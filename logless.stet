@@ -115,10 +115,7 @@ pub fn Tree.scan(self, first: u64 = 0, last: u64 = largest.key, limit: Size? = n
   @writer.device.check_power()
   var found = List<Entry>()
   @directory.each_from(first, current => {
-    current.each(@words(), entry => {
-      if first <= entry.key <= last and found.size != limit { found.push(entry) }
-    })
-
+    current.scan(@words(), first, last, limit, edit found)
     current.high <= last and found.size != limit
   })
 

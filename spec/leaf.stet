@@ -1,0 +1,151 @@
+// What a leaf's words mean. The claims are written in these terms, and none of this is ever run.
+
+part of leaf
+
+pub spec fn low_at(words: [u64], start: Int) -> u64 {
+  opaque
+  words.get(start) else 0
+}
+
+pub spec fn key_at(words: [u64], start: Int, slot: Int) -> u64 {
+  opaque
+  ~(words.get(start + 2 + 2 * slot) else 0)
+}
+
+pub spec fn value_at(words: [u64], start: Int, slot: Int) -> u64 {
+  opaque
+  words.get(start + 3 + 2 * slot) else 0
+}
+
+// The last slot before `end` that has this key, or -1.
+pub spec fn last_slot(words: [u64], start: Int, key: u64, end: Int) -> Int {
+  opaque
+
+  require end >= 0
+  decreases end
+  claim -1 <= result < end and (result == -1 or key_at(words, start, result) == key)
+  claim every slot in result + 1..end { key_at(words, start, slot) != key }
+
+  if end == 0 or key_at(words, start, end - 1) == key { return end - 1 }
+  last_slot(words, start, key, end - 1)
+}
+
+// A key's value in the leaf at `start`.
+pub spec fn value_in(words: [u64], start: Int, key: u64) -> u64? {
+  slot = last_slot(words, start, key, slots)
+  if slot >= 0 { some(value_at(words, start, slot)) } else { none }
+}
+
+pub spec fn Leaf.fits(self, words: [u64]) -> Bool {
+  @start % words_per_line == 0 and @start + words_per_leaf <= words.size
+}
+
+pub spec fn Leaf.is_gap(self, words: [u64], slot: Int) -> Bool {
+  key_at(words, @start, slot) >= @high
+    or (slot + 1 < slots and key_at(words, @start, slot) == key_at(words, @start, slot + 1))
+}
+
+// The leaf keeps its rules, and this is its duplicate, or else its first vacant slot. For a full
+// leaf, it's `slots`.
+pub spec fn Leaf.has_gap_at(self, words: [u64], gap: Int) -> Bool {
+  @fits(words)
+    and 0 <= gap <= slots
+    and low_at(words, @start) < @high
+    and (every slot in 0..slots { low_at(words, @start) <= key_at(words, @start, slot) })
+    and (every slot in 0..gap { key_at(words, @start, slot) < @high })
+    and (gap == slots or @is_gap(words, gap))
+    and every later in 0..slots {
+      every earlier in 0..later {
+        key_at(words, @start, later) >= @high
+          or key_at(words, @start, earlier) < key_at(words, @start, later)
+          or (earlier == gap and later == gap + 1 and key_at(words, @start, gap) < @high)
+      }
+    }
+}
+
+// The first slot from `slot` on that's vacant or a duplicate, or else `slots`.
+spec fn Leaf.gap_from(self, words: [u64], slot: Int) -> Int {
+  opaque
+
+  require 0 <= slot <= slots
+  decreases slots - slot
+  claim slot <= result <= slots and (result == slots or @is_gap(words, result))
+  claim every earlier in slot..result { not @is_gap(words, earlier) }
+
+  if slot == slots or @is_gap(words, slot) { slot } else { @gap_from(words, slot + 1) }
+}
+
+pub spec fn Leaf.gap(self, words: [u64]) -> Int { @gap_from(words, 0) }
+
+pub spec fn Leaf.is_sound(self, words: [u64]) -> Bool { @has_gap_at(words, @gap(words)) }
+
+// How many of the slots before `end` have keys that are less than `bound`.
+pub spec fn count_below(words: [u64], start: Int, bound: u64, end: Int) -> Int {
+  opaque
+
+  require end >= 0
+  decreases end
+  claim 0 <= result <= end
+
+  if end == 0 { return 0 }
+  count_below(words, start, bound, end - 1) + Int(key_at(words, start, end - 1) < bound)
+}
+
+// The slots before `divide` are just the ones whose keys are less than `bound`.
+pub spec fn is_divide(words: [u64], start: Int, bound: u64, divide: Int) -> Bool {
+  every slot in 0..slots { (slot < divide) == (key_at(words, start, slot) < bound) }
+}
+
+pub spec fn Leaf.entry_count(self, words: [u64]) -> Int {
+  used = count_below(words, @start, @high, slots)
+  used - Int(@gap(words) < used)
+}
+
+// `found` is `before`, and then the entries from `first` to `last` whose keys are less than `end`.
+// It leaves one out only if it has reached its limit with lesser keys.
+pub spec fn Leaf.has_scanned(
+  self,
+  words: [u64],
+  first: u64,
+  last: u64,
+  limit: Size?,
+  before: [Entry],
+  found: [Entry],
+  end: u64,
+) -> Bool {
+  before.size <= found.size
+    and (every i in 0..before.size { found[i] == before[i] })
+    and (if limit is some(most) and before.size <= most { found.size <= most } else { true })
+    and (every i in before.size..found.size {
+      first <= found[i].key <= last
+        and low_at(words, @start) <= found[i].key < end
+        and value_in(words, @start, found[i].key) == found[i].value
+        and every earlier in before.size..i { found[earlier].key < found[i].key }
+    })
+    and every key: u64 {
+      if first <= key <= last and key < end and value_in(words, @start, key) is some(value) {
+        found.has(Entry { key, value })
+          or (found.size == limit and every i in before.size..found.size { found[i].key < key })
+      }
+    }
+}
+
+// These are the leaf's entries, each once and in order.
+pub spec fn Leaf.has_entries(self, words: [u64], entries: [Entry]) -> Bool {
+  is_ascending(entries)
+    and (every entry in entries {
+      low_at(words, @start) <= entry.key < @high
+        and value_in(words, @start, entry.key) == entry.value
+    })
+    and every key: u64 {
+      if key < @high and value_in(words, @start, key) is some(value) {
+        entries.has(Entry { key, value })
+      }
+    }
+}
+
+pub spec fn is_ascending(entries: [Entry]) -> Bool {
+  every later in 0..entries.size {
+    every earlier in 0..later { entries[earlier].key < entries[later].key }
+  }
+}
