@@ -215,18 +215,50 @@ pub fn Leaf.is_well_formed(self, words: [u64]) -> Bool {
   duplicates <= 1
 }
 
-pub fn Leaf.set_value(self, edit writer: Writer, slot: Int, value: u64) {
+// Gives another value to the key that `find` found in this slot.
+pub fn Leaf.replace(self, edit writer: Writer, slot: Int, value: u64) {
+  spec words = old writer.device.words
+  spec key = key_at(words, @start, slot)
+  proved require writer.device.has_power() and @is_sound(words)
+  proved require slot >= 0 and slot == last_slot(words, @start, key, slots)
+  claim fails == not writer.device.has_power()
+  claim @only_set(old writer, writer, key, value) and writer.follows(old writer)
+  claim value_in(writer.device.words, @start, key) == value
+
+  proof new_value_is_seen(self, words, slot, value)
+  @set_value(edit writer, slot, value)
+}
+
+fn Leaf.set_value(self, edit writer: Writer, slot: Int, value: u64) {
+  proved require writer.device.has_power() and @fits(writer.device.words) and 0 <= slot < slots
+  claim fails == not writer.device.has_power()
+  claim writer.has_stored_in_order(old writer) and writer.follows(old writer)
+  claim writer.device.words == with_value(old writer.device.words, @start, slot, value)
+
   writer.store(@value_address(slot), value)
 }
 
 fn Leaf.set_key(self, edit writer: Writer, slot: Int, key: u64) {
+  proved require writer.device.has_power() and @fits(writer.device.words) and 0 <= slot < slots
+  claim fails == not writer.device.has_power()
+  claim writer.has_stored_in_order(old writer) and writer.follows(old writer)
+  claim writer.device.words == with_key(old writer.device.words, @start, slot, key)
+
   writer.store(@key_address(slot), ~key)
 }
 
 // Adds a new key to a leaf that isn't full. If a cut left a duplicate, this uses it up. The gap
 // moves one way, so no line is flushed twice.
 pub fn Leaf.insert(self, edit writer: Writer, entry: Entry) {
+  spec words = old writer.device.words
   require entry.key < @high
+  proved require writer.device.has_power() and @is_sound(words) and @gap(words) < slots
+  proved require entry.key >= low_at(words, @start) and value_in(words, @start, entry.key) is none
+  claim fails == not writer.device.has_power()
+  claim @only_set(old writer, writer, entry.key, entry.value)
+  claim if succeeds {
+    value_in(writer.device.words, @start, entry.key) == entry.value
+  }
 
   gap = @first_gap(writer.device.words) else panic("a full leaf is split first")
   place = @slots_below(writer.device.words, entry.key)
@@ -241,28 +273,90 @@ pub fn Leaf.insert(self, edit writer: Writer, entry: Entry) {
 
 // Removes a key that the leaf has. One store hides it, and the rest close the gap.
 pub fn Leaf.remove(self, edit writer: Writer, key: u64) {
-  // A duplicate that a cut left goes first, so that cuts can't pile them up.
-  if @first_gap(writer.device.words) is some(gap) { @close_gap(edit writer, gap) }
+  spec words = old writer.device.words
+  proved require writer.device.has_power() and @is_sound(words)
+  proved require key < @high and value_in(words, @start, key) is not none
+  claim fails == not writer.device.has_power()
+  claim @only_set(old writer, writer, key, none)
+  claim if succeeds { value_in(writer.device.words, @start, key) is none }
 
+  // A duplicate that a cut left goes first, so that cuts can't pile them up.
+  if @first_gap(writer.device.words) is some(gap) {
+    @close_gap(edit writer, gap)
+  } else {
+    proof nothing_is_shifted(self, writer)
+  }
+
+  prove @only_shifted(old writer, writer) and @has_no_duplicate(writer.device.words)
+  prove value_in(writer.device.words, @start, key) is not none
   slot = @find(writer.device.words, key) else panic("the caller has found the key")
+  proof hidden_key_is_gone(self, writer.device.words, slot)
   @hide(edit writer, slot)
+  prove @only_set(old writer, writer, key, none)
   @close_gap(edit writer, slot)
 }
 
 // Moves a duplicate past the last entry, where it's vacant. A vacant slot is already there.
 fn Leaf.close_gap(self, edit writer: Writer, gap: Int) {
+  proved require writer.device.has_power() and @has_gap_at(writer.device.words, gap) and gap < slots
+  claim fails == not writer.device.has_power()
+  claim @only_shifted(old writer, writer)
+  claim if succeeds { @has_no_duplicate(writer.device.words) }
+
   @move_gap_right(edit writer, gap, @used_slots(writer.device.words) - 1)
 }
 
-// The value has to go first, since the key is what reveals it.
+// The value has to go first, since the key is what reveals it. The entry is either a new one that
+// belongs in the gap, or the one on its left.
 fn Leaf.fill_gap(self, edit writer: Writer, gap: Int, entry: Entry) {
+  spec words = old writer.device.words
+  spec is_new = @belongs_in_gap(words, gap, entry.key)
+  spec is_moved = gap > 0
+    and entry.key == key_at(words, @start, gap - 1)
+    and entry.value == value_at(words, @start, gap - 1)
+  proved require writer.device.has_power() and @has_gap_at(words, gap) and gap < slots
+  proved require is_new or is_moved
+  claim fails == not writer.device.has_power()
+  claim if is_new { @only_set(old writer, writer, entry.key, entry.value) }
+  claim if is_new and succeeds {
+    value_in(writer.device.words, @start, entry.key) == entry.value
+  }
+
+  claim if is_moved { @only_shifted(old writer, writer) }
+  claim if is_moved and succeeds {
+    @has_gap_at(writer.device.words, gap - 1) and every slot in 0..gap {
+      key_at(writer.device.words, @start, slot) == key_at(words, @start, slot)
+    }
+  }
+
+  proof value_in_gap_is_unseen(self, words, gap, entry.value)
   @set_value(edit writer, gap, entry.value)
+  prove @only_shifted(old writer, writer)
+  proof if is_new { new_key_is_seen(self, writer.device.words, gap, entry.key) }
+  proof if is_moved { entry_moves_right(self, writer.device.words, gap) }
   @set_key(edit writer, gap, entry.key)
 }
 
 // Filling a gap with the entry on its left turns that entry's old slot into a duplicate.
 fn Leaf.move_gap_left(self, edit writer: Writer, from: Int, to: Int) {
+  spec words = old writer.device.words
+  proved require writer.device.has_power() and @has_gap_at(words, from) and 0 <= to <= from < slots
+  claim fails == not writer.device.has_power()
+  claim @only_shifted(old writer, writer)
+  claim if succeeds {
+    @has_gap_at(writer.device.words, to) and every slot in 0..=to {
+      key_at(writer.device.words, @start, slot) == key_at(words, @start, slot)
+    }
+  }
+
+  proof nothing_is_shifted(self, writer)
   for slot in reverse to..from {
+    invariant writer.device.has_power() and @only_shifted(old writer, writer)
+    invariant @has_gap_at(writer.device.words, slot)
+    invariant every left in 0..=slot {
+      key_at(writer.device.words, @start, left) == key_at(words, @start, left)
+    }
+
     key = @key(writer.device.words, slot)
     @fill_gap(edit writer, slot + 1, Entry { key, value: @value(writer.device.words, slot) })
   }
@@ -271,14 +365,36 @@ fn Leaf.move_gap_left(self, edit writer: Writer, from: Int, to: Int) {
 // A duplicate already has the key of the entry on its right. It takes that entry's value too, and
 // is revealed when the entry's old slot is hidden.
 fn Leaf.move_gap_right(self, edit writer: Writer, from: Int, to: Int) {
+  spec words = old writer.device.words
+  proved require writer.device.has_power() and @has_gap_at(words, from)
+  proved require to <= from or (to < slots and key_at(words, @start, to) < @high)
+  claim fails == not writer.device.has_power()
+  claim @only_shifted(old writer, writer)
+  claim if succeeds {
+    @has_moved_gap_right(words, writer.device.words, from, max(from, to))
+  }
+
+  proof nothing_is_shifted(self, writer)
   for slot in from..to {
-    @set_value(edit writer, slot, @value(writer.device.words, slot + 1))
+    invariant writer.device.has_power() and @only_shifted(old writer, writer)
+    invariant @has_moved_gap_right(words, writer.device.words, from, slot)
+
+    value = @value(writer.device.words, slot + 1)
+    proof value_in_gap_is_unseen(self, writer.device.words, slot, value)
+    @set_value(edit writer, slot, value)
+    prove @only_shifted(old writer, writer)
+    proof entry_moves_left(self, writer.device.words, slot)
     @hide(edit writer, slot + 1)
   }
 }
 
 // Turns a slot into a gap with one store: a duplicate of the next slot, or vacant if it's the last.
 fn Leaf.hide(self, edit writer: Writer, slot: Int) {
+  proved require writer.device.has_power() and @fits(writer.device.words) and 0 <= slot < slots
+  claim fails == not writer.device.has_power()
+  claim writer.has_stored_in_order(old writer) and writer.follows(old writer)
+  claim writer.device.words == @with_hidden(old writer.device.words, slot)
+
   next = if slot + 1 < slots { @key(writer.device.words, slot + 1) } else { vacant }
   @set_key(edit writer, slot, if next < @high { next } else { vacant })
 }

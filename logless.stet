@@ -145,7 +145,7 @@ pub fn Tree.insert(edit self, key: u64, value: u64) -> Receipt fails Full | Powe
     home = @directory.leaf_for(key)
     if home.find(@words(), key) is some(slot) {
       previous = home.value(@words(), slot)
-      home.set_value(edit @writer, slot, value)
+      home.replace(edit @writer, slot, value)
     } else if home.first_gap(@words()) is not none {
       home.insert(edit @writer, Entry { key, value })
     } else {

@@ -27,6 +27,14 @@ pub spec fn Writer.follows(self, earlier: Writer) -> Bool {
     and (@device.has_steady_power() or not earlier.device.has_steady_power())
 }
 
+// There's just one more thing that a cut can leave, which is every word as it is now.
+pub spec fn Writer.has_stored_in_order(self, earlier: Writer) -> Bool {
+  opaque
+  @follows(earlier) and every image: List<u64> {
+    if @device.could_leave(image) { earlier.device.could_leave(image) or image == @device.words }
+  }
+}
+
 // A cut can only leave each word as it is now, or as it is in `base`.
 pub spec fn Writer.leaves_old_or_new(self, base: [u64]) -> Bool {
   opaque
@@ -63,11 +71,7 @@ pub fn Writer.store(edit self, address: Size, word: u64) {
   proved require address < @device.words.size and @device.has_power()
   claim @follows(old self) and fails == not @device.has_power()
   claim @device.words == (old @device.words).with_item_at(address, word)
-
-  // So there's just one more thing that a cut can leave, which is every word as it is now.
-  claim every image: List<u64> {
-    if @device.could_leave(image) { (old @device).could_leave(image) or image == @device.words }
-  }
+  claim @has_stored_in_order(old self)
 
   if @device.words[address] == word { return }
 

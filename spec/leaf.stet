@@ -149,3 +149,44 @@ pub spec fn is_ascending(entries: [Entry]) -> Bool {
     every earlier in 0..later { entries[earlier].key < entries[later].key }
   }
 }
+
+// Only the slots of the leaf at `start` differ.
+pub spec fn is_same_outside(before: [u64], after: [u64], start: Int) -> Bool {
+  opaque
+  after.size == before.size and every address in 0..before.size {
+    start < address < start + words_per_leaf or after[address] == before[address]
+  }
+}
+
+// The leaf is sound in `after`, and reads as it did in `before`, except that `key` may now have
+// `value`. A value of none means that the key is gone.
+pub spec fn Leaf.differs_at_most(self, before: [u64], after: [u64], key: u64, value: u64?) -> Bool {
+  opaque
+  is_same_outside(before, after, @start) and @is_sound(after) and every other: u64 {
+    if other < @high {
+      value_in(after, @start, other) == value_in(before, @start, other)
+        or (other == key and value_in(after, @start, other) == value)
+    }
+  }
+}
+
+// That's true of the words now, and of all that a cut could leave since `earlier`.
+pub spec fn Leaf.only_set(self, earlier: Writer, now: Writer, key: u64, value: u64?) -> Bool {
+  opaque
+  now.follows(earlier)
+    and @differs_at_most(earlier.device.words, now.device.words, key, value)
+    and every image: List<u64> {
+      if now.device.could_leave(image) and not earlier.device.could_leave(image) {
+        @differs_at_most(earlier.device.words, image, key, value)
+      }
+    }
+}
+
+// No reader can tell that anything was stored, with or without a cut.
+pub spec fn Leaf.only_shifted(self, earlier: Writer, now: Writer) -> Bool {
+  @only_set(earlier, now, vacant, none)
+}
+
+pub spec fn Leaf.has_no_duplicate(self, words: [u64]) -> Bool {
+  @is_sound(words) and (@gap(words) == slots or key_at(words, @start, @gap(words)) >= @high)
+}
