@@ -7,7 +7,9 @@
 
 import sorted { SortedMap }
 import ./device { words_per_line }
-import ./leaf { Leaf, low_of, vacant, words_per_leaf }
+import ./leaf { Leaf, low_at, low_of, vacant, words_per_leaf }
+
+part spec/directory, proofs/directory
 
 // The line before the first leaf is for the largest key.
 pub const first_leaf = words_per_line
@@ -17,40 +19,97 @@ pub type Directory {
   starts: SortedMap<u64, Size>,
   free: List<Size>,
 }
+  claim @starts.is_valid()
+  claim every later in 0..@free.size {
+    every earlier in 0..later { @free[earlier] != @free[later] }
+  }
 
 // Reads every leaf on a device. Returns none if they aren't something that a tree could have left.
 pub fn Directory.read(words: [u64]) -> Directory? {
+  proved require words.size >= first_leaf + words_per_leaf
+  claim (result is not none) == is_tree(words)
+  claim if result is some(directory) { directory.describes(words) }
+
   if low_of(words, first_leaf) != 0 { return none }
+
+  (used, free) = read_headers(words)
+  var directory = Directory { starts: SortedMap.new(), free }
+  for i, (_, start) in used {
+    invariant lists_free(words, directory.free, 0)
+    invariant every done in 0..i { is_checked(words, used, done) }
+    invariant every leaf: Leaf {
+      directory.has(leaf) == any done in 0..i { leaf == listed_leaf(used, done) }
+    }
+
+    leaf = Leaf { start, high: if i + 1 < used.size { used[i + 1].0 } else { vacant } }
+    proof listed_leaf_is_a_leaf(words, used, i)
+    if not leaf.is_well_formed(words) { return none }
+    prove every done in 0..i { listed_leaf(used, done).high < leaf.high }
+    directory.put(leaf)
+  }
+
+  proof sound_leaves_are_a_tree(words, used)
+  directory
+}
+
+// Returns the `low` and the start of each leaf that's in use, in order, and the free leaves'
+// starts.
+fn read_headers(words: [u64]) -> (List<(u64, Size)>, List<Size>) {
+  proved require words.size >= first_leaf
+  claim lists_used(words, result.0, 0) and is_sorted_by_low(result.0)
+  claim lists_free(words, result.1, 0)
 
   var used = List<(u64, Size)>(), free = List<Size>()
   for number in reverse 0..(words.size - first_leaf) / words_per_leaf {
+    invariant lists_used(words, used, first_leaf + number * words_per_leaf)
+    invariant lists_free(words, free, first_leaf + number * words_per_leaf)
+
     start = first_leaf + number * words_per_leaf
     low = low_of(words, start)
     if low == 0 and start != first_leaf { free.push(start) } else { used.push((low, start)) }
   }
 
   used.sort()
-  var directory = Directory { starts: SortedMap.new(), free }
-  for i, (_, start) in used {
-    leaf = Leaf { start, high: if i + 1 < used.size { used[i + 1].0 } else { vacant } }
-    if not leaf.is_well_formed(words) { return none }
-    directory.put(leaf)
-  }
-
-  directory
+  (used, free)
 }
 
 pub fn Directory.leaf_for(self, key: u64) -> Leaf {
+  claim every words: List<u64> {
+    if @describes(words) and key < vacant { is_leaf_for(words, result, key) }
+  }
+
   var above = @starts.iter().greater_than(key)
+  proof above.is_ascending_when_valid()
   found = above.next() else panic("the last leaf's high is above every key that a leaf can have")
+  prove every words: List<u64> {
+    if @describes(words) and key < vacant {
+      is_leaf_for(words, Leaf { start: found.value, high: found.key }, key)
+    }
+  } by {
+    first_above_is_home(self, words, key)
+  }
+
   Leaf { start: found.value, high: found.key }
 }
 
 pub fn Directory.previous(self, words: [u64], leaf: Leaf) -> Leaf? {
+  proved require @describes(words) and is_leaf(words, leaf)
+  claim (result is none) == (leaf.start == first_leaf)
+  claim if result is some(left) {
+    is_leaf(words, left) and left.high == low_at(words, leaf.start)
+  }
+
   if leaf.start == first_leaf { none } else { @leaf_for(low_of(words, leaf.start) - 1) }
 }
 
 pub fn Directory.next(self, leaf: Leaf) -> Leaf? {
+  claim (result is none) == (leaf.high == vacant)
+  claim every words: List<u64> {
+    if @describes(words) and is_leaf(words, leaf) and result is some(right) {
+      is_leaf(words, right) and leaf.high == low_at(words, right.start)
+    }
+  }
+
   if leaf.high == vacant { none } else { @leaf_for(leaf.high) }
 }
 
@@ -62,13 +121,46 @@ pub fn Directory.each_from(self, key: u64, visit: fn(Leaf) -> Bool) {
 }
 
 // Adds a leaf, in place of any that has the same `high`.
-pub fn Directory.put(edit self, leaf: Leaf) { _ = @starts.put(leaf.high, leaf.start) }
+pub fn Directory.put(edit self, leaf: Leaf) {
+  claim @free == old @free
+  claim every other: Leaf {
+    @has(other) == if other.high == leaf.high { other == leaf } else { (old self).has(other) }
+  }
+
+  _ = @starts.put(leaf.high, leaf.start)
+}
 
 // Returns the start of a leaf that was free.
-pub fn Directory.allocate(edit self) -> Size? { @free.pop() }
+pub fn Directory.allocate(edit self) -> Size? {
+  claim every leaf: Leaf { @has(leaf) == (old self).has(leaf) }
+  claim every start: Size {
+    @is_free(start) == ((old self).is_free(start) and result != start)
+  }
+
+  claim if result is some(start) { (old self).is_free(start) }
+  claim if result is none {
+    identical(self, old self) and every start: Size { not @is_free(start) }
+  }
+
+  @free.pop()
+}
 
 // Gives a leaf's keys to the leaf before it, and frees it.
 pub fn Directory.join(edit self, left: Leaf, right: Leaf) {
+  proved require not @is_free(right.start)
+  claim every start: Size {
+    @is_free(start) == ((old self).is_free(start) or start == right.start)
+  }
+
+  claim every other: Leaf {
+    @has(other)
+      == if other.high == right.high {
+        other.start == left.start
+      } else {
+        other.high != left.high and (old self).has(other)
+      }
+  }
+
   _ = @starts.remove(left.high)
   @put(Leaf { start: left.start, high: right.high })
   @free.push(right.start)

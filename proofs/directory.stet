@@ -1,0 +1,142 @@
+// Why the directory finds the leaves that the headers describe.
+
+part of directory
+
+// A leaf of a tree is the home of just the keys from its `low` to its `high`.
+pub proof fn leaf_has_its_range(words: [u64], leaf: Leaf) {
+  require is_tree(words) and is_leaf(words, leaf)
+  claim leaf.is_sound(words) and is_in_use(words, leaf.start)
+  claim every key: u64 {
+    if key < vacant {
+      (home_of(words, key) == leaf.start) == (low_at(words, leaf.start) <= key < leaf.high)
+    }
+  }
+
+  claim every key: u64 {
+    if low_at(words, leaf.start) <= key < leaf.high { high_of(words, key) == leaf.high }
+  }
+}
+
+pub proof fn key_has_a_leaf(words: [u64], key: u64) {
+  require is_tree(words) and key < vacant and words.size <= Size.max_items()
+  claim is_leaf_for(words, Leaf { start: home_of(words, key), high: high_of(words, key) }, key)
+}
+
+// Two leaves of a tree have no key in common.
+pub proof fn leaves_are_apart(words: [u64], a: Leaf, b: Leaf) {
+  require is_tree(words) and is_leaf(words, a) and is_leaf(words, b)
+  claim a == b or a.high <= low_at(words, b.start) or b.high <= low_at(words, a.start)
+}
+
+proof fn entries_are_leaves(directory: Directory) {
+  spec entries = directory.starts.entries()
+  claim every entry in entries { directory.has(Leaf { start: entry.value, high: entry.key }) }
+
+  directory.starts.is_ascending_when_valid()
+}
+
+// The leaf for a key is the directory's first one whose `high` is above it.
+proof fn first_above_is_home(directory: Directory, words: [u64], key: u64) {
+  require directory.describes(words) and key < vacant and words.size <= Size.max_items()
+
+  spec entries = directory.starts.entries()
+  spec home = Leaf { start: home_of(words, key), high: high_of(words, key) }
+  claim is_leaf_for(words, home, key)
+  claim any entry in entries { entry.key == home.high and entry.value == home.start }
+  claim every entry in entries {
+    if key < entry.key <= home.high { entry.key == home.high and entry.value == home.start }
+  } by {
+    key_has_a_leaf(words, key)
+    entries_are_leaves(directory)
+    leaf = Leaf { start: entry.value, high: entry.key }
+    leaf_has_its_range(words, leaf)
+    leaves_are_apart(words, home, leaf)
+  }
+
+  key_has_a_leaf(words, key)
+  prove directory.has(home)
+}
+
+// `used` has the `low` and the start of each leaf that's in use, once.
+spec fn lists_used(words: [u64], used: [(u64, Size)], from: Int) -> Bool {
+  (every each in used {
+    each.1 >= from and is_in_use(words, each.1) and each.0 == low_at(words, each.1)
+  })
+    and (every start: Size {
+      if start >= from and is_in_use(words, start) { used.has((low_at(words, start), start)) }
+    })
+    and every later in 0..used.size {
+      every earlier in 0..later { used[earlier].1 != used[later].1 }
+    }
+}
+
+spec fn lists_free(words: [u64], free: [Size], from: Int) -> Bool {
+  (every start: Size {
+    free.has(start) == (start >= from and is_start(words, start) and not is_in_use(words, start))
+  })
+    and every later in 0..free.size {
+      every earlier in 0..later { free[earlier] != free[later] }
+    }
+}
+
+spec fn is_sorted_by_low(used: [(u64, Size)]) -> Bool {
+  every later in 0..used.size {
+    every earlier in 0..later { used[earlier].0 <= used[later].0 }
+  }
+}
+
+spec fn listed_leaf(used: [(u64, Size)], i: Int) -> Leaf {
+  require 0 <= i < used.size
+
+  Leaf { start: used[i].1, high: if i + 1 < used.size { used[i + 1].0 } else { vacant } }
+}
+
+proof fn listed_leaf_is_a_leaf(words: [u64], used: [(u64, Size)], i: Int) {
+  require lists_used(words, used, 0) and is_sorted_by_low(used) and 0 <= i < used.size
+
+  spec leaf = listed_leaf(used, i)
+  claim if used[i].0 < leaf.high or is_tree(words) { is_leaf(words, leaf) }
+
+  next = next_before(words, used[i].0, words.size)
+  prove if next >= 0 { used.has((low_at(words, next), Size(next))) }
+}
+
+proof fn sound_leaves_are_a_tree(words: [u64], used: [(u64, Size)]) {
+  require lists_used(words, used, 0) and is_sorted_by_low(used)
+  require is_start(words, first_leaf) and low_at(words, first_leaf) == 0
+  require words.size <= Size.max_items()
+  require every i in 0..used.size { is_checked(words, used, i) }
+  claim is_tree(words)
+  claim every leaf: Leaf {
+    is_leaf(words, leaf) == any i in 0..used.size { leaf == listed_leaf(used, i) }
+  }
+
+  prove every i in 0..used.size { is_leaf(words, listed_leaf(used, i)) } by {
+    prove is_checked(words, used, i)
+    listed_leaf_is_a_leaf(words, used, i)
+  }
+
+  prove every later in 0..used.size {
+    every earlier in 0..later { used[earlier].0 < used[later].0 }
+  } by {
+    prove is_checked(words, used, earlier)
+  }
+
+  prove has_one_leaf_per_key(words)
+  prove every leaf: Leaf {
+    if is_leaf(words, leaf) {
+      leaf.is_sound(words) and any i in 0..used.size { leaf == listed_leaf(used, i) }
+    }
+  } by {
+    if used.find((low_at(words, leaf.start), leaf.start)) is some(at) {
+      prove is_checked(words, used, at) and is_leaf(words, listed_leaf(used, at))
+      prove leaf == listed_leaf(used, at)
+    }
+  }
+}
+
+spec fn is_checked(words: [u64], used: [(u64, Size)], i: Int) -> Bool {
+  require 0 <= i < used.size
+
+  listed_leaf(used, i).is_sound(words)
+}
