@@ -7,7 +7,8 @@
 
 import sorted { SortedMap }
 import ./device { words_per_line }
-import ./leaf { Leaf, low_at, low_of, vacant, words_per_leaf }
+import ./largest
+import ./leaf { Entry, Leaf, is_ascending, low_at, low_of, vacant, value_in, words_per_leaf }
 
 part spec/directory, proofs/directory
 
@@ -113,11 +114,56 @@ pub fn Directory.next(self, leaf: Leaf) -> Leaf? {
   if leaf.high == vacant { none } else { @leaf_for(leaf.high) }
 }
 
-// Visits the leaves in order, from the one for `key`, until `visit` returns false.
-pub fn Directory.each_from(self, key: u64, visit: fn(Leaf) -> Bool) {
-  for found in @starts.iter().greater_than(key) {
-    if not visit(Leaf { start: found.value, high: found.key }) { return }
+// Returns the leaves in order.
+pub fn Directory.leaves(self) -> List<Leaf> {
+  claim every leaf in result { @has(leaf) }
+
+  proof entries_are_leaves(self)
+  var leaves = List<Leaf>()
+  for found in @starts.iter() {
+    invariant every leaf in leaves { @has(leaf) }
+    invariant every entry in _rest.entries() { @has(Leaf { start: entry.value, high: entry.key }) }
+
+    leaves.push(Leaf { start: found.value, high: found.key })
   }
+
+  leaves
+}
+
+// Returns the leaves' entries from key `first` to key `last`, or the first `limit` of them.
+pub fn Directory.scan(self, words: [u64], first: u64, last: u64, limit: Size?) -> List<Entry> {
+  proved require @describes(words)
+  claim is_scan(words, first, last, limit, result, vacant)
+
+  // It reads no leaf but the one for `first`, and those that may add to the result.
+  claim before Leaf.scan(leaf, found: so_far) {
+    is_leaf_for(words, leaf, first)
+      or (first < low_at(words, leaf.start) <= last and so_far.size != limit)
+  }
+
+  var found = List<Entry>()
+  spec var reached = first
+  above = @starts.iter().greater_than(first)
+  proof above.is_ascending_when_valid()
+  for next in above {
+    invariant is_scan(words, first, last, limit, found, reached)
+    invariant @has_above(reached, _rest.entries())
+    invariant (reached == first and found.is_empty())
+      or (first < reached <= last and found.size != limit and is_boundary(words, reached))
+
+    leaf = Leaf { start: next.value, high: next.key }
+    proof first_above_is_home(self, words, reached)
+    prove is_leaf_for(words, leaf, reached)
+    proof leaf_has_its_range(words, leaf)
+    spec before = found
+    leaf.scan(words, first, last, limit, edit found)
+    proof scan_goes_on(words, leaf, first, last, limit, before, found, reached)
+    if leaf.high > last or found.size == limit { return found }
+    spec reached = leaf.high
+  }
+
+  proof if reached < vacant { first_above_is_home(self, words, reached) }
+  found
 }
 
 // Adds a leaf, in place of any that has the same `high`.

@@ -8,7 +8,14 @@ pub const key: u64 = 0xffff_ffff_ffff_ffff
 const presence_address = 0
 const value_address = 1
 
+pub spec fn value_in(words: [u64]) -> u64? {
+  if words.get(0) == 0 { none } else { words.get(1) }
+}
+
 pub fn get(words: [u64]) -> u64? {
+  proved require words.size > value_address
+  claim result == value_in(words)
+
   if words[presence_address] == 0 { none } else { words[value_address] }
 }
 

@@ -4,7 +4,7 @@
 pub module
 
 import ./device { line_of }
-import ./directory { Directory, first_leaf }
+import ./directory { Directory, first_leaf, is_scan, is_tree, leaf_has_its_range, lookup }
 import ./largest
 import ./leaf { Leaf, slots, vacant, words_per_leaf }
 import ./writer { Writer }
@@ -44,6 +44,12 @@ OpenError is Shown {
 }
 
 pub type Tree { writer: Writer, directory: Directory }
+  claim @directory.fits(@writer.device.words)
+  claim if @writer.device.has_power() {
+    @directory.describes(@writer.device.words)
+      and @writer.is_idle()
+      and not @writer.device.has_unsaved_stores()
+  }
 
 // Returns a size of device, in cache lines, that's never Full while it has at most this many keys,
 // whatever is inserted and removed. Keys that are only ever inserted need a good deal less.
@@ -55,6 +61,8 @@ pub fn lines_for(keys: Size) -> Size {
 // Opens the tree that's on a device, without writing to it. A new device has an empty tree.
 pub fn Tree.open(take memory: Device) -> Tree fails OpenError | PowerCut {
   claim if succeeds { identical(result.device(), old memory) }
+  claim succeeds
+    == (memory.has_power() and not memory.has_unsaved_stores() and is_tree(memory.words))
 
   memory.check_power()
   if memory.words.size < first_leaf + words_per_leaf { fail OpenError.too_small }
@@ -88,23 +96,21 @@ pub fn Tree.start_trace(edit self) { @writer.start_trace() }
 // Returns each leaf's slots as they are on the device, with any duplicate that a cut has left. This
 // is for seeing how the tree works. To read its entries, use `scan`.
 pub fn Tree.raw_leaves(self) -> List<List<Entry>> {
-  var leaves = List<List<Entry>>()
-  @directory.each_from(0, current => {
-    leaves.push(current.raw_slots(@words()))
-    true
-  })
-
-  leaves
+  @directory.leaves().map(current => current.raw_slots(@words()))
 }
 
 fn Tree.words(self) -> [u64] { @writer.device.words }
 
 // Returns a key's value. Like a scan, this never stores, flushes or fences.
 pub fn Tree.get(self, key: u64) -> u64? fails PowerCut {
+  claim fails == not @device().has_power()
+  claim if succeeds { result == lookup(@device().words, key) }
+
   @writer.device.check_power()
   if key == largest.key { return largest.get(@words()) }
 
   home = @directory.leaf_for(key)
+  proof leaf_has_its_range(@words(), home)
   home.value(@words(), try home.find(@words(), key))
 }
 
@@ -112,13 +118,16 @@ pub fn Tree.get(self, key: u64) -> u64? fails PowerCut {
 // than `limit`, it returns the first ones.
 pub fn Tree.scan(self, first: u64 = 0, last: u64 = largest.key, limit: Size? = none) -> List<Entry>
     fails PowerCut {
-  @writer.device.check_power()
-  var found = List<Entry>()
-  @directory.each_from(first, current => {
-    current.scan(@words(), first, last, limit, edit found)
-    current.high <= last and found.size != limit
-  })
+  claim fails == not @device().has_power()
 
+  // No key is repeated, each has the value that `get` gives it, and none is left out but by
+  // `limit`.
+  claim if succeeds {
+    is_scan(@device().words, first, last, limit, result, largest.key + 1)
+  }
+
+  @writer.device.check_power()
+  var found = @directory.scan(@words(), first, last, limit)
   if last == largest.key and found.size != limit and largest.get(@words()) is some(value) {
     found.push(Entry { key: largest.key, value })
   }

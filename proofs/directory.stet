@@ -13,7 +13,9 @@ pub proof fn leaf_has_its_range(words: [u64], leaf: Leaf) {
   }
 
   claim every key: u64 {
-    if low_at(words, leaf.start) <= key < leaf.high { high_of(words, key) == leaf.high }
+    if low_at(words, leaf.start) <= key < leaf.high {
+      high_of(words, key) == leaf.high and lookup(words, key) == value_in(words, leaf.start, key)
+    }
   }
 }
 
@@ -55,6 +57,40 @@ proof fn first_above_is_home(directory: Directory, words: [u64], key: u64) {
 
   key_has_a_leaf(words, key)
   prove directory.has(home)
+}
+
+// These are the directory's entries whose `high` is above a key, in order.
+spec fn Directory.has_above(self, key: u64, entries: [sorted.Entry<u64, Size>]) -> Bool {
+  (every later in 0..entries.size {
+    every earlier in 0..later { entries[earlier].key < entries[later].key }
+  })
+    and (every entry in entries { entry.key > key and @starts.entries().has(entry) })
+    and every entry in @starts.entries() { entry.key <= key or entries.has(entry) }
+}
+
+spec fn is_boundary(words: [u64], key: u64) -> Bool {
+  key == vacant or low_at(words, home_of(words, key)) == key
+}
+
+proof fn scan_goes_on(
+  words: [u64],
+  leaf: Leaf,
+  first: u64,
+  last: u64,
+  limit: Size?,
+  before: [Entry],
+  found: [Entry],
+  reached: u64,
+) {
+  require is_tree(words) and is_leaf_for(words, leaf, reached)
+  require reached == first or reached == low_at(words, leaf.start)
+  require is_scan(words, first, last, limit, before, reached)
+  require before.is_empty() or before.size != limit
+  require leaf.has_scanned(words, first, last, limit, before, found, leaf.high)
+  claim is_scan(words, first, last, limit, found, leaf.high)
+  claim is_boundary(words, leaf.high)
+
+  leaf_has_its_range(words, leaf)
 }
 
 // `used` has the `low` and the start of each leaf that's in use, once.

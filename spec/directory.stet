@@ -1,4 +1,4 @@
-// What the leaves' headers mean, with no directory to help. None of this is ever run.
+// What a device's words mean as a whole, with no directory to help. None of this is ever run.
 
 part of directory
 
@@ -84,6 +84,39 @@ pub spec fn has_one_leaf_per_key(words: [u64]) -> Bool {
       }
     }
   }
+}
+
+// The value that the words give a key.
+pub spec fn lookup(words: [u64], key: u64) -> u64? {
+  opaque
+  if key == largest.key {
+    largest.value_in(words)
+  } else {
+    value_in(words, home_of(words, key), key)
+  }
+}
+
+// `found` has the entries from `first` to `last` whose keys are less than `end`, each once and in
+// order. It leaves one out only if it has reached its limit with lesser keys.
+pub spec fn is_scan(
+  words: [u64],
+  first: u64,
+  last: u64,
+  limit: Size?,
+  found: [Entry],
+  end: Int,
+) -> Bool {
+  is_ascending(found)
+    and found.size <= (limit else found.size)
+    and (every entry in found {
+      first <= entry.key <= last and entry.key < end and lookup(words, entry.key) == entry.value
+    })
+    and every key: u64 {
+      if first <= key <= last and key < end and lookup(words, key) is some(value) {
+        found.has(Entry { key, value })
+          or (found.size == limit and every entry in found { entry.key < key })
+      }
+    }
 }
 
 pub spec fn Directory.has(self, leaf: Leaf) -> Bool {
