@@ -4,10 +4,18 @@
 pub module
 
 import ./device { line_of }
-import ./directory { Directory, first_leaf, is_scan, is_tree, leaf_has_its_range, lookup }
+import ./directory {
+  Directory, first_leaf, has_one_leaf_per_key, high_of, home_of, is_in_use, is_leaf, is_leaf_for,
+  is_scan, is_start, is_tree, leaf_has_its_range, lookup,
+}
 import ./largest
-import ./leaf { Leaf, slots, vacant, words_per_leaf }
+import ./leaf {
+  Leaf, gap_is_the_first, is_same_outside, key_at, low_at, slots, vacant, value_at, value_in,
+  words_per_leaf,
+}
 import ./writer { Writer }
+
+part spec/logless, proofs/logless
 
 pub type Cost = device.Cost
 pub type Device = device.Device

@@ -103,7 +103,7 @@ pub fn Writer.store_hidden(edit self, address: Size, word: u64) {
 pub fn Writer.finish(edit self) {
   proved require @device.has_power()
   claim succeeds and @is_idle() and not @device.has_unsaved_stores()
-  claim @follows(old self) and @device.has_power() and @device.words == old @device.words
+  claim @only_saved_since(old self)
 
   @flush()
   @fence()
@@ -139,7 +139,7 @@ fn Writer.fence(edit self) {
 }
 
 // No word has changed, and a cut can leave nothing that it couldn't before.
-spec fn Writer.only_saved_since(self, earlier: Writer) -> Bool {
+pub spec fn Writer.only_saved_since(self, earlier: Writer) -> Bool {
   @follows(earlier)
     and @device.has_power()
     and @device.words == earlier.device.words

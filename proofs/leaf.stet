@@ -77,7 +77,7 @@ spec fn Leaf.has_moved_gap_right(self, before: [u64], after: [u64], from: Int, t
 
 // What a reader makes of each kind of store.
 
-proof fn gap_is_the_first(leaf: Leaf, words: [u64], gap: Int) {
+pub proof fn gap_is_the_first(leaf: Leaf, words: [u64], gap: Int) {
   require leaf.has_gap_at(words, gap)
   claim leaf.gap(words) == gap
 }

@@ -1,0 +1,195 @@
+// Why a change to one leaf, or to the largest key, is a change to just one key of the tree.
+
+part of logless
+
+spec fn has_same_headers(before: [u64], after: [u64]) -> Bool {
+  after.size == before.size and every start in 0..before.size {
+    if is_start(before, start) { low_at(after, start) == low_at(before, start) }
+  }
+}
+
+spec fn has_same_slots(before: [u64], after: [u64], start: Int) -> Bool {
+  opaque
+  every slot in 0..slots {
+    key_at(after, start, slot) == key_at(before, start, slot)
+      and value_at(after, start, slot) == value_at(before, start, slot)
+  }
+}
+
+// A directory that describes one describes the other.
+spec fn has_same_leaves(before: [u64], after: [u64]) -> Bool {
+  has_same_headers(before, after)
+    and is_tree(after)
+    and every leaf: Leaf { is_leaf(after, leaf) == is_leaf(before, leaf) }
+}
+
+proof fn same_words_are_same_slots(before: [u64], after: [u64], start: Int) {
+  require after.size == before.size and is_start(before, start)
+  require every address in start + 1..start + words_per_leaf { after[address] == before[address] }
+  claim has_same_slots(before, after, start)
+}
+
+proof fn same_slots_read_the_same(before: [u64], after: [u64], start: Int) {
+  require after.size == before.size and has_same_slots(before, after, start)
+  claim every key: u64 { value_in(after, start, key) == value_in(before, start, key) }
+  claim every leaf: Leaf {
+    if leaf.start == start
+        and low_at(after, start) == low_at(before, start)
+        and leaf.is_sound(before) {
+      leaf.is_sound(after) and leaf.gap(after) == leaf.gap(before)
+    }
+  } by {
+    gap_is_the_first(leaf, after, leaf.gap(before))
+  }
+}
+
+proof fn same_headers_find_the_same(before: [u64], after: [u64]) {
+  require has_same_headers(before, after) and has_one_leaf_per_key(before)
+  claim has_one_leaf_per_key(after)
+  claim every key: u64 { home_of(after, key) == home_of(before, key) }
+  claim every leaf: Leaf { is_leaf(after, leaf) == is_leaf(before, leaf) }
+
+  prove every key: u64 { high_of(after, key) == high_of(before, key) }
+}
+
+// No header differs, and no slot does but those of the leaf at `start`, which is sound or unused.
+proof fn other_leaves_read_the_same(before: [u64], after: [u64], start: Int) {
+  require is_tree(before) and has_same_headers(before, after)
+  require every other in 0..before.size {
+    if is_start(before, other) and other != start { has_same_slots(before, after, other) }
+  }
+
+  require every leaf: Leaf {
+    if leaf.start == start and is_leaf(before, leaf) { leaf.is_sound(after) }
+  }
+
+  claim has_same_leaves(before, after)
+  claim every key: u64 {
+    if key != largest.key and home_of(before, key) != start {
+      lookup(after, key) == lookup(before, key)
+    }
+  } by {
+    same_headers_find_the_same(before, after)
+    same_slots_read_the_same(before, after, home_of(before, key))
+  }
+
+  same_headers_find_the_same(before, after)
+  prove every leaf: Leaf {
+    if is_leaf(before, leaf) and leaf.start != start { leaf.is_sound(after) }
+  } by {
+    leaf_has_its_range(before, leaf)
+    same_slots_read_the_same(before, after, leaf.start)
+  }
+}
+
+proof fn only_one_leaf_differs(before: [u64], after: [u64], start: Int) {
+  require is_start(before, start) and is_same_outside(before, after, start)
+  claim has_same_headers(before, after)
+    and lookup(after, largest.key) == lookup(before, largest.key)
+  claim every other in 0..before.size {
+    if is_start(before, other) and other != start { has_same_slots(before, after, other) }
+  } by {
+    same_words_are_same_slots(before, after, other)
+  }
+}
+
+proof fn leaf_differs_as_tree_does(before: [u64], after: [u64], leaf: Leaf, key: u64, value: u64?) {
+  require is_tree(before)
+    and is_leaf(before, leaf)
+    and leaf.differs_at_most(before, after, key, value)
+  claim has_same_leaves(before, after) and differs_at_most(before, after, key, value)
+
+  leaf_has_its_range(before, leaf)
+  only_one_leaf_differs(before, after, leaf.start)
+  prove every other: Leaf {
+    if other.start == leaf.start and is_leaf(before, other) { other == leaf }
+  }
+
+  other_leaves_read_the_same(before, after, leaf.start)
+  leaf_has_its_range(after, leaf)
+}
+
+proof fn differences_add_up(a: [u64], b: [u64], c: [u64], key: u64, value: u64?) {
+  require differs_at_most(a, b, key, value) and differs_at_most(b, c, key, value)
+  claim differs_at_most(a, c, key, value)
+}
+
+proof fn nothing_has_happened(memory: Device, key: u64, value: u64?) {
+  require is_tree(memory.words) and not memory.has_unsaved_stores()
+  claim is_all_or_nothing(memory.words, memory, key, value)
+
+  memory.keeps_everything()
+}
+
+proof fn words_are_one_outcome(before: [u64], memory: Device, key: u64, value: u64?) {
+  require is_all_or_nothing(before, memory, key, value)
+  claim differs_at_most(before, memory.words, key, value)
+
+  memory.keeps_saved_lines()
+}
+
+// This is cited before the change, so that it also covers a change that's cut.
+proof fn leaf_change_is_safe(before: [u64], writer: Writer, leaf: Leaf, key: u64, value: u64?) {
+  spec words = writer.device.words
+
+  require is_all_or_nothing(before, writer.device, key, value) and is_leaf_for(words, leaf, key)
+
+  claim every now: Writer {
+    if leaf.only_set(writer, now, key, value) {
+      now.follows(writer)
+        and is_all_or_nothing(before, now.device, key, value)
+        and has_same_leaves(words, now.device.words)
+        and lookup(now.device.words, key) == value_in(now.device.words, leaf.start, key)
+    }
+  } by {
+    words_are_one_outcome(before, writer.device, key, value)
+    prove is_tree(words)
+    leaf_differs_as_tree_does(words, now.device.words, leaf, key, value)
+    leaf_has_its_range(now.device.words, leaf)
+    prove every image: List<u64> {
+      if now.device.could_leave(image) and not writer.device.could_leave(image) {
+        differs_at_most(before, image, key, value)
+      }
+    } by {
+      leaf_differs_as_tree_does(words, image, leaf, key, value)
+      differences_add_up(before, words, image, key, value)
+    }
+  }
+}
+
+proof fn largest_differs_as_tree_does(before: [u64], after: [u64], value: u64?) {
+  require is_tree(before) and largest.differs_at_most(before, after, value)
+  claim has_same_leaves(before, after) and differs_at_most(before, after, largest.key, value)
+
+  prove has_same_headers(before, after)
+  prove every start in 0..before.size {
+    if is_start(before, start) { has_same_slots(before, after, start) }
+  } by {
+    same_words_are_same_slots(before, after, start)
+  }
+
+  other_leaves_read_the_same(before, after, 0)
+}
+
+proof fn largest_change_is_safe(writer: Writer, value: u64?) {
+  spec words = writer.device.words
+
+  require is_all_or_nothing(words, writer.device, largest.key, value) and is_tree(words)
+
+  claim every now: Writer {
+    if largest.only_set(writer, now, value) {
+      now.follows(writer)
+        and is_all_or_nothing(words, now.device, largest.key, value)
+        and has_same_leaves(words, now.device.words)
+    }
+  } by {
+    largest_differs_as_tree_does(words, now.device.words, value)
+    prove every image: List<u64> {
+      if now.device.could_leave(image) and not writer.device.could_leave(image) {
+        differs_at_most(words, image, largest.key, value)
+      }
+    } by {
+      largest_differs_as_tree_does(words, image, value)
+    }
+  }
+}
