@@ -403,9 +403,28 @@ fn Leaf.hide(self, edit writer: Writer, slot: Int) {
 // out of every reader's sight until the next `set_low`, so their order doesn't matter. The header's
 // line comes last, so that in a split it's flushed just once.
 pub fn Leaf.stage(self, edit writer: Writer, first: Int, entries: [Entry]) {
+  spec words = old writer.device.words
   require first + entries.size <= slots
+  proved require first >= 0 and @fits(words)
+  proved require writer.device.has_power() and not writer.device.has_unsaved_stores()
+  claim fails == not writer.device.has_power()
+  claim writer.follows(old writer) and writer.leaves_old_or_new(words)
+  claim is_staging(words, writer.device.words, @start, first, entries)
+  claim if succeeds {
+    every slot in first..slots { @is_staged(writer.device.words, slot, first, entries) }
+  }
 
+  proof writer.device.keeps_everything()
   for slot in reverse first..slots {
+    invariant writer.device.has_power() and writer.follows(old writer)
+    invariant writer.leaves_old_or_new(words)
+    invariant every address in 0..@start + 2 + 2 * slot {
+      writer.device.words[address] == words[address]
+    }
+
+    invariant is_staging(words, writer.device.words, @start, first, entries)
+    invariant every done in slot..slots { @is_staged(writer.device.words, done, first, entries) }
+
     if entries.get(slot - first) is some(entry) {
       writer.store_hidden(@value_address(slot), entry.value)
       writer.store_hidden(@key_address(slot), ~entry.key)
@@ -415,4 +434,11 @@ pub fn Leaf.stage(self, edit writer: Writer, first: Int, entries: [Entry]) {
   }
 }
 
-pub fn Leaf.set_low(self, edit writer: Writer, low: u64) { writer.store(@start, low) }
+pub fn Leaf.set_low(self, edit writer: Writer, low: u64) {
+  proved require writer.device.has_power() and @fits(writer.device.words)
+  claim fails == not writer.device.has_power()
+  claim writer.has_stored_in_order(old writer) and writer.follows(old writer)
+  claim writer.device.words == with_low(old writer.device.words, @start, low)
+
+  writer.store(@start, low)
+}

@@ -6,25 +6,22 @@ pub module
 import ./device { line_of }
 import ./directory {
   Directory, first_leaf, has_one_leaf_per_key, high_of, home_of, is_in_use, is_leaf, is_leaf_for,
-  is_scan, is_start, is_tree, leaf_has_its_range, lookup,
+  is_scan, is_start, is_tree, leaf_has_its_range, leaves_are_apart, lookup,
 }
 import ./largest
 import ./leaf {
-  Leaf, gap_is_the_first, is_same_outside, key_at, low_at, slots, vacant, value_at, value_in,
-  words_per_leaf,
+  Leaf, gap_is_the_first, is_ascending, is_staging, with_low, is_same_outside, key_at, low_at,
+  slots, vacant, value_at, value_in, words_per_leaf,
 }
-import ./writer { Writer }
+import ./writer { Writer, is_mix }
 
-part spec/logless, proofs/logless
+part split, spec/logless, proofs/logless, proofs/split
 
 pub type Cost = device.Cost
 pub type Device = device.Device
 pub type Entry = leaf.Entry
 pub type Event = device.Event
 pub type PowerCut = device.PowerCut
-
-// A split moves this many entries, which with the header fill exactly two cache lines.
-const moved_by_split = 7
 
 // Two neighboring leaves are merged before they have fewer entries than this between them.
 const fewest_in_pair = 8
@@ -145,54 +142,60 @@ pub fn Tree.scan(self, first: u64 = 0, last: u64 = largest.key, limit: Size? = n
 
 // Adds a key or replaces its value. Once this has returned, the change survives any cut.
 pub fn Tree.insert(edit self, key: u64, value: u64) -> Receipt fails Full | PowerCut {
-  claim if succeeds {
-    result.cost == @device().cost.since((old self).device().cost)
+  spec earlier_device = (old self).device()
+
+  // Whatever a cut leaves, during this call or after it, only this key has changed, and to this
+  // value.
+  claim if earlier_device.has_power() {
+    is_all_or_nothing(earlier_device.words, @device(), key, value)
   }
 
-  claim if fails Full(_) { identical(@device(), (old self).device()) }
-  tested claim if succeeds { @get(key) == value and not @device().has_unsaved_stores() }
+  claim if succeeds {
+    lookup(@device().words, key) == value and not @device().has_unsaved_stores()
+  }
+
+  claim if succeeds { result.previous == lookup(earlier_device.words, key) }
+  claim if succeeds { result.cost == @device().cost.since(earlier_device.cost) }
+
+  claim (fails PowerCut(_)) == not @device().has_power()
+  claim if earlier_device.has_steady_power() { @device().has_steady_power() }
+  claim if not earlier_device.has_power() { identical(self, old self) }
+
+  // A refusal changes nothing, on the device or above it. It's only for a new key, with no leaf
+  // free.
+  claim if fails Full(_) { identical(self, old self) }
+  claim if fails Full(_) {
+    lookup(@device().words, key) is none and has_no_free_leaf(@device().words)
+  }
 
   @writer.device.check_power()
+  proof nothing_has_happened(@writer.device, key, value)
   earlier = @writer.device.cost
+  spec words = @words()
   var previous: u64? = none, did_split = false
   if key == largest.key {
     previous = largest.get(@words())
+    proof largest_change_is_safe(@writer, value)
     largest.put(edit @writer, value)
   } else {
     home = @directory.leaf_for(key)
+    proof leaf_has_its_range(words, home)
+    proof leaf_change_is_safe(words, @writer, home, key, value)
     if home.find(@words(), key) is some(slot) {
       previous = home.value(@words(), slot)
       home.replace(edit @writer, slot, value)
     } else if home.first_gap(@words()) is not none {
       home.insert(edit @writer, Entry { key, value })
     } else {
-      @split(home, Entry { key, value })
+      split(edit @writer, edit @directory, home, Entry { key, value })
       did_split = true
     }
   }
 
+  prove @directory.describes(@writer.device.words) and lookup(@writer.device.words, key) == value
+  prove is_all_or_nothing(words, @writer.device, key, value) and previous == lookup(words, key)
   @writer.finish()
   Receipt { previous, cost: @writer.device.cost.since(earlier), did_split }
-}
-
-// Copies a full leaf's last entries to a free leaf, and commits with one store to that leaf's
-// header. That lowers the old leaf's `high`, which vacates the copied slots without a store.
-fn Tree.split(edit self, full: Leaf, entry: Entry) {
-  right = Leaf { start: @directory.allocate() else fail Full {}, high: full.high }
-  var entries = full.entries(@words())
-  place = entries.partition_point(other => other.key < entry.key)
-  entries.insert(place, entry)
-
-  // When keys arrive in order, the old leaf will get no more, so it's left full.
-  is_append = place == slots and full.high == vacant
-  moved = entries.last_items(if is_append { 1 } else { moved_by_split })
-  left = Leaf { start: full.start, high: moved[0].key }
-  right.stage(edit @writer, 0, moved)
-  right.set_low(edit @writer, left.high)
-  @directory.put(left)
-  @directory.put(right)
-
-  if entry.key < left.high { left.insert(edit @writer, entry) }
 }
 
 // Removes a key, if it's there. Once this has returned, the change survives any cut.

@@ -193,3 +193,96 @@ proof fn largest_change_is_safe(writer: Writer, value: u64?) {
     }
   }
 }
+
+// A split and a merge each stage some entries, and then commit with one store to a header.
+
+// These are the entries from key `from` up to the leaf's `high`, once `key` has been given `value`.
+spec fn lists_range(
+  words: [u64],
+  leaf: Leaf,
+  from: u64,
+  key: u64,
+  value: u64?,
+  entries: [Entry],
+) -> Bool {
+  is_ascending(entries)
+    and (every entry in entries {
+      from <= entry.key < leaf.high
+        and entry.value
+          == if entry.key == key { value } else { value_in(words, leaf.start, entry.key) }
+    })
+    and every other: u64 {
+      if from <= other < leaf.high
+          and (if other == key { value } else { value_in(words, leaf.start, other) })
+            is some(found) {
+        entries.has(Entry { key: other, value: found })
+      }
+    }
+}
+
+proof fn staged_entries_are_read(
+  before: [u64],
+  source: Leaf,
+  after: [u64],
+  target: Leaf,
+  first: Int,
+  from: u64,
+  key: u64,
+  value: u64?,
+  entries: [Entry],
+) {
+  require lists_range(before, source, from, key, value, entries) and target.high == source.high
+  require 0 <= first <= slots - entries.size
+  require every slot in 0..first { key_at(after, target.start, slot) < from }
+  require every slot in first..slots { target.is_staged(after, slot, first, entries) }
+  claim every other: u64 {
+    if from <= other < target.high {
+      value_in(after, target.start, other)
+        == if other == key { value } else { value_in(before, source.start, other) }
+    }
+  } by {
+    prove every i in 0..entries.size {
+      key_at(after, target.start, first + i) == entries[i].key
+    } by {
+      prove target.is_staged(after, first + i, first, entries)
+    }
+  }
+}
+
+proof fn a_mix_is_staging(before: [u64], after: [u64], start: Int, first: Int, entries: [Entry]) {
+  require is_staging(before, after, start, first, entries)
+  claim every image: List<u64> {
+    if is_mix(image, before, after) { is_staging(before, image, start, first, entries) }
+  }
+}
+
+proof fn only_the_header_differs(words: [u64], start: Int, low: u64) {
+  require is_start(words, start)
+
+  spec after = with_low(words, start, low)
+  claim low_at(after, start) == low and lookup(after, largest.key) == lookup(words, largest.key)
+  claim every other in 0..words.size {
+    if is_start(words, other) and other != start { low_at(after, other) == low_at(words, other) }
+  }
+
+  claim every other in 0..words.size {
+    if is_start(words, other) { has_same_slots(words, after, other) }
+  } by {
+    same_words_are_same_slots(words, after, other)
+  }
+}
+
+proof fn commit_is_safe(before: [u64], writer: Writer, after: [u64], key: u64, value: u64?) {
+  require is_all_or_nothing(before, writer.device, key, value)
+  require differs_at_most(before, after, key, value)
+  claim every now: Writer {
+    if now.has_stored_in_order(writer) and now.device.words == after {
+      is_all_or_nothing(before, now.device, key, value)
+    }
+  }
+}
+
+// Both are trees, with the same leaves and the same entries.
+spec fn reads_the_same(before: [u64], after: [u64]) -> Bool {
+  has_same_leaves(before, after) and every key: u64 { lookup(after, key) == lookup(before, key) }
+}

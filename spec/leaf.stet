@@ -190,3 +190,42 @@ pub spec fn Leaf.only_shifted(self, earlier: Writer, now: Writer) -> Bool {
 pub spec fn Leaf.has_no_duplicate(self, words: [u64]) -> Bool {
   @is_sound(words) and (@gap(words) == slots or key_at(words, @start, @gap(words)) >= @high)
 }
+
+// Only slots from `first` on differ, and each has its old key, its entry's key or none.
+pub spec fn is_staging(
+  before: [u64],
+  after: [u64],
+  start: Int,
+  first: Int,
+  entries: [Entry],
+) -> Bool {
+  is_same_outside(before, after, start) and every slot in 0..slots {
+    if slot < first {
+      key_at(after, start, slot) == key_at(before, start, slot)
+        and value_at(after, start, slot) == value_at(before, start, slot)
+    } else {
+      key_at(after, start, slot) == key_at(before, start, slot)
+        or key_at(after, start, slot) == vacant
+        or (slot - first < entries.size and key_at(after, start, slot) == entries[slot - first].key)
+    }
+  }
+}
+
+// The slot is as `stage` leaves it.
+pub spec fn Leaf.is_staged(self, words: [u64], slot: Int, first: Int, entries: [Entry]) -> Bool {
+  if entries.get(slot - first) is some(entry) {
+    key_at(words, @start, slot) == entry.key and value_at(words, @start, slot) == entry.value
+  } else {
+    key_at(words, @start, slot) >= @high
+  }
+}
+
+// The words after a store to a leaf's header.
+pub spec fn with_low(words: [u64], start: Int, low: u64) -> [u64] {
+  opaque
+
+  require 0 <= start < words.size
+  claim result.size == words.size
+
+  words.with_item_at(start, low)
+}

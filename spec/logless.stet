@@ -19,3 +19,9 @@ pub spec fn is_all_or_nothing(before: [u64], memory: Device, key: u64, value: u6
     if memory.could_leave(image) { differs_at_most(before, image, key, value) }
   }
 }
+
+pub spec fn has_no_free_leaf(words: [u64]) -> Bool {
+  every start: Size {
+    if is_start(words, start) { is_in_use(words, start) }
+  }
+}

@@ -1,0 +1,181 @@
+// Why a split changes nothing until it commits, and then adds at most its new key.
+
+part of logless
+
+proof fn new_entry_is_listed(words: [u64], full: Leaf, entries: [Entry], place: Int, entry: Entry) {
+  require full.has_entries(words, entries) and value_in(words, full.start, entry.key) is none
+  require low_at(words, full.start) <= entry.key < full.high and 0 <= place <= entries.size
+  require place == 0 or entries[place - 1].key < entry.key
+  require place == entries.size or entries[place].key >= entry.key
+  claim lists_range(
+    words,
+    full,
+    low_at(words, full.start),
+    entry.key,
+    entry.value,
+    entries[..place] + [entry] + entries[place..],
+  )
+}
+
+proof fn last_entries_are_a_range(words: [u64], full: Leaf, entry: Entry, all: [Entry], kept: Int) {
+  require lists_range(words, full, low_at(words, full.start), entry.key, entry.value, all)
+  require 0 < kept < all.size
+  claim lists_range(words, full, all[kept].key, entry.key, entry.value, all[kept..])
+  claim low_at(words, full.start) < all[kept].key
+
+  prove all[0].key < all[kept].key
+}
+
+proof fn free_leaf_is_unseen(before: [u64], after: [u64], start: Int) {
+  require is_tree(before) and is_start(before, start) and not is_in_use(before, start)
+  require is_same_outside(before, after, start)
+  claim reads_the_same(before, after)
+
+  only_one_leaf_differs(before, after, start)
+  other_leaves_read_the_same(before, after, start)
+}
+
+proof fn staging_in_free_leaf_is_safe(
+  words: [u64],
+  start: Int,
+  moved: [Entry],
+  key: u64,
+  value: u64?,
+) {
+  require is_tree(words) and is_start(words, start) and not is_in_use(words, start)
+  claim every now: Writer {
+    if now.leaves_old_or_new(words) and is_staging(words, now.device.words, start, 0, moved) {
+      is_all_or_nothing(words, now.device, key, value)
+    }
+  } by {
+    a_mix_is_staging(words, now.device.words, start, 0, moved)
+    prove every image: List<u64> {
+      if now.device.could_leave(image) { differs_at_most(words, image, key, value) }
+    } by {
+      free_leaf_is_unseen(words, image, start)
+    }
+  }
+}
+
+// A free leaf has been given a `low` inside `full`'s range, and no other header differs.
+spec fn is_split(whole: [u64], parted: [u64], full: Leaf, left: Leaf, right: Leaf) -> Bool {
+  parted.size == whole.size
+    and left.start == full.start
+    and right.high == full.high
+    and is_start(whole, right.start)
+    and not is_in_use(whole, right.start)
+    and low_at(whole, full.start) < left.high < full.high
+    and low_at(parted, right.start) == left.high
+    and every start in 0..whole.size {
+      if is_start(whole, start) and start != right.start {
+        low_at(parted, start) == low_at(whole, start)
+      }
+    }
+}
+
+// What a split does to the leaves, and to each key's home. A merge undoes the same.
+proof fn split_parts_one_leaf(whole: [u64], parted: [u64], full: Leaf, left: Leaf, right: Leaf) {
+  require is_split(whole, parted, full, left, right)
+  require has_one_leaf_per_key(whole) and is_leaf(whole, full)
+  claim has_one_leaf_per_key(parted)
+  claim every leaf: Leaf {
+    is_leaf(parted, leaf)
+      == (leaf == left or leaf == right or (leaf != full and is_leaf(whole, leaf)))
+  }
+
+  claim every key: u64 {
+    if key < vacant {
+      home_of(parted, key)
+        == if left.high <= key < right.high { right.start } else { home_of(whole, key) }
+    }
+  }
+
+  prove every key: u64 {
+    high_of(parted, key)
+      == if low_at(whole, full.start) <= key < left.high { left.high } else { high_of(whole, key) }
+  }
+
+  prove high_of(whole, left.high) == full.high
+}
+
+proof fn lower_high_is_sound(words: [u64], full: Leaf, left: Leaf) {
+  require full.has_gap_at(words, slots) and left.start == full.start
+  require low_at(words, full.start) < left.high < full.high
+  claim left.is_sound(words)
+}
+
+proof fn split_is_committed(
+  words: [u64],
+  staged: [u64],
+  full: Leaf,
+  left: Leaf,
+  right: Leaf,
+  entry: Entry,
+  moved: [Entry],
+) {
+  require is_tree(words) and is_leaf_for(words, full, entry.key) and full.gap(words) == slots
+  require is_start(words, right.start) and not is_in_use(words, right.start)
+  require left.start == full.start and right.high == full.high
+  require 1 <= moved.size <= slots and low_at(words, full.start) < left.high == moved[0].key
+  require lists_range(words, full, left.high, entry.key, entry.value, moved)
+  require is_same_outside(words, staged, right.start)
+  require every slot in 0..slots { right.is_staged(staged, slot, 0, moved) }
+
+  spec after = with_low(staged, right.start, left.high)
+  claim differs_at_most(words, after, entry.key, entry.value) and is_tree(after)
+  claim is_split(words, after, full, left, right)
+  claim every leaf: Leaf {
+    is_leaf(after, leaf)
+      == (leaf == left or leaf == right or (leaf != full and is_leaf(words, leaf)))
+  }
+
+  claim every leaf: Leaf {
+    if is_leaf(words, leaf) and leaf != full { leaf.high != left.high and leaf.high != right.high }
+  } by {
+    leaves_are_apart(words, leaf, full)
+    leaf_has_its_range(words, leaf)
+    leaf_has_its_range(words, full)
+  }
+
+  claim if entry.key < left.high {
+    left.gap(after) < slots
+      and value_in(after, left.start, entry.key) == value_in(words, left.start, entry.key)
+  } else {
+    lookup(after, entry.key) == entry.value
+  }
+
+  leaf_has_its_range(words, full)
+  only_one_leaf_differs(words, staged, right.start)
+  only_the_header_differs(staged, right.start, left.high)
+  prove is_split(words, after, full, left, right)
+  split_parts_one_leaf(words, after, full, left, right)
+  prove every start in 0..words.size {
+    if is_start(words, start) and start != right.start { has_same_slots(words, after, start) }
+  }
+
+  prove every slot in 0..slots { right.is_staged(after, slot, 0, moved) }
+  prove right.has_gap_at(after, moved.size)
+  gap_is_the_first(right, after, moved.size)
+  lower_high_is_sound(words, full, left)
+  same_slots_read_the_same(words, after, full.start)
+  prove every leaf: Leaf {
+    if is_leaf(words, leaf) { leaf.is_sound(after) }
+  } by {
+    leaf_has_its_range(words, leaf)
+    same_slots_read_the_same(words, after, leaf.start)
+  }
+
+  prove is_tree(after)
+  staged_entries_are_read(words, full, after, right, 0, left.high, entry.key, entry.value, moved)
+  prove every key: u64 {
+    lookup(after, key)
+      == if key == entry.key and key >= left.high { some(entry.value) } else { lookup(words, key) }
+  } by {
+    if key < vacant and not left.high <= key < right.high {
+      prove is_in_use(words, home_of(words, key))
+      same_slots_read_the_same(words, after, home_of(words, key))
+    }
+  }
+
+  prove if entry.key < left.high { value_in(words, full.start, left.high) is not none }
+}

@@ -1,0 +1,74 @@
+// Makes room in a full leaf, by giving some of its keys to a free one.
+
+part of logless
+
+// A split moves this many entries, which with the header fill exactly two cache lines.
+const moved_by_split = 7
+
+// Copies a full leaf's last entries to a free leaf, and commits with one store to that leaf's
+// header. That lowers the old leaf's `high`, which vacates the copied slots without a store.
+fn split(edit writer: Writer, edit directory: Directory, full: Leaf, entry: Entry) {
+  spec words = old writer.device.words
+  proved require writer.device.has_power() and not writer.device.has_unsaved_stores()
+  proved require directory.describes(words) and is_leaf_for(words, full, entry.key)
+  proved require full.gap(words) == slots and value_in(words, full.start, entry.key) is none
+  claim (fails PowerCut(_)) == not writer.device.has_power()
+  claim writer.follows(old writer) and directory.fits(writer.device.words)
+  claim is_all_or_nothing(words, writer.device, entry.key, entry.value)
+  claim if succeeds {
+    directory.describes(writer.device.words)
+      and lookup(writer.device.words, entry.key) == entry.value
+  }
+
+  claim if fails Full(_) {
+    identical(writer, old writer)
+      and identical(directory, old directory)
+      and has_no_free_leaf(words)
+  }
+
+  proof leaf_has_its_range(words, full)
+  proof nothing_has_happened(writer.device, entry.key, entry.value)
+  right = Leaf { start: directory.allocate() else fail Full {}, high: full.high }
+  moved = entries_to_move(writer.device.words, full, entry)
+  left = Leaf { start: full.start, high: moved[0].key }
+
+  proof staging_in_free_leaf_is_safe(words, right.start, moved, entry.key, entry.value)
+  right.stage(edit writer, 0, moved)
+
+  spec staged = writer.device.words
+  spec committed = with_low(staged, right.start, left.high)
+  proof split_is_committed(words, staged, full, left, right, entry, moved)
+  proof commit_is_safe(words, writer, committed, entry.key, entry.value)
+  right.set_low(edit writer, left.high)
+  directory.put(left)
+  directory.put(right)
+  prove directory.describes(committed)
+
+  if entry.key < left.high {
+    proof leaf_change_is_safe(words, writer, left, entry.key, entry.value)
+    proof leaf_has_its_range(committed, left)
+    left.insert(edit writer, entry)
+  }
+}
+
+// Returns the last few of a full leaf's entries, counting the new one.
+fn entries_to_move(words: [u64], full: Leaf, entry: Entry) -> List<Entry> {
+  proved require full.has_gap_at(words, slots) and value_in(words, full.start, entry.key) is none
+  proved require low_at(words, full.start) <= entry.key < full.high
+  claim 1 <= result.size <= slots and low_at(words, full.start) < result[0].key
+  claim lists_range(words, full, result[0].key, entry.key, entry.value, result)
+
+  proof gap_is_the_first(full, words, slots)
+  var entries = full.entries(words)
+  place = entries.partition_point(other => other.key < entry.key)
+  spec before = entries
+  entries.insert(place, entry)
+  proof new_entry_is_listed(words, full, before, place, entry)
+
+  // When keys arrive in order, the old leaf will get no more, so it's left full.
+  is_append = place == slots and full.high == vacant
+  kept = entries.size - if is_append { 1 } else { moved_by_split }
+  proof last_entries_are_a_range(words, full, entry, entries, kept)
+  entries.remove_range(0, kept)
+  entries
+}
