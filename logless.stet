@@ -10,12 +10,12 @@ import ./directory {
 }
 import ./largest
 import ./leaf {
-  Leaf, gap_is_the_first, is_ascending, is_staging, with_low, is_same_outside, key_at, low_at,
-  slots, vacant, value_at, value_in, words_per_leaf,
+  Leaf, count_below, gap_is_the_first, is_ascending, is_staging, with_low, is_divide,
+  is_same_outside, key_at, low_at, slots, vacant, value_at, value_in, words_per_leaf,
 }
 import ./writer { Writer, is_mix }
 
-part split, spec/logless, proofs/logless, proofs/split
+part merge, split, spec/logless, proofs/logless, proofs/merge, proofs/split
 
 pub type Cost = device.Cost
 pub type Device = device.Device
@@ -200,58 +200,50 @@ pub fn Tree.insert(edit self, key: u64, value: u64) -> Receipt fails Full | Powe
 
 // Removes a key, if it's there. Once this has returned, the change survives any cut.
 pub fn Tree.remove(edit self, key: u64) -> Receipt fails PowerCut {
-  claim if succeeds {
-    result.cost == @device().cost.since((old self).device().cost)
+  spec earlier_device = (old self).device()
+
+  // Whatever a cut leaves, during this call or after it, no key has changed but this one, by going.
+  claim if earlier_device.has_power() {
+    is_all_or_nothing(earlier_device.words, @device(), key, none)
   }
 
-  tested claim if succeeds { @get(key) is none and not @device().has_unsaved_stores() }
+  claim if succeeds {
+    lookup(@device().words, key) is none and not @device().has_unsaved_stores()
+  }
+
+  claim if succeeds { result.previous == lookup(earlier_device.words, key) }
+  claim if succeeds { result.cost == @device().cost.since(earlier_device.cost) }
+
+  claim fails == not @device().has_power()
+  claim if earlier_device.has_steady_power() { @device().has_steady_power() }
+  claim if not earlier_device.has_power() { identical(self, old self) }
 
   @writer.device.check_power()
+  proof nothing_has_happened(@writer.device, key, none)
   earlier = @writer.device.cost
+  spec words = @words()
   var previous: u64? = none, did_merge = false
   if key == largest.key {
     previous = largest.get(@words())
+    proof largest_change_is_safe(@writer, none)
     largest.remove(edit @writer)
   } else {
     home = @directory.leaf_for(key)
+    proof leaf_has_its_range(words, home)
     if home.find(@words(), key) is some(slot) {
       previous = home.value(@words(), slot)
-      if @pair_to_merge(home) is some((left, right)) {
-        @merge_without(left, right, key)
+      if pair_to_merge(@words(), @directory, home) is some((left, right)) {
+        merge_without(edit @writer, edit @directory, left, right, key)
         did_merge = true
       } else {
+        proof leaf_change_is_safe(words, @writer, home, key, none)
         home.remove(edit @writer, key)
       }
     }
   }
 
+  prove @directory.describes(@writer.device.words) and lookup(@writer.device.words, key) is none
+  prove is_all_or_nothing(words, @writer.device, key, none) and previous == lookup(words, key)
   @writer.finish()
   Receipt { previous, cost: @writer.device.cost.since(earlier), did_merge }
-}
-
-// Returns a leaf and its neighbor, in order, if removing one of its entries would leave them with
-// too few. Only the first leaf may be left empty.
-fn Tree.pair_to_merge(self, home: Leaf) -> (Leaf, Leaf)? {
-  remaining = home.size(@words()) - 1
-  if remaining >= fewest_in_pair { return none }
-
-  if @directory.previous(@words(), home) is some(left) {
-    if remaining == 0 or left.size(@words()) + remaining < fewest_in_pair { return (left, home) }
-  }
-
-  right = try @directory.next(home)
-  if remaining + right.size(@words()) < fewest_in_pair { (home, right) } else { none }
-}
-
-// Undoes a split, and removes a key. The right leaf's entries are copied to the left one's vacant
-// slots, where they're out of sight until one store frees the right leaf and raises the left one's
-// `high`. Merging comes before removing, so that a cut can't leave a pair with too few entries.
-fn Tree.merge_without(edit self, left: Leaf, right: Leaf, key: u64) {
-  merged = Leaf { start: left.start, high: right.high }
-  moved = right.entries(@words()).filter(entry => entry.key != key)
-  merged.stage(edit @writer, left.used_slots(@words()), moved)
-  right.set_low(edit @writer, 0)
-  @directory.join(left, right)
-
-  if key < left.high { merged.remove(edit @writer, key) }
 }

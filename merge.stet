@@ -1,0 +1,84 @@
+// Frees a leaf that has few keys left, by giving them to the leaf before it.
+
+part of logless
+
+// Returns a leaf and its neighbor, in order, if removing one of its entries would leave them with
+// too few. Only the first leaf may be left empty.
+fn pair_to_merge(words: [u64], directory: Directory, home: Leaf) -> (Leaf, Leaf)? {
+  proved require directory.describes(words) and is_leaf(words, home)
+  claim if result is some((left, right)) {
+    are_neighbors(words, left, right)
+      and (home == left or home == right)
+      and (is_thin_pair(words, left, right) or (home == right and right.entry_count(words) == 1))
+  }
+
+  remaining = home.size(words) - 1
+  if remaining >= fewest_in_pair { return none }
+
+  if directory.previous(words, home) is some(left) {
+    if remaining == 0 or left.size(words) + remaining < fewest_in_pair { return (left, home) }
+  }
+
+  right = try directory.next(home)
+  if remaining + right.size(words) < fewest_in_pair { (home, right) } else { none }
+}
+
+// Undoes a split, and removes a key. The right leaf's entries are copied to the left one's vacant
+// slots, where they're out of sight until one store frees the right leaf and raises the left one's
+// `high`. Merging comes before removing, so that a cut can't leave a pair with too few entries.
+fn merge_without(
+  edit writer: Writer,
+  edit directory: Directory,
+  left: Leaf,
+  right: Leaf,
+  key: u64,
+) {
+  spec words = old writer.device.words
+  proved require writer.device.has_power() and not writer.device.has_unsaved_stores()
+  proved require directory.describes(words) and are_neighbors(words, left, right)
+  proved require low_at(words, left.start) <= key < right.high and lookup(words, key) is not none
+  proved require is_thin_pair(words, left, right)
+    or (key >= left.high and right.entry_count(words) == 1)
+  claim fails == not writer.device.has_power()
+  claim writer.follows(old writer) and directory.fits(writer.device.words)
+  claim is_all_or_nothing(words, writer.device, key, none)
+  claim if succeeds {
+    directory.describes(writer.device.words) and lookup(writer.device.words, key) is none
+  }
+
+  proof {
+    leaf_has_its_range(words, left)
+    leaf_has_its_range(words, right)
+  }
+
+  merged = Leaf { start: left.start, high: right.high }
+  moved = entries_without(writer.device.words, right, key)
+  used = left.used_slots(writer.device.words)
+  proof staging_in_vacant_slots_is_safe(words, left, used, moved, key)
+  merged.stage(edit writer, used, moved)
+
+  spec staged = writer.device.words
+  spec committed = with_low(staged, right.start, 0)
+  proof merge_is_committed(words, staged, merged, left, right, used, key, moved)
+  proof commit_is_safe(words, writer, committed, key, none)
+  right.set_low(edit writer, 0)
+  directory.join(left, right)
+  prove directory.describes(committed)
+
+  if key < left.high {
+    proof leaf_change_is_safe(words, writer, merged, key, none)
+    proof leaf_has_its_range(committed, merged)
+    merged.remove(edit writer, key)
+  }
+}
+
+fn entries_without(words: [u64], leaf: Leaf, key: u64) -> List<Entry> {
+  proved require leaf.is_sound(words)
+  claim lists_range(words, leaf, low_at(words, leaf.start), key, none, result)
+  claim result.size <= leaf.entry_count(words)
+  claim if key < leaf.high and value_in(words, leaf.start, key) is not none {
+    result.size < leaf.entry_count(words)
+  }
+
+  leaf.entries(words).filter(entry => entry.key != key)
+}
