@@ -18,6 +18,7 @@ pub data Cost { stores: Int = 0, flushes: Int = 0, fences: Int = 0 }
 
 // Returns the work that was done between two readings of a device's cost.
 pub fn Cost.since(self, earlier: Cost) -> Cost {
+  require @is_reading() and earlier.is_reading()
   claim earlier.stores + result.stores == @stores
   claim earlier.flushes + result.flushes == @flushes
   claim earlier.fences + result.fences == @fences
@@ -28,6 +29,8 @@ pub fn Cost.since(self, earlier: Cost) -> Cost {
     fences: @fences - earlier.fences,
   }
 }
+
+fn Cost.is_reading(self) -> Bool { @stores >= 0 and @flushes >= 0 and @fences >= 0 }
 
 Cost is Shown {
   fn text(self) -> Text {
@@ -62,6 +65,7 @@ pub type Device {
   power: Power = :on,
   unsaved: List<UnsavedStore> = [],
 }
+  claim @cost.is_reading()
   claim @words.size % words_per_line == 0
   claim every store in @unsaved { store.address < @words.size }
   claim is_flushed_in_order(@unsaved)
@@ -330,8 +334,15 @@ pub fn Device.possible_restarts(self) -> List<Device> {
 }
 
 fn Device.unsaved_by_line(self) -> Map<Size, Int> {
+  claim every _, count in result { 0 <= count <= @unsaved.size }
+
   var counts = Map<Size, Int>()
-  for store in @unsaved { counts.increment(line_of(store.address)) }
+  for done, store in @unsaved {
+    invariant every _, count in counts { 0 <= count <= done }
+
+    counts.increment(line_of(store.address))
+  }
+
   counts
 }
 

@@ -75,21 +75,23 @@ fn read_headers(words: [u64]) -> (List<(u64, Size)>, List<Size>) {
 }
 
 pub fn Directory.leaf_for(self, key: u64) -> Leaf {
+  proved require key < vacant and any words: List<u64> { @describes(words) }
   claim every words: List<u64> {
-    if @describes(words) and key < vacant { is_leaf_for(words, result, key) }
+    if @describes(words) { is_leaf_for(words, result, key) }
   }
 
   var above = @starts.iter().greater_than(key)
   proof above.is_ascending_when_valid()
-  found = above.next() else panic("the last leaf's high is above every key that a leaf can have")
   prove every words: List<u64> {
-    if @describes(words) and key < vacant {
-      is_leaf_for(words, Leaf { start: found.value, high: found.key }, key)
+    if @describes(words) {
+      above.entries().first() is some(entry)
+        and is_leaf_for(words, Leaf { start: entry.value, high: entry.key }, key)
     }
   } by {
     first_above_is_home(self, words, key)
   }
 
+  found = above.next() else never
   Leaf { start: found.value, high: found.key }
 }
 
@@ -104,6 +106,7 @@ pub fn Directory.previous(self, words: [u64], leaf: Leaf) -> Leaf? {
 }
 
 pub fn Directory.next(self, leaf: Leaf) -> Leaf? {
+  proved require any words: List<u64> { @describes(words) }
   claim (result is none) == (leaf.high == vacant)
   claim every words: List<u64> {
     if @describes(words) and is_leaf(words, leaf) and result is some(right) {

@@ -35,9 +35,17 @@ pub fn low_of(words: [u64], start: Size) -> u64 {
   words[start]
 }
 
-fn Leaf.key_address(self, slot: Int) -> Size { @start + 2 + 2 * slot }
+fn Leaf.key_address(self, slot: Int) -> Size {
+  proved require @start <= Size.max_items() and 0 <= slot < slots
 
-fn Leaf.value_address(self, slot: Int) -> Size { @start + 3 + 2 * slot }
+  @start + 2 + 2 * slot
+}
+
+fn Leaf.value_address(self, slot: Int) -> Size {
+  proved require @start <= Size.max_items() and 0 <= slot < slots
+
+  @start + 3 + 2 * slot
+}
 
 fn Leaf.key(self, words: [u64], slot: Int) -> u64 {
   proved require @fits(words) and 0 <= slot < slots
@@ -260,7 +268,7 @@ pub fn Leaf.insert(self, edit writer: Writer, entry: Entry) {
     value_in(writer.device.words, @start, entry.key) == entry.value
   }
 
-  gap = @first_gap(writer.device.words) else panic("a full leaf is split first")
+  gap = @first_gap(writer.device.words) else never
   place = @slots_below(writer.device.words, entry.key)
   if gap >= place {
     @move_gap_left(edit writer, gap, place)
@@ -289,7 +297,7 @@ pub fn Leaf.remove(self, edit writer: Writer, key: u64) {
 
   prove @only_shifted(old writer, writer) and @has_no_duplicate(writer.device.words)
   prove value_in(writer.device.words, @start, key) is not none
-  slot = @find(writer.device.words, key) else panic("the caller has found the key")
+  slot = @find(writer.device.words, key) else never
   proof hidden_key_is_gone(self, writer.device.words, slot)
   @hide(edit writer, slot)
   prove @only_set(old writer, writer, key, none)

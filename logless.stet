@@ -3,6 +3,9 @@
 
 pub module
 
+// Every index, sum and `never` in the package has to be proved safe, apart from its counters.
+must only panic explicitly
+
 import ./device { line_of }
 import ./directory {
   Directory, first_leaf, has_one_leaf_per_key, high_of, home_of, is_in_use, is_leaf, is_leaf_for,
@@ -59,6 +62,8 @@ pub type Tree { writer: Writer, directory: Directory }
 // Returns a size of device, in cache lines, that's never Full while it has at most this many keys,
 // whatever is inserted and removed. Keys that are only ever inserted need a good deal less.
 pub fn lines_for(keys: Size) -> Size {
+  require keys <= 1 << 52
+
   leaves = keys / fewest_in_pair * 2 + 1
   line_of(first_leaf + leaves * words_per_leaf)
 }
@@ -108,6 +113,7 @@ fn Tree.words(self) -> [u64] { @writer.device.words }
 
 // Returns a key's value. Like a scan, this never stores, flushes or fences.
 pub fn Tree.get(self, key: u64) -> u64? fails PowerCut {
+  claim never panics
   claim fails == not @device().has_power()
   claim if succeeds { result == lookup(@device().words, key) }
 
