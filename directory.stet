@@ -8,7 +8,9 @@
 import sorted { SortedMap }
 import ./device { words_per_line }
 import ./largest
-import ./leaf { Entry, Leaf, is_ascending, low_at, low_of, vacant, value_in, words_per_leaf }
+import ./leaf {
+  Entry, Leaf, is_ascending, key_at, low_at, low_of, vacant, value_in, words_per_leaf,
+}
 
 part spec/directory, proofs/directory
 

@@ -96,6 +96,8 @@ pub fn Tree.close(take self) -> Device { (take @writer).close() }
 // later ones fail with PowerCut. To carry on, restart the device and open it again.
 pub fn Tree.cut_power_after(edit self, stores: Size) {
   require stores >= 1
+  claim @device().words == (old self).device().words
+  claim @device().has_power() == (old self).device().has_power()
 
   @writer.cut_power_after(stores)
 }

@@ -30,6 +30,16 @@ pub proof fn leaves_are_apart(words: [u64], a: Leaf, b: Leaf) {
   claim a == b or a.high <= low_at(words, b.start) or b.high <= low_at(words, a.start)
 }
 
+pub proof fn zeros_are_an_empty_tree(words: [u64]) {
+  require words.size >= first_leaf + words_per_leaf and every word in words { word == 0 }
+  claim is_tree(words) and every key: u64 { lookup(words, key) is none }
+
+  prove every start: Int { low_at(words, start) == 0 }
+  prove every start: Int {
+    every slot: Int { key_at(words, start, slot) == vacant }
+  }
+}
+
 proof fn entries_are_leaves(directory: Directory) {
   spec entries = directory.starts.entries()
   claim every entry in entries { directory.has(Leaf { start: entry.value, high: entry.key }) }
