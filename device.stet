@@ -64,7 +64,10 @@ pub type Device {
   is_tracing: Bool = false,
   power: Power = :on,
   unsaved: List<UnsavedStore> = [],
+  // The line of each flush so far.
+  flushed: ProofOnly<List<Size>> = proof_only([]),
 }
+  claim @flushed.size == @cost.flushes
   claim @cost.is_reading()
   claim @words.size % words_per_line == 0
   claim every store in @unsaved { store.address < @words.size }
@@ -160,6 +163,8 @@ pub proof fn Device.keeps_lines_apart(self, a: [u64], b: [u64]) {
   }
 }
 
+pub spec fn Device.flushes_of(self, line: Size) -> Int { @flushed.count_of(line) }
+
 pub spec fn Device.has_power(self) -> Bool { @power is not :off }
 
 // The power is on, and no cut has been arranged.
@@ -185,6 +190,7 @@ pub fn Device.store(edit self, address: Size, word: u64) fails PowerCut {
   claim if (old self).has_steady_power() { @has_steady_power() }
   claim if not (old self).has_power() { identical(self, old self) }
   claim if (old self).has_power() { @words == (old @words).with_item_at(address, word) }
+  claim every line: Size { @flushes_of(line) == (old self).flushes_of(line) }
 
   // A cut can leave what it could before, or else this line as it is now.
   claim every image: List<u64> {
@@ -219,6 +225,9 @@ pub fn Device.flush(edit self, line: Size) fails PowerCut {
   require line < @lines()
   claim fails == not @has_power()
   claim @words == old @words and @power == old @power
+  claim every other: Size {
+    @flushes_of(other) == (old self).flushes_of(other) + Int(succeeds and other == line)
+  }
 
   // A flush saves nothing by itself.
   claim every image: List<u64> { @could_leave(image) == (old self).could_leave(image) }
@@ -242,6 +251,7 @@ pub fn Device.flush(edit self, line: Size) fails PowerCut {
   }
 
   @cost.flushes += 1
+  @flushed = proof_only(@flushed + [line])
   @record(:flush(line))
 }
 
@@ -249,6 +259,7 @@ pub fn Device.flush(edit self, line: Size) fails PowerCut {
 pub fn Device.fence(edit self) fails PowerCut {
   claim fails == not @has_power()
   claim @words == old @words and @power == old @power
+  claim every line: Size { @flushes_of(line) == (old self).flushes_of(line) }
   claim every image: List<u64> {
     if @could_leave(image) { (old self).could_leave(image) }
   }

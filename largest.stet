@@ -42,7 +42,7 @@ pub fn get(words: [u64]) -> u64? {
 pub fn put(edit writer: Writer, value: u64) {
   proved require writer.device.has_power() and writer.device.words.size > value_address
   claim fails == not writer.device.has_power()
-  claim only_set(old writer, writer, value)
+  claim only_set(old writer, writer, value) and writer.flushes_once(old writer)
   claim if succeeds { value_in(writer.device.words) == value }
 
   writer.store(value_address, value)

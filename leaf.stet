@@ -230,6 +230,7 @@ pub fn Leaf.replace(self, edit writer: Writer, slot: Int, value: u64) {
   proved require writer.device.has_power() and @is_sound(words)
   proved require slot >= 0 and slot == last_slot(words, @start, key, slots)
   claim fails == not writer.device.has_power()
+  claim writer.flushes_once(old writer)
   claim @only_set(old writer, writer, key, value) and writer.follows(old writer)
   claim value_in(writer.device.words, @start, key) == value
 
@@ -240,6 +241,7 @@ pub fn Leaf.replace(self, edit writer: Writer, slot: Int, value: u64) {
 fn Leaf.set_value(self, edit writer: Writer, slot: Int, value: u64) {
   proved require writer.device.has_power() and @fits(writer.device.words) and 0 <= slot < slots
   claim fails == not writer.device.has_power()
+  claim writer.has_only_entered(old writer, @line_of(slot))
   claim writer.has_stored_in_order(old writer) and writer.follows(old writer)
   claim writer.device.words == with_value(old writer.device.words, @start, slot, value)
 
@@ -249,6 +251,7 @@ fn Leaf.set_value(self, edit writer: Writer, slot: Int, value: u64) {
 fn Leaf.set_key(self, edit writer: Writer, slot: Int, key: u64) {
   proved require writer.device.has_power() and @fits(writer.device.words) and 0 <= slot < slots
   claim fails == not writer.device.has_power()
+  claim writer.has_only_entered(old writer, @line_of(slot))
   claim writer.has_stored_in_order(old writer) and writer.follows(old writer)
   claim writer.device.words == with_key(old writer.device.words, @start, slot, key)
 
@@ -263,6 +266,7 @@ pub fn Leaf.insert(self, edit writer: Writer, entry: Entry) {
   proved require writer.device.has_power() and @is_sound(words) and @gap(words) < slots
   proved require entry.key >= low_at(words, @start) and value_in(words, @start, entry.key) is none
   claim fails == not writer.device.has_power()
+  claim if succeeds { writer.flushes_once(old writer) }
   claim @only_set(old writer, writer, entry.key, entry.value)
   claim if succeeds {
     value_in(writer.device.words, @start, entry.key) == entry.value
@@ -325,6 +329,7 @@ fn Leaf.fill_gap(self, edit writer: Writer, gap: Int, entry: Entry) {
   proved require writer.device.has_power() and @has_gap_at(words, gap) and gap < slots
   proved require is_new or is_moved
   claim fails == not writer.device.has_power()
+  claim writer.has_only_entered(old writer, @line_of(gap))
   claim if is_new { @only_set(old writer, writer, entry.key, entry.value) }
   claim if is_new and succeeds {
     value_in(writer.device.words, @start, entry.key) == entry.value
@@ -350,6 +355,7 @@ fn Leaf.move_gap_left(self, edit writer: Writer, from: Int, to: Int) {
   spec words = old writer.device.words
   proved require writer.device.has_power() and @has_gap_at(words, from) and 0 <= to <= from < slots
   claim fails == not writer.device.has_power()
+  claim if succeeds { writer.can_sweep_on(old writer, @line_of(to), -1) }
   claim @only_shifted(old writer, writer)
   claim if succeeds {
     @has_gap_at(writer.device.words, to) and every slot in 0..=to {
@@ -360,6 +366,7 @@ fn Leaf.move_gap_left(self, edit writer: Writer, from: Int, to: Int) {
   proof nothing_is_shifted(self, writer)
   for slot in reverse to..from {
     invariant writer.device.has_power() and @only_shifted(old writer, writer)
+    invariant writer.can_sweep_on(old writer, @line_of(slot), -1)
     invariant @has_gap_at(writer.device.words, slot)
     invariant every left in 0..=slot {
       key_at(writer.device.words, @start, left) == key_at(words, @start, left)
@@ -377,6 +384,7 @@ fn Leaf.move_gap_right(self, edit writer: Writer, from: Int, to: Int) {
   proved require writer.device.has_power() and @has_gap_at(words, from)
   proved require to <= from or (to < slots and key_at(words, @start, to) < @high)
   claim fails == not writer.device.has_power()
+  claim if succeeds { writer.can_sweep_on(old writer, @line_of(max(from, to)), 1) }
   claim @only_shifted(old writer, writer)
   claim if succeeds {
     @has_moved_gap_right(words, writer.device.words, from, max(from, to))
@@ -385,6 +393,7 @@ fn Leaf.move_gap_right(self, edit writer: Writer, from: Int, to: Int) {
   proof nothing_is_shifted(self, writer)
   for slot in from..to {
     invariant writer.device.has_power() and @only_shifted(old writer, writer)
+    invariant writer.can_sweep_on(old writer, @line_of(slot), 1)
     invariant @has_moved_gap_right(words, writer.device.words, from, slot)
 
     value = @value(writer.device.words, slot + 1)
@@ -400,6 +409,7 @@ fn Leaf.move_gap_right(self, edit writer: Writer, from: Int, to: Int) {
 fn Leaf.hide(self, edit writer: Writer, slot: Int) {
   proved require writer.device.has_power() and @fits(writer.device.words) and 0 <= slot < slots
   claim fails == not writer.device.has_power()
+  claim writer.has_only_entered(old writer, @line_of(slot))
   claim writer.has_stored_in_order(old writer) and writer.follows(old writer)
   claim writer.device.words == @with_hidden(old writer.device.words, slot)
 

@@ -165,6 +165,17 @@ pub fn Tree.insert(edit self, key: u64, value: u64) -> Receipt fails Full | Powe
   claim if succeeds { result.previous == lookup(earlier_device.words, key) }
   claim if succeeds { result.cost == @device().cost.since(earlier_device.cost) }
 
+  // Unless it splits a leaf, it flushes no line more than once.
+  claim if succeeds {
+    result.did_split == not has_same_headers(earlier_device.words, @device().words)
+  }
+
+  claim if succeeds and not result.did_split {
+    every line: Size {
+      @device().flushes_of(line) <= earlier_device.flushes_of(line) + 1
+    }
+  }
+
   claim (fails PowerCut(_)) == not @device().has_power()
   claim if earlier_device.has_steady_power() { @device().has_steady_power() }
   claim if not earlier_device.has_power() { identical(self, old self) }
@@ -202,6 +213,8 @@ pub fn Tree.insert(edit self, key: u64, value: u64) -> Receipt fails Full | Powe
 
   prove @directory.describes(@writer.device.words) and lookup(@writer.device.words, key) == value
   prove is_all_or_nothing(words, @writer.device, key, value) and previous == lookup(words, key)
+  prove did_split == not has_same_headers(words, @writer.device.words)
+  prove did_split or @writer.flushes_once(old @writer)
   @writer.finish()
   Receipt { previous, cost: @writer.device.cost.since(earlier), did_split }
 }

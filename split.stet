@@ -20,6 +20,7 @@ fn split(edit writer: Writer, edit directory: Directory, full: Leaf, entry: Entr
       and lookup(writer.device.words, entry.key) == entry.value
   }
 
+  claim if succeeds { not has_same_headers(words, writer.device.words) }
   claim if fails Full(_) {
     identical(writer, old writer)
       and identical(directory, old directory)

@@ -35,6 +35,36 @@ pub spec fn Writer.has_stored_in_order(self, earlier: Writer) -> Bool {
   }
 }
 
+// How many times a line will have been flushed, if the writer finishes now.
+pub spec fn Writer.flushes_due(self, line: Size) -> Int {
+  opaque
+  @device.flushes_of(line) + Int(@dirty_line == line)
+}
+
+// Since `earlier`, the writer has stayed where it was, or has gone straight to this line.
+pub spec fn Writer.has_only_entered(self, earlier: Writer, line: Int) -> Bool {
+  (@dirty_line == earlier.dirty_line or (@dirty_line is some(dirty) and dirty == line))
+    and every other: Size {
+      @flushes_due(other)
+        == earlier.flushes_due(other) + Int(@dirty_line == other and earlier.dirty_line != other)
+    }
+}
+
+// Since `earlier`, no line has become due for more than one flush.
+pub spec fn Writer.flushes_once(self, earlier: Writer) -> Bool {
+  every line: Size { @flushes_due(line) <= earlier.flushes_due(line) + 1 }
+}
+
+// That's so, and would still be after a store to line `at` and then to lines beyond it. `step` is 1
+// if those are above it, and -1 if they're below.
+pub spec fn Writer.can_sweep_on(self, earlier: Writer, at: Int, step: Int) -> Bool {
+  @flushes_once(earlier) and every line: Size {
+    @flushes_due(line) == earlier.flushes_due(line)
+      or (if step > 0 { line < at } else { line > at })
+      or (line == at and @dirty_line == line)
+  }
+}
+
 // A cut can only leave each word as it is now, or as it is in `base`.
 pub spec fn Writer.leaves_old_or_new(self, base: [u64]) -> Bool {
   opaque
@@ -71,7 +101,7 @@ pub fn Writer.store(edit self, address: Size, word: u64) {
   proved require address < @device.words.size and @device.has_power()
   claim @follows(old self) and fails == not @device.has_power()
   claim @device.words == (old @device.words).with_item_at(address, word)
-  claim @has_stored_in_order(old self)
+  claim @has_stored_in_order(old self) and @has_only_entered(old self, address / words_per_line)
 
   if @device.words[address] == word { return }
 
@@ -104,6 +134,7 @@ pub fn Writer.finish(edit self) {
   proved require @device.has_power()
   claim succeeds and @is_idle() and not @device.has_unsaved_stores()
   claim @only_saved_since(old self)
+  claim every line: Size { @device.flushes_of(line) == (old self).flushes_due(line) }
 
   @flush()
   @fence()
@@ -113,6 +144,7 @@ pub fn Writer.finish(edit self) {
 fn Writer.enter(edit self, line: Size) {
   proved require line < @device.lines() and @device.has_power()
   claim succeeds and @only_saved_since(old self) and @dirty_line == line
+  claim @has_only_entered(old self, line)
 
   if @dirty_line != line { @flush() }
   @dirty_line = line
@@ -121,6 +153,7 @@ fn Writer.enter(edit self, line: Size) {
 fn Writer.flush(edit self) {
   proved require @device.has_power()
   claim succeeds and @only_saved_since(old self) and @dirty_line is none
+  claim every line: Size { @flushes_due(line) == (old self).flushes_due(line) }
 
   line = @dirty_line.take() else return
   @device.flush(line)
@@ -131,6 +164,7 @@ fn Writer.fence(edit self) {
   proved require @device.has_power()
   claim succeeds and @only_saved_since(old self)
   claim @dirty_line == old @dirty_line and not @is_fence_due
+  claim every line: Size { @flushes_due(line) == (old self).flushes_due(line) }
 
   if not @is_fence_due { return }
 

@@ -2,12 +2,6 @@
 
 part of logless
 
-spec fn has_same_headers(before: [u64], after: [u64]) -> Bool {
-  after.size == before.size and every start in 0..before.size {
-    if is_start(before, start) { low_at(after, start) == low_at(before, start) }
-  }
-}
-
 spec fn has_same_slots(before: [u64], after: [u64], start: Int) -> Bool {
   opaque
   every slot in 0..slots {

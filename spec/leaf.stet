@@ -40,6 +40,9 @@ pub spec fn Leaf.fits(self, words: [u64]) -> Bool {
   @start % words_per_line == 0 and @start + words_per_leaf <= words.size
 }
 
+// A slot's key and value are always in the same cache line.
+pub spec fn Leaf.line_of(self, slot: Int) -> Int { (@start + 2 + 2 * slot) / words_per_line }
+
 pub spec fn Leaf.is_gap(self, words: [u64], slot: Int) -> Bool {
   key_at(words, @start, slot) >= @high
     or (slot + 1 < slots and key_at(words, @start, slot) == key_at(words, @start, slot + 1))

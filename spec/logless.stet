@@ -25,3 +25,10 @@ pub spec fn has_no_free_leaf(words: [u64]) -> Bool {
     if is_start(words, start) { is_in_use(words, start) }
   }
 }
+
+// No leaf has been split or merged.
+pub spec fn has_same_headers(before: [u64], after: [u64]) -> Bool {
+  after.size == before.size and every start in 0..before.size {
+    if is_start(before, start) { low_at(after, start) == low_at(before, start) }
+  }
+}
