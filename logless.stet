@@ -6,19 +6,19 @@ pub module
 // Every index, sum and `never` in the package has to be proved safe, apart from its counters.
 must only panic explicitly
 
-import ./device { line_of }
+import ./device { line_of, words_per_line }
 import ./directory {
   Directory, first_leaf, has_one_leaf_per_key, high_of, home_of, is_in_use, is_leaf, is_leaf_for,
-  is_scan, is_start, is_tree, leaf_has_its_range, leaves_are_apart, lookup,
+  is_scan, is_start, is_tree, key_has_a_leaf, leaf_has_its_range, leaves_are_apart, lookup,
 }
 import ./largest
 import ./leaf {
-  Leaf, count_below, gap_is_the_first, is_ascending, is_staging, with_low, is_divide,
-  is_same_outside, key_at, low_at, slots, vacant, value_at, value_in, words_per_leaf,
+  Leaf, count_below, count_finds_divide, gap_is_the_first, is_ascending, is_staging, with_low,
+  is_divide, is_same_outside, key_at, low_at, slots, vacant, value_at, value_in, words_per_leaf,
 }
 import ./writer { Writer, is_mix }
 
-part merge, split, spec/logless, proofs/logless, proofs/merge, proofs/split
+part merge, split, spec/logless, proofs/logless, proofs/merge, proofs/room, proofs/split
 
 pub type Cost = device.Cost
 pub type Device = device.Device
@@ -63,6 +63,7 @@ pub type Tree { writer: Writer, directory: Directory }
 // whatever is inserted and removed. Keys that are only ever inserted need a good deal less.
 pub fn lines_for(keys: Size) -> Size {
   require keys <= 1 << 52
+  claim result == room_for(keys) and result <= keys + 5
 
   leaves = keys / fewest_in_pair * 2 + 1
   line_of(first_leaf + leaves * words_per_leaf)
@@ -186,6 +187,9 @@ pub fn Tree.insert(edit self, key: u64, value: u64) -> Receipt fails Full | Powe
   claim if fails Full(_) {
     lookup(@device().words, key) is none and has_no_free_leaf(@device().words)
   }
+
+  // A dense tree is never refused the keys that `lines_for` allowed for.
+  claim if fails Full(_) and is_dense(@device().words) { is_past_its_room(@device().words) }
 
   @writer.device.check_power()
   proof nothing_has_happened(@writer.device, key, value)

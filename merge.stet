@@ -12,6 +12,9 @@ fn pair_to_merge(words: [u64], directory: Directory, home: Leaf) -> (Leaf, Leaf)
       and (is_thin_pair(words, left, right) or (home == right and right.entry_count(words) == 1))
   }
 
+  claim if result is none and is_dense(words) { can_spare_a_key(words, home) }
+
+  proof neighbors_are_counted(words)
   remaining = home.size(words) - 1
   if remaining >= fewest_in_pair { return none }
 
@@ -60,6 +63,8 @@ fn merge_without(
   spec staged = writer.device.words
   spec committed = with_low(staged, right.start, 0)
   proof merge_is_committed(words, staged, merged, left, right, used, key, moved)
+  proof split_parts_one_leaf(committed, words, merged, left, right)
+  proof merge_stays_dense(words, committed, merged, left, right, key)
   proof commit_is_safe(words, writer, committed, key, none)
   right.set_low(edit writer, 0)
   directory.join(left, right)

@@ -21,6 +21,7 @@ fn split(edit writer: Writer, edit directory: Directory, full: Leaf, entry: Entr
   }
 
   claim if succeeds { not has_same_headers(words, writer.device.words) }
+  claim if fails Full(_) and is_dense(words) { is_past_its_room(words) }
   claim if fails Full(_) {
     identical(writer, old writer)
       and identical(directory, old directory)
@@ -28,6 +29,7 @@ fn split(edit writer: Writer, edit directory: Directory, full: Leaf, entry: Entr
   }
 
   proof leaf_has_its_range(words, full)
+  proof full_tree_has_many_keys(words, full)
   proof nothing_has_happened(writer.device, entry.key, entry.value)
   right = Leaf { start: directory.allocate() else fail Full {}, high: full.high }
   moved = entries_to_move(writer.device.words, full, entry)
@@ -39,6 +41,7 @@ fn split(edit writer: Writer, edit directory: Directory, full: Leaf, entry: Entr
   spec staged = writer.device.words
   spec committed = with_low(staged, right.start, left.high)
   proof split_is_committed(words, staged, full, left, right, entry, moved)
+  proof split_stays_dense(words, committed, full, left, right, entry, moved.size)
   proof commit_is_safe(words, writer, committed, entry.key, entry.value)
   right.set_low(edit writer, left.high)
   directory.put(left)
@@ -56,7 +59,8 @@ fn split(edit writer: Writer, edit directory: Directory, full: Leaf, entry: Entr
 fn entries_to_move(words: [u64], full: Leaf, entry: Entry) -> List<Entry> {
   proved require full.has_gap_at(words, slots) and value_in(words, full.start, entry.key) is none
   proved require low_at(words, full.start) <= entry.key < full.high
-  claim 1 <= result.size <= slots and low_at(words, full.start) < result[0].key
+  claim result.size == moved_by_split or (result.size == 1 and full.high == vacant)
+  claim low_at(words, full.start) < result[0].key
   claim lists_range(words, full, result[0].key, entry.key, entry.value, result)
 
   proof gap_is_the_first(full, words, slots)

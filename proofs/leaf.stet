@@ -2,7 +2,7 @@
 
 part of leaf
 
-proof fn count_finds_divide(words: [u64], start: Int, bound: u64, end: Int) {
+pub proof fn count_finds_divide(words: [u64], start: Int, bound: u64, end: Int) {
   require end >= 0
   decreases end
 

@@ -117,7 +117,7 @@ proof fn nothing_has_happened(memory: Device, key: u64, value: u64?) {
 
 proof fn words_are_one_outcome(before: [u64], memory: Device, key: u64, value: u64?) {
   require is_all_or_nothing(before, memory, key, value)
-  claim differs_at_most(before, memory.words, key, value)
+  claim is_outcome(before, memory.words, key, value)
 
   memory.keeps_saved_lines()
 }
@@ -127,6 +127,7 @@ proof fn leaf_change_is_safe(before: [u64], writer: Writer, leaf: Leaf, key: u64
   spec words = writer.device.words
 
   require is_all_or_nothing(before, writer.device, key, value) and is_leaf_for(words, leaf, key)
+  require value is not none or not is_dense(before) or can_spare_a_key(words, leaf)
 
   claim every now: Writer {
     if leaf.only_set(writer, now, key, value) {
@@ -142,10 +143,11 @@ proof fn leaf_change_is_safe(before: [u64], writer: Writer, leaf: Leaf, key: u64
     leaf_has_its_range(now.device.words, leaf)
     prove every image: List<u64> {
       if now.device.could_leave(image) and not writer.device.could_leave(image) {
-        differs_at_most(before, image, key, value)
+        is_outcome(before, image, key, value)
       }
     } by {
       leaf_differs_as_tree_does(words, image, leaf, key, value)
+      if is_dense(before) { change_stays_dense(words, image, leaf, key, value) }
       differences_add_up(before, words, image, key, value)
     }
   }
@@ -180,10 +182,11 @@ proof fn largest_change_is_safe(writer: Writer, value: u64?) {
     largest_differs_as_tree_does(words, now.device.words, value)
     prove every image: List<u64> {
       if now.device.could_leave(image) and not writer.device.could_leave(image) {
-        differs_at_most(words, image, largest.key, value)
+        is_outcome(words, image, largest.key, value)
       }
     } by {
       largest_differs_as_tree_does(words, image, value)
+      same_keys_stay_dense(words, image)
     }
   }
 }
@@ -268,7 +271,7 @@ proof fn only_the_header_differs(words: [u64], start: Int, low: u64) {
 
 proof fn commit_is_safe(before: [u64], writer: Writer, after: [u64], key: u64, value: u64?) {
   require is_all_or_nothing(before, writer.device, key, value)
-  require differs_at_most(before, after, key, value)
+  require is_outcome(before, after, key, value)
   claim every now: Writer {
     if now.has_stored_in_order(writer) and now.device.words == after {
       is_all_or_nothing(before, now.device, key, value)

@@ -2,10 +2,6 @@
 
 part of logless
 
-spec fn are_neighbors(words: [u64], left: Leaf, right: Leaf) -> Bool {
-  is_leaf(words, left) and is_leaf(words, right) and left.high == low_at(words, right.start)
-}
-
 // With one entry fewer, they'd have too few.
 spec fn is_thin_pair(words: [u64], left: Leaf, right: Leaf) -> Bool {
   left.entry_count(words) + right.entry_count(words) <= fewest_in_pair
@@ -49,11 +45,12 @@ proof fn staging_in_vacant_slots_is_safe(
   } by {
     a_mix_is_staging(words, now.device.words, left.start, used, moved)
     prove every image: List<u64> {
-      if now.device.could_leave(image) { differs_at_most(words, image, key, none) }
+      if now.device.could_leave(image) { is_outcome(words, image, key, none) }
     } by {
       vacant_slots_are_unseen(words, image, left, used, moved)
-      prove left.differs_at_most(words, image, key, none)
-      leaf_differs_as_tree_does(words, image, left, key, none)
+      leaf_differs_as_tree_does(words, image, left, vacant, none)
+      only_one_leaf_differs(words, image, left.start)
+      same_keys_stay_dense(words, image)
     }
   }
 }

@@ -50,9 +50,10 @@ proof fn staging_in_free_leaf_is_safe(
   } by {
     a_mix_is_staging(words, now.device.words, start, 0, moved)
     prove every image: List<u64> {
-      if now.device.could_leave(image) { differs_at_most(words, image, key, value) }
+      if now.device.could_leave(image) { is_outcome(words, image, key, value) }
     } by {
       free_leaf_is_unseen(words, image, start)
+      same_keys_stay_dense(words, image)
     }
   }
 }
@@ -123,7 +124,8 @@ proof fn split_is_committed(
 
   spec after = with_low(staged, right.start, left.high)
   claim differs_at_most(words, after, entry.key, entry.value) and is_tree(after)
-  claim is_split(words, after, full, left, right)
+  claim is_split(words, after, full, left, right) and right.has_gap_at(after, moved.size)
+  claim moved.size == slots or key_at(after, right.start, moved.size) >= right.high
   claim every leaf: Leaf {
     is_leaf(after, leaf)
       == (leaf == left or leaf == right or (leaf != full and is_leaf(words, leaf)))

@@ -12,11 +12,16 @@ pub spec fn differs_at_most(before: [u64], after: [u64], key: u64, value: u64?) 
   }
 }
 
+// That's so, and it's still dense if it was.
+pub spec fn is_outcome(before: [u64], after: [u64], key: u64, value: u64?) -> Bool {
+  differs_at_most(before, after, key, value) and (is_dense(after) or not is_dense(before))
+}
+
 // That's true of all that a cut could leave on the device.
 pub spec fn is_all_or_nothing(before: [u64], memory: Device, key: u64, value: u64?) -> Bool {
   opaque
   every image: List<u64> {
-    if memory.could_leave(image) { differs_at_most(before, image, key, value) }
+    if memory.could_leave(image) { is_outcome(before, image, key, value) }
   }
 }
 
@@ -32,3 +37,48 @@ pub spec fn has_same_headers(before: [u64], after: [u64]) -> Bool {
     if is_start(before, start) { low_at(after, start) == low_at(before, start) }
   }
 }
+
+spec fn are_neighbors(words: [u64], left: Leaf, right: Leaf) -> Bool {
+  is_leaf(words, left) and is_leaf(words, right) and left.high == low_at(words, right.start)
+}
+
+// How many keys that are less than `end` have a value.
+spec fn keys_below(words: [u64], end: Int) -> Int {
+  opaque
+
+  require end >= 0
+  decreases end
+  claim result >= 0
+
+  if end == 0 { return 0 }
+  keys_below(words, end - 1)
+    + Int(end - 1 <= largest.key and lookup(words, u64(end - 1)) is not none)
+}
+
+spec fn keys_in(words: [u64], leaf: Leaf) -> Int {
+  keys_below(words, leaf.high) - keys_below(words, low_at(words, leaf.start))
+}
+
+pub spec fn key_count(words: [u64]) -> Int { keys_below(words, largest.key + 1) }
+
+// Only the first leaf may be empty, and each two neighbors have enough keys between them. That's so
+// of any tree that began on a new device, but `open` doesn't ask for it.
+pub spec fn is_dense(words: [u64]) -> Bool {
+  opaque
+  every left: Leaf {
+    every right: Leaf {
+      if are_neighbors(words, left, right) { is_dense_pair(words, left, right) }
+    }
+  }
+}
+
+spec fn is_dense_pair(words: [u64], left: Leaf, right: Leaf) -> Bool {
+  keys_in(words, right) >= 1 and keys_in(words, left) + keys_in(words, right) >= fewest_in_pair
+}
+
+// `lines_for` would ask for a larger device than this, for one more key.
+pub spec fn is_past_its_room(words: [u64]) -> Bool {
+  words.size < words_per_line * room_for(key_count(words) + 1)
+}
+
+spec fn room_for(keys: Int) -> Int { keys / 8 * 8 + 5 }
