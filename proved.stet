@@ -2,7 +2,10 @@
 // and the package's users can't import it.
 
 import ./directory { lookup, zeros_are_an_empty_tree }
-import ./logless { Device, Tree, differs_at_most, is_all_or_nothing }
+import ./logless {
+  Device, Full, Tree, is_all_or_nothing, is_dense, is_outcome, key_count, lines_for,
+  zeros_are_dense,
+}
 
 // Makes a change, which any cut that was arranged may stop at any store. Then it restarts the
 // device in any way, and opens it again. A value of none removes the key. It also returns whether
@@ -23,12 +26,16 @@ pub fn change_and_restart(take tree: Tree, key: u64, value: u64?, seed: Int) -> 
     every other: u64 { other == key or result.0.get(other) == tree.get(other) }
   }
 
+  claim if succeeds {
+    is_outcome(tree.device().words, result.0.device().words, key, value)
+  }
+
   spec before = tree.device().words
   is_finished = change(edit tree, key, value)
   var device = tree.close()
   proof if is_finished { device.keeps_everything() }
   device.restart(seed)
-  prove differs_at_most(before, device.words, key, value)
+  prove is_outcome(before, device.words, key, value)
   prove if is_finished { lookup(device.words, key) == value }
   (Tree.open(device), is_finished)
 }
@@ -52,26 +59,51 @@ fn change(edit tree: Tree, key: u64, value: u64?) -> Bool {
 // A change, with a cut at one of its stores if it makes that many, and a restart.
 pub data Step { key: u64, value: u64?, stores: Size, seed: Int } where stores >= 1
 
-// Starts with a new device, and looks a key up after any number of cuts.
-pub fn get_after(lines: Size, steps: [Step], key: u64) -> u64? {
-  require 5 <= lines <= 1 << 40
+// Starts with a new device, and returns the tree after any number of changes and cuts.
+pub fn tree_after(lines: Size, steps: [Step]) -> Tree {
+  require 5 <= lines <= 1 << 53
+  claim succeeds and result.device().lines() == lines and is_dense(result.device().words)
 
   // A lookup never gives another key's value, or one that nobody stored.
-  claim succeeds
-    and (result is none or any step in steps { step.key == key and step.value == result })
+  claim if succeeds {
+    every key: u64 {
+      if result.get(key) is some(value) {
+        any step in steps { step.key == key and step.value == value }
+      }
+    }
+  }
 
   device = Device(lines)
   proof zeros_are_an_empty_tree(device.words)
+  proof zeros_are_dense(device.words)
   var tree = Tree.open(device)
   for done, step in steps {
-    spec found = lookup(tree.device().words, key)
+    spec words = tree.device().words
 
-    invariant tree.device().has_power()
-    invariant found is none or any i in 0..done { steps[i].key == key and steps[i].value == found }
+    invariant tree.device().has_power() and tree.device().lines() == lines and is_dense(words)
+    invariant every key: u64 {
+      if lookup(words, key) is some(value) {
+        any i in 0..done { steps[i].key == key and steps[i].value == value }
+      }
+    }
 
     tree.cut_power_after(step.stores)
     (tree, _) = change_and_restart(tree, step.key, step.value, step.seed)
   }
 
-  tree.get(key)
+  tree
+}
+
+// Tries one more insertion on a device of `lines_for(keys)`, and returns the tree if it's refused.
+pub fn tree_that_refuses(keys: Size, steps: [Step], key: u64, value: u64) -> Tree? {
+  require keys <= 1 << 52
+
+  // It's only refused if the key is new, and the tree already has that many.
+  claim if succeeds and result is some(tree) {
+    tree.get(key) is none and key_count(tree.device().words) >= keys
+  }
+
+  var tree = tree_after(lines_for(keys), steps)
+  _ = tree.insert(key, value) catch Full(_) { return tree }
+  none
 }

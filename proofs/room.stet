@@ -111,6 +111,13 @@ proof fn neighbors_are_counted(words: [u64]) {
   }
 }
 
+internal proof fn zeros_are_dense(words: [u64]) {
+  require every word in words { word == 0 }
+  claim is_dense(words)
+
+  prove every start: Int { low_at(words, start) == 0 }
+}
+
 proof fn same_keys_stay_dense(before: [u64], after: [u64]) {
   require has_same_leaves(before, after)
   require every key: u64 {
