@@ -163,6 +163,18 @@ pub proof fn Device.keeps_lines_apart(self, a: [u64], b: [u64]) {
   }
 }
 
+pub spec fn Device.has_counted(
+  self,
+  earlier: Device,
+  stores: Int,
+  flushes: Int,
+  fences: Int,
+) -> Bool {
+  @cost.stores == earlier.cost.stores + stores
+    and @cost.flushes == earlier.cost.flushes + flushes
+    and @cost.fences == earlier.cost.fences + fences
+}
+
 pub spec fn Device.flushes_of(self, line: Size) -> Int { @flushed.count_of(line) }
 
 pub spec fn Device.has_power(self) -> Bool { @power is not :off }
@@ -187,6 +199,7 @@ pub fn Device.has_unsaved_stores(self) -> Bool { not @unsaved.is_empty() }
 pub fn Device.store(edit self, address: Size, word: u64) fails PowerCut {
   require address < @words.size
   claim fails == not @has_power()
+  claim @has_counted(old self, stores: Int((old self).has_power()), flushes: 0, fences: 0)
   claim if (old self).has_steady_power() { @has_steady_power() }
   claim if not (old self).has_power() { identical(self, old self) }
   claim if (old self).has_power() { @words == (old @words).with_item_at(address, word) }
@@ -224,6 +237,7 @@ pub fn Device.store(edit self, address: Size, word: u64) fails PowerCut {
 pub fn Device.flush(edit self, line: Size) fails PowerCut {
   require line < @lines()
   claim fails == not @has_power()
+  claim @has_counted(old self, stores: 0, flushes: Int(succeeds), fences: 0)
   claim @words == old @words and @power == old @power
   claim every other: Size {
     @flushes_of(other) == (old self).flushes_of(other) + Int(succeeds and other == line)
@@ -258,6 +272,7 @@ pub fn Device.flush(edit self, line: Size) fails PowerCut {
 // Waits until every store that has been flushed is saved.
 pub fn Device.fence(edit self) fails PowerCut {
   claim fails == not @has_power()
+  claim @has_counted(old self, stores: 0, flushes: 0, fences: Int(succeeds))
   claim @words == old @words and @power == old @power
   claim every line: Size { @flushes_of(line) == (old self).flushes_of(line) }
   claim every image: List<u64> {

@@ -91,7 +91,11 @@ pub fn Tree.open(take memory: Device) -> Tree fails OpenError | PowerCut {
 pub fn Tree.device(self) -> read Device { @writer.device }
 
 // Gives the device back. There's nothing to save, since each operation saves its own work.
-pub fn Tree.close(take self) -> Device { (take @writer).close() }
+pub fn Tree.close(take self) -> Device {
+  claim identical(result, @device())
+
+  (take @writer).close()
+}
 
 // Arranges for the power to fail at one of the next stores, counting from 1. That operation and all
 // later ones fail with PowerCut. To carry on, restart the device and open it again.
@@ -104,7 +108,11 @@ pub fn Tree.cut_power_after(edit self, stores: Size) {
 }
 
 // Has the device record each store, flush and fence from now on, in its `trace`.
-pub fn Tree.start_trace(edit self) { @writer.start_trace() }
+pub fn Tree.start_trace(edit self) {
+  claim @device().words == (old self).device().words
+
+  @writer.start_trace()
+}
 
 // Returns each leaf's slots as they are on the device, with any duplicate that a cut has left. This
 // is for seeing how the tree works. To read its entries, use `scan`.
@@ -238,6 +246,9 @@ pub fn Tree.remove(edit self, key: u64) -> Receipt fails PowerCut {
 
   claim if succeeds { result.previous == lookup(earlier_device.words, key) }
   claim if succeeds { result.cost == @device().cost.since(earlier_device.cost) }
+  claim if succeeds {
+    result.did_merge == not has_same_headers(earlier_device.words, @device().words)
+  }
 
   claim fails == not @device().has_power()
   claim if earlier_device.has_steady_power() { @device().has_steady_power() }
@@ -268,6 +279,7 @@ pub fn Tree.remove(edit self, key: u64) -> Receipt fails PowerCut {
   }
 
   prove @directory.describes(@writer.device.words) and lookup(@writer.device.words, key) is none
+  prove did_merge == not has_same_headers(words, @writer.device.words)
   prove is_all_or_nothing(words, @writer.device, key, none) and previous == lookup(words, key)
   @writer.finish()
   Receipt { previous, cost: @writer.device.cost.since(earlier), did_merge }

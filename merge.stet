@@ -45,6 +45,7 @@ fn merge_without(
   claim fails == not writer.device.has_power()
   claim writer.follows(old writer) and directory.fits(writer.device.words)
   claim is_all_or_nothing(words, writer.device, key, none)
+  claim if succeeds { not has_same_headers(words, writer.device.words) }
   claim if succeeds {
     directory.describes(writer.device.words) and lookup(writer.device.words, key) is none
   }
