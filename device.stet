@@ -144,7 +144,6 @@ pub proof fn Device.keeps_everything(self) {
   require not @has_unsaved_stores()
   claim every image: List<u64> { @could_leave(image) == (image == @words) }
 
-  @keeps_saved_lines()
   prove every image: List<u64> {
     every address in 0..@words.size {
       if @could_leave(image) { image[address] == @words[address] }

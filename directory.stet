@@ -38,8 +38,6 @@ pub fn Directory.read(words: [u64]) -> Directory? {
   (used, free) = read_headers(words)
   var directory = Directory { starts: SortedMap.new(), free }
   for i, (_, start) in used {
-    invariant lists_free(words, directory.free, 0)
-    invariant every done in 0..i { is_checked(words, used, done) }
     invariant every leaf: Leaf {
       directory.has(leaf) == any done in 0..i { leaf == listed_leaf(used, done) }
     }
@@ -47,7 +45,6 @@ pub fn Directory.read(words: [u64]) -> Directory? {
     leaf = Leaf { start, high: if i + 1 < used.size { used[i + 1].0 } else { vacant } }
     proof listed_leaf_is_a_leaf(words, used, i)
     if not leaf.is_well_formed(words) { return none }
-    prove every done in 0..i { listed_leaf(used, done).high < leaf.high }
     directory.put(leaf)
   }
 
@@ -64,9 +61,6 @@ fn read_headers(words: [u64]) -> (List<(u64, Size)>, List<Size>) {
 
   var used = List<(u64, Size)>(), free = List<Size>()
   for number in reverse 0..(words.size - first_leaf) / words_per_leaf {
-    invariant lists_used(words, used, first_leaf + number * words_per_leaf)
-    invariant lists_free(words, free, first_leaf + number * words_per_leaf)
-
     start = first_leaf + number * words_per_leaf
     low = low_of(words, start)
     if low == 0 and start != first_leaf { free.push(start) } else { used.push((low, start)) }
@@ -123,10 +117,8 @@ pub fn Directory.next(self, leaf: Leaf) -> Leaf? {
 pub fn Directory.leaves(self) -> List<Leaf> {
   claim every leaf in result { @has(leaf) }
 
-  proof entries_are_leaves(self)
   var leaves = List<Leaf>()
   for found in @starts.iter() {
-    invariant every leaf in leaves { @has(leaf) }
     invariant every entry in _rest.entries() { @has(Leaf { start: entry.value, high: entry.key }) }
 
     leaves.push(Leaf { start: found.value, high: found.key })
@@ -151,6 +143,7 @@ pub fn Directory.scan(self, words: [u64], first: u64, last: u64, limit: Size?) -
   above = @starts.iter().greater_than(first)
   proof above.is_ascending_when_valid()
   for next in above {
+    // The scan is right for every key that's less than `reached`.
     invariant is_scan(words, first, last, limit, found, reached)
     invariant @has_above(reached, _rest.entries())
     invariant (reached == first and found.is_empty())

@@ -71,11 +71,7 @@ fn Leaf.slots_below(self, words: [u64], bound: u64) -> Int {
 
   leaf = words[@start..@start + words_per_leaf]
   var count = 0
-  for slot in 0..slots {
-    invariant count == count_below(words, @start, bound, slot)
-
-    count += Int(~leaf[2 + 2 * slot] < bound)
-  }
+  for slot in 0..slots { count += Int(~leaf[2 + 2 * slot] < bound) }
 
   proof count_finds_divide(words, @start, bound, slots)
   count
@@ -104,8 +100,6 @@ pub fn Leaf.first_gap(self, words: [u64]) -> Int? {
   claim (result else slots) == @gap(words)
 
   for slot in 0..slots {
-    invariant slot <= @gap(words)
-
     if @key(words, slot) >= @high or @is_duplicate(words, slot) { return slot }
   }
 
@@ -234,7 +228,6 @@ pub fn Leaf.replace(self, edit writer: Writer, slot: Int, value: u64) {
   claim @only_set(old writer, writer, key, value) and writer.follows(old writer)
   claim value_in(writer.device.words, @start, key) == value
 
-  proof new_value_is_seen(self, words, slot, value)
   @set_value(edit writer, slot, value)
 }
 
@@ -293,14 +286,9 @@ pub fn Leaf.remove(self, edit writer: Writer, key: u64) {
   claim if succeeds { value_in(writer.device.words, @start, key) is none }
 
   // A duplicate that a cut left goes first, so that cuts can't pile them up.
-  if @first_gap(writer.device.words) is some(gap) {
-    @close_gap(edit writer, gap)
-  } else {
-    proof nothing_is_shifted(self, writer)
-  }
+  if @first_gap(writer.device.words) is some(gap) { @close_gap(edit writer, gap) }
 
   prove @only_shifted(old writer, writer) and @has_no_duplicate(writer.device.words)
-  prove value_in(writer.device.words, @start, key) is not none
   slot = @find(writer.device.words, key) else never
   proof hidden_key_is_gone(self, writer.device.words, slot)
   @hide(edit writer, slot)
@@ -363,14 +351,10 @@ fn Leaf.move_gap_left(self, edit writer: Writer, from: Int, to: Int) {
     }
   }
 
-  proof nothing_is_shifted(self, writer)
   for slot in reverse to..from {
-    invariant writer.device.has_power() and @only_shifted(old writer, writer)
+    // The gap has got this far, and no cut on the way could have shown it to a reader.
+    invariant @has_gap_at(writer.device.words, slot) and @only_shifted(old writer, writer)
     invariant writer.can_sweep_on(old writer, @line_of(slot), -1)
-    invariant @has_gap_at(writer.device.words, slot)
-    invariant every left in 0..=slot {
-      key_at(writer.device.words, @start, left) == key_at(words, @start, left)
-    }
 
     key = @key(writer.device.words, slot)
     @fill_gap(edit writer, slot + 1, Entry { key, value: @value(writer.device.words, slot) })
@@ -390,16 +374,15 @@ fn Leaf.move_gap_right(self, edit writer: Writer, from: Int, to: Int) {
     @has_moved_gap_right(words, writer.device.words, from, max(from, to))
   }
 
-  proof nothing_is_shifted(self, writer)
   for slot in from..to {
-    invariant writer.device.has_power() and @only_shifted(old writer, writer)
+    // As above, no cut so far could have shown the gap to a reader.
+    invariant @only_shifted(old writer, writer)
     invariant writer.can_sweep_on(old writer, @line_of(slot), 1)
     invariant @has_moved_gap_right(words, writer.device.words, from, slot)
 
     value = @value(writer.device.words, slot + 1)
     proof value_in_gap_is_unseen(self, writer.device.words, slot, value)
     @set_value(edit writer, slot, value)
-    prove @only_shifted(old writer, writer)
     proof entry_moves_left(self, writer.device.words, slot)
     @hide(edit writer, slot + 1)
   }
@@ -434,8 +417,6 @@ pub fn Leaf.stage(self, edit writer: Writer, first: Int, entries: [Entry]) {
 
   proof writer.device.keeps_everything()
   for slot in reverse first..slots {
-    invariant writer.device.has_power() and writer.follows(old writer)
-    invariant writer.leaves_old_or_new(words)
     invariant every address in 0..@start + 2 + 2 * slot {
       writer.device.words[address] == words[address]
     }

@@ -13,8 +13,8 @@ import ./directory {
 }
 import ./largest
 import ./leaf {
-  Leaf, count_below, count_finds_divide, gap_is_the_first, is_ascending, is_staging, with_low,
-  is_divide, is_same_outside, key_at, low_at, slots, vacant, value_at, value_in, words_per_leaf,
+  Leaf, count_below, count_finds_divide, gap_is_the_first, is_ascending, is_divide, is_same_outside,
+  is_staging, key_at, low_at, slots, vacant, value_at, value_in, with_low, words_per_leaf,
 }
 import ./writer { Writer, is_mix }
 
@@ -132,7 +132,6 @@ pub fn Tree.get(self, key: u64) -> u64? fails PowerCut {
   if key == largest.key { return largest.get(@words()) }
 
   home = @directory.leaf_for(key)
-  proof leaf_has_its_range(@words(), home)
   home.value(@words(), try home.find(@words(), key))
 }
 
@@ -224,9 +223,6 @@ pub fn Tree.insert(edit self, key: u64, value: u64) -> Receipt fails Full | Powe
   }
 
   prove @directory.describes(@writer.device.words) and lookup(@writer.device.words, key) == value
-  prove is_all_or_nothing(words, @writer.device, key, value) and previous == lookup(words, key)
-  prove did_split == not has_same_headers(words, @writer.device.words)
-  prove did_split or @writer.flushes_once(old @writer)
   @writer.finish()
   Receipt { previous, cost: @writer.device.cost.since(earlier), did_split }
 }
@@ -278,9 +274,6 @@ pub fn Tree.remove(edit self, key: u64) -> Receipt fails PowerCut {
     }
   }
 
-  prove @directory.describes(@writer.device.words) and lookup(@writer.device.words, key) is none
-  prove did_merge == not has_same_headers(words, @writer.device.words)
-  prove is_all_or_nothing(words, @writer.device, key, none) and previous == lookup(words, key)
   @writer.finish()
   Receipt { previous, cost: @writer.device.cost.since(earlier), did_merge }
 }

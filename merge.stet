@@ -50,11 +50,7 @@ fn merge_without(
     directory.describes(writer.device.words) and lookup(writer.device.words, key) is none
   }
 
-  proof {
-    leaf_has_its_range(words, left)
-    leaf_has_its_range(words, right)
-  }
-
+  proof leaf_has_its_range(words, left)
   merged = Leaf { start: left.start, high: right.high }
   moved = entries_without(writer.device.words, right, key)
   used = left.used_slots(writer.device.words)
@@ -66,14 +62,12 @@ fn merge_without(
   proof merge_is_committed(words, staged, merged, left, right, used, key, moved)
   proof split_parts_one_leaf(committed, words, merged, left, right)
   proof merge_stays_dense(words, committed, merged, left, right, key)
-  proof commit_is_safe(words, writer, committed, key, none)
   right.set_low(edit writer, 0)
   directory.join(left, right)
   prove directory.describes(committed)
 
   if key < left.high {
     proof leaf_change_is_safe(words, writer, merged, key, none)
-    proof leaf_has_its_range(committed, merged)
     merged.remove(edit writer, key)
   }
 }

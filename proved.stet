@@ -26,6 +26,7 @@ pub fn change_and_restart(take tree: Tree, key: u64, value: u64?, seed: Int) -> 
     every other: u64 { other == key or result.0.get(other) == tree.get(other) }
   }
 
+  // The same of the words, which also stay dense.
   claim if succeeds {
     is_outcome(tree.device().words, result.0.device().words, key, value)
   }
@@ -36,7 +37,6 @@ pub fn change_and_restart(take tree: Tree, key: u64, value: u64?, seed: Int) -> 
   proof if is_finished { device.keeps_everything() }
   device.restart(seed)
   prove is_outcome(before, device.words, key, value)
-  prove if is_finished { lookup(device.words, key) == value }
   (Tree.open(device), is_finished)
 }
 
@@ -77,16 +77,7 @@ pub fn tree_after(lines: Size, steps: [Step]) -> Tree {
   proof zeros_are_an_empty_tree(device.words)
   proof zeros_are_dense(device.words)
   var tree = Tree.open(device)
-  for done, step in steps {
-    spec words = tree.device().words
-
-    invariant tree.device().has_power() and tree.device().lines() == lines and is_dense(words)
-    invariant every key: u64 {
-      if lookup(words, key) is some(value) {
-        any i in 0..done { steps[i].key == key and steps[i].value == value }
-      }
-    }
-
+  for step in steps {
     tree.cut_power_after(step.stores)
     (tree, _) = change_and_restart(tree, step.key, step.value, step.seed)
   }

@@ -28,7 +28,6 @@ fn split(edit writer: Writer, edit directory: Directory, full: Leaf, entry: Entr
       and has_no_free_leaf(words)
   }
 
-  proof leaf_has_its_range(words, full)
   proof full_tree_has_many_keys(words, full)
   proof nothing_has_happened(writer.device, entry.key, entry.value)
   right = Leaf { start: directory.allocate() else fail Full {}, high: full.high }
@@ -42,7 +41,6 @@ fn split(edit writer: Writer, edit directory: Directory, full: Leaf, entry: Entr
   spec committed = with_low(staged, right.start, left.high)
   proof split_is_committed(words, staged, full, left, right, entry, moved)
   proof split_stays_dense(words, committed, full, left, right, entry, moved.size)
-  proof commit_is_safe(words, writer, committed, entry.key, entry.value)
   right.set_low(edit writer, left.high)
   directory.put(left)
   directory.put(right)
@@ -50,7 +48,6 @@ fn split(edit writer: Writer, edit directory: Directory, full: Leaf, entry: Entr
 
   if entry.key < left.high {
     proof leaf_change_is_safe(words, writer, left, entry.key, entry.value)
-    proof leaf_has_its_range(committed, left)
     left.insert(edit writer, entry)
   }
 }

@@ -105,8 +105,6 @@ proof fn fence_adds_nothing(words: [u64], stores: [UnsavedStore], image: [u64], 
     if latest.is_flushed and latest.address / words_per_line == line {
       saved_line_stays(words, left, image, line)
     } else {
-      prove stores == earlier + [latest]
-      filter_join(earlier, [latest], store => not store.is_flushed)
       fence_adds_nothing(undone(words, latest, line), earlier, image, line)
     }
   }

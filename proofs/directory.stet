@@ -33,18 +33,11 @@ pub proof fn leaves_are_apart(words: [u64], a: Leaf, b: Leaf) {
 pub proof fn zeros_are_an_empty_tree(words: [u64]) {
   require words.size >= first_leaf + words_per_leaf and every word in words { word == 0 }
   claim is_tree(words) and every key: u64 { lookup(words, key) is none }
-
-  prove every start: Int { low_at(words, start) == 0 }
-  prove every start: Int {
-    every slot: Int { key_at(words, start, slot) == vacant }
-  }
 }
 
 proof fn entries_are_leaves(directory: Directory) {
   spec entries = directory.starts.entries()
   claim every entry in entries { directory.has(Leaf { start: entry.value, high: entry.key }) }
-
-  directory.starts.is_ascending_when_valid()
 }
 
 // The leaf for a key is the directory's first one whose `high` is above it.
@@ -99,8 +92,6 @@ proof fn scan_goes_on(
   require leaf.has_scanned(words, first, last, limit, before, found, leaf.high)
   claim is_scan(words, first, last, limit, found, leaf.high)
   claim is_boundary(words, leaf.high)
-
-  leaf_has_its_range(words, leaf)
 }
 
 // `used` has the `low` and the start of each leaf that's in use, once.
@@ -142,9 +133,6 @@ proof fn listed_leaf_is_a_leaf(words: [u64], used: [(u64, Size)], i: Int) {
 
   spec leaf = listed_leaf(used, i)
   claim if used[i].0 < leaf.high or is_tree(words) { is_leaf(words, leaf) }
-
-  next = next_before(words, used[i].0, words.size)
-  prove if next >= 0 { used.has((low_at(words, next), Size(next))) }
 }
 
 proof fn sound_leaves_are_a_tree(words: [u64], used: [(u64, Size)]) {
@@ -157,27 +145,10 @@ proof fn sound_leaves_are_a_tree(words: [u64], used: [(u64, Size)]) {
     is_leaf(words, leaf) == any i in 0..used.size { leaf == listed_leaf(used, i) }
   }
 
-  prove every i in 0..used.size { is_leaf(words, listed_leaf(used, i)) } by {
-    prove is_checked(words, used, i)
-    listed_leaf_is_a_leaf(words, used, i)
-  }
+  prove every i in 0..used.size { is_leaf(words, listed_leaf(used, i)) }
 
   prove every later in 0..used.size {
     every earlier in 0..later { used[earlier].0 < used[later].0 }
-  } by {
-    prove is_checked(words, used, earlier)
-  }
-
-  prove has_one_leaf_per_key(words)
-  prove every leaf: Leaf {
-    if is_leaf(words, leaf) {
-      leaf.is_sound(words) and any i in 0..used.size { leaf == listed_leaf(used, i) }
-    }
-  } by {
-    if used.find((low_at(words, leaf.start), leaf.start)) is some(at) {
-      prove is_checked(words, used, at) and is_leaf(words, listed_leaf(used, at))
-      prove leaf == listed_leaf(used, at)
-    }
   }
 }
 

@@ -87,8 +87,6 @@ proof fn value_in_gap_is_unseen(leaf: Leaf, words: [u64], gap: Int, value: u64) 
 
   spec after = with_value(words, leaf.start, gap, value)
   claim leaf.has_gap_at(after, gap) and leaf.differs_at_most(words, after, vacant, none)
-
-  gap_is_the_first(leaf, after, gap)
 }
 
 proof fn entry_moves_right(leaf: Leaf, words: [u64], gap: Int) {
@@ -97,8 +95,6 @@ proof fn entry_moves_right(leaf: Leaf, words: [u64], gap: Int) {
 
   spec after = with_key(words, leaf.start, gap, key_at(words, leaf.start, gap - 1))
   claim leaf.has_gap_at(after, gap - 1) and leaf.differs_at_most(words, after, vacant, none)
-
-  gap_is_the_first(leaf, after, gap - 1)
 }
 
 proof fn entry_moves_left(leaf: Leaf, words: [u64], gap: Int) {
@@ -108,8 +104,6 @@ proof fn entry_moves_left(leaf: Leaf, words: [u64], gap: Int) {
 
   spec after = leaf.with_hidden(words, gap + 1)
   claim leaf.has_gap_at(after, gap + 1) and leaf.differs_at_most(words, after, vacant, none)
-
-  gap_is_the_first(leaf, after, gap + 1)
 }
 
 proof fn new_key_is_seen(leaf: Leaf, words: [u64], gap: Int, key: u64) {
@@ -121,18 +115,6 @@ proof fn new_key_is_seen(leaf: Leaf, words: [u64], gap: Int, key: u64) {
   claim value_in(after, leaf.start, key) == value
 }
 
-proof fn new_value_is_seen(leaf: Leaf, words: [u64], slot: Int, value: u64) {
-  spec key = key_at(words, leaf.start, slot)
-
-  require leaf.is_sound(words) and slot >= 0 and slot == last_slot(words, leaf.start, key, slots)
-
-  spec after = with_value(words, leaf.start, slot, value)
-  claim leaf.differs_at_most(words, after, key, value)
-  claim value_in(after, leaf.start, key) == value
-
-  gap_is_the_first(leaf, after, leaf.gap(words))
-}
-
 proof fn hidden_key_is_gone(leaf: Leaf, words: [u64], slot: Int) {
   spec key = key_at(words, leaf.start, slot)
 
@@ -141,16 +123,9 @@ proof fn hidden_key_is_gone(leaf: Leaf, words: [u64], slot: Int) {
   spec after = leaf.with_hidden(words, slot)
   claim leaf.has_gap_at(after, slot) and leaf.differs_at_most(words, after, key, none)
   claim value_in(after, leaf.start, key) is none
-
-  gap_is_the_first(leaf, after, slot)
 }
 
 // How the stores of a change add up.
-
-proof fn nothing_is_shifted(leaf: Leaf, writer: Writer) {
-  require leaf.is_sound(writer.device.words)
-  claim leaf.only_shifted(writer, writer)
-}
 
 proof fn one_store_is_a_change(leaf: Leaf, a: Writer, b: Writer, key: u64, value: u64?) {
   about b.has_stored_in_order(a), leaf.differs_at_most(a.device.words, b.device.words, key, value)

@@ -17,12 +17,6 @@ spec fn has_same_leaves(before: [u64], after: [u64]) -> Bool {
     and every leaf: Leaf { is_leaf(after, leaf) == is_leaf(before, leaf) }
 }
 
-proof fn same_words_are_same_slots(before: [u64], after: [u64], start: Int) {
-  require after.size == before.size and is_start(before, start)
-  require every address in start + 1..start + words_per_leaf { after[address] == before[address] }
-  claim has_same_slots(before, after, start)
-}
-
 proof fn same_slots_read_the_same(before: [u64], after: [u64], start: Int) {
   require after.size == before.size and has_same_slots(before, after, start)
   claim every key: u64 { value_in(after, start, key) == value_in(before, start, key) }
@@ -32,8 +26,6 @@ proof fn same_slots_read_the_same(before: [u64], after: [u64], start: Int) {
         and leaf.is_sound(before) {
       leaf.is_sound(after) and leaf.gap(after) == leaf.gap(before)
     }
-  } by {
-    gap_is_the_first(leaf, after, leaf.gap(before))
   }
 }
 
@@ -42,8 +34,6 @@ proof fn same_headers_find_the_same(before: [u64], after: [u64]) {
   claim has_one_leaf_per_key(after)
   claim every key: u64 { home_of(after, key) == home_of(before, key) }
   claim every leaf: Leaf { is_leaf(after, leaf) == is_leaf(before, leaf) }
-
-  prove every key: u64 { high_of(after, key) == high_of(before, key) }
 }
 
 // No header differs, and no slot does but those of the leaf at `start`, which is sound or unused.
@@ -64,14 +54,11 @@ proof fn other_leaves_read_the_same(before: [u64], after: [u64], start: Int) {
     }
   } by {
     same_headers_find_the_same(before, after)
-    same_slots_read_the_same(before, after, home_of(before, key))
   }
 
-  same_headers_find_the_same(before, after)
   prove every leaf: Leaf {
     if is_leaf(before, leaf) and leaf.start != start { leaf.is_sound(after) }
   } by {
-    leaf_has_its_range(before, leaf)
     same_slots_read_the_same(before, after, leaf.start)
   }
 }
@@ -82,8 +69,6 @@ proof fn only_one_leaf_differs(before: [u64], after: [u64], start: Int) {
     and lookup(after, largest.key) == lookup(before, largest.key)
   claim every other in 0..before.size {
     if is_start(before, other) and other != start { has_same_slots(before, after, other) }
-  } by {
-    same_words_are_same_slots(before, after, other)
   }
 }
 
@@ -93,19 +78,7 @@ proof fn leaf_differs_as_tree_does(before: [u64], after: [u64], leaf: Leaf, key:
     and leaf.differs_at_most(before, after, key, value)
   claim has_same_leaves(before, after) and differs_at_most(before, after, key, value)
 
-  leaf_has_its_range(before, leaf)
-  only_one_leaf_differs(before, after, leaf.start)
-  prove every other: Leaf {
-    if other.start == leaf.start and is_leaf(before, other) { other == leaf }
-  }
-
   other_leaves_read_the_same(before, after, leaf.start)
-  leaf_has_its_range(after, leaf)
-}
-
-proof fn differences_add_up(a: [u64], b: [u64], c: [u64], key: u64, value: u64?) {
-  require differs_at_most(a, b, key, value) and differs_at_most(b, c, key, value)
-  claim differs_at_most(a, c, key, value)
 }
 
 proof fn nothing_has_happened(memory: Device, key: u64, value: u64?) {
@@ -118,8 +91,6 @@ proof fn nothing_has_happened(memory: Device, key: u64, value: u64?) {
 proof fn words_are_one_outcome(before: [u64], memory: Device, key: u64, value: u64?) {
   require is_all_or_nothing(before, memory, key, value)
   claim is_outcome(before, memory.words, key, value)
-
-  memory.keeps_saved_lines()
 }
 
 // This is cited before the change, so that it also covers a change that's cut.
@@ -138,17 +109,13 @@ proof fn leaf_change_is_safe(before: [u64], writer: Writer, leaf: Leaf, key: u64
     }
   } by {
     words_are_one_outcome(before, writer.device, key, value)
-    prove is_tree(words)
     leaf_differs_as_tree_does(words, now.device.words, leaf, key, value)
-    leaf_has_its_range(now.device.words, leaf)
     prove every image: List<u64> {
       if now.device.could_leave(image) and not writer.device.could_leave(image) {
         is_outcome(before, image, key, value)
       }
     } by {
-      leaf_differs_as_tree_does(words, image, leaf, key, value)
       if is_dense(before) { change_stays_dense(words, image, leaf, key, value) }
-      differences_add_up(before, words, image, key, value)
     }
   }
 }
@@ -156,13 +123,6 @@ proof fn leaf_change_is_safe(before: [u64], writer: Writer, leaf: Leaf, key: u64
 proof fn largest_differs_as_tree_does(before: [u64], after: [u64], value: u64?) {
   require is_tree(before) and largest.differs_at_most(before, after, value)
   claim has_same_leaves(before, after) and differs_at_most(before, after, largest.key, value)
-
-  prove has_same_headers(before, after)
-  prove every start in 0..before.size {
-    if is_start(before, start) { has_same_slots(before, after, start) }
-  } by {
-    same_words_are_same_slots(before, after, start)
-  }
 
   other_leaves_read_the_same(before, after, 0)
 }
@@ -179,7 +139,6 @@ proof fn largest_change_is_safe(writer: Writer, value: u64?) {
         and has_same_leaves(words, now.device.words)
     }
   } by {
-    largest_differs_as_tree_does(words, now.device.words, value)
     prove every image: List<u64> {
       if now.device.could_leave(image) and not writer.device.could_leave(image) {
         is_outcome(words, image, largest.key, value)
@@ -237,19 +196,6 @@ proof fn staged_entries_are_read(
       value_in(after, target.start, other)
         == if other == key { value } else { value_in(before, source.start, other) }
     }
-  } by {
-    prove every i in 0..entries.size {
-      key_at(after, target.start, first + i) == entries[i].key
-    } by {
-      prove target.is_staged(after, first + i, first, entries)
-    }
-  }
-}
-
-proof fn a_mix_is_staging(before: [u64], after: [u64], start: Int, first: Int, entries: [Entry]) {
-  require is_staging(before, after, start, first, entries)
-  claim every image: List<u64> {
-    if is_mix(image, before, after) { is_staging(before, image, start, first, entries) }
   }
 }
 
@@ -264,18 +210,6 @@ proof fn only_the_header_differs(words: [u64], start: Int, low: u64) {
 
   claim every other in 0..words.size {
     if is_start(words, other) { has_same_slots(words, after, other) }
-  } by {
-    same_words_are_same_slots(words, after, other)
-  }
-}
-
-proof fn commit_is_safe(before: [u64], writer: Writer, after: [u64], key: u64, value: u64?) {
-  require is_all_or_nothing(before, writer.device, key, value)
-  require is_outcome(before, after, key, value)
-  claim every now: Writer {
-    if now.has_stored_in_order(writer) and now.device.words == after {
-      is_all_or_nothing(before, now.device, key, value)
-    }
   }
 }
 

@@ -21,10 +21,6 @@ proof fn vacant_slots_are_unseen(
   require is_staging(before, after, left.start, used, moved)
   claim left.differs_at_most(before, after, vacant, none)
   claim left.has_gap_at(after, left.gap(before)) and is_divide(after, left.start, left.high, used)
-
-  prove low_at(after, left.start) == low_at(before, left.start)
-
-  gap_is_the_first(left, after, left.gap(before))
 }
 
 proof fn staging_in_vacant_slots_is_safe(
@@ -43,13 +39,11 @@ proof fn staging_in_vacant_slots_is_safe(
       is_all_or_nothing(words, now.device, key, none)
     }
   } by {
-    a_mix_is_staging(words, now.device.words, left.start, used, moved)
     prove every image: List<u64> {
       if now.device.could_leave(image) { is_outcome(words, image, key, none) }
     } by {
       vacant_slots_are_unseen(words, image, left, used, moved)
       leaf_differs_as_tree_does(words, image, left, vacant, none)
-      only_one_leaf_differs(words, image, left.start)
       same_keys_stay_dense(words, image)
     }
   }
@@ -61,10 +55,6 @@ proof fn merged_leaf_is_sound(words: [u64], merged: Leaf, left: Leaf, used: Int,
   require is_ascending(moved) and every entry in moved { left.high <= entry.key < merged.high }
   require every slot in used..slots { merged.is_staged(words, slot, used, moved) }
   claim merged.is_sound(words)
-
-  gap = if left.gap(words) < used { left.gap(words) } else { used + moved.size }
-  prove merged.has_gap_at(words, gap)
-  gap_is_the_first(merged, words, gap)
 }
 
 proof fn merge_is_a_split_undone(
@@ -86,9 +76,7 @@ proof fn merge_is_a_split_undone(
   claim is_split(whole, parted, merged, left, right)
   claim has_one_leaf_per_key(whole) and is_leaf(whole, merged)
 
-  leaf_has_its_range(parted, left)
   leaf_has_its_range(parted, right)
-  prove high_of(whole, low_at(whole, left.start)) == right.high
 }
 
 proof fn merge_is_committed(
@@ -129,10 +117,6 @@ proof fn merge_is_committed(
     if is_leaf(words, leaf) and leaf != left and leaf != right {
       leaf.high != left.high and leaf.high != right.high and leaf.start != left.start
     }
-  } by {
-    leaf_has_its_range(words, leaf)
-    leaves_are_apart(words, leaf, left)
-    leaves_are_apart(words, leaf, right)
   }
 
   prove every start in 0..words.size {
@@ -145,13 +129,9 @@ proof fn merge_is_committed(
   prove every leaf: Leaf {
     if is_leaf(after, leaf) { leaf.is_sound(after) }
   } by {
-    if leaf != merged {
-      leaf_has_its_range(words, leaf)
-      same_slots_read_the_same(words, after, leaf.start)
-    }
+    if leaf != merged { same_slots_read_the_same(words, after, leaf.start) }
   }
 
-  prove is_tree(after)
   staged_entries_are_read(words, right, staged, merged, used, left.high, key, none, moved)
   leaf_has_its_range(after, merged)
   prove every other: u64 {
@@ -159,7 +139,6 @@ proof fn merge_is_committed(
       == if other == key and left.high <= key < right.high { none } else { lookup(words, other) }
   } by {
     if other < vacant and home_of(after, other) != left.start {
-      prove is_in_use(words, home_of(words, other))
       same_slots_read_the_same(words, after, home_of(words, other))
     }
   }

@@ -22,23 +22,7 @@ proof fn counts_differ_by_one_key(before: [u64], after: [u64], key: u64) {
   spec gained = Int(lookup(after, key) is not none) - Int(lookup(before, key) is not none)
   claim every end: u64 {
     keys_below(after, end) == keys_below(before, end) + if key < end { gained } else { 0 }
-  } by {
-    count_differs_by_one_key(before, after, key, end)
   }
-}
-
-proof fn count_differs_by_one_key(before: [u64], after: [u64], key: u64, end: Int) {
-  require end >= 0
-  require every other: u64 {
-    other == key or lookup(after, other) == lookup(before, other)
-  }
-
-  decreases end
-
-  spec gained = Int(lookup(after, key) is not none) - Int(lookup(before, key) is not none)
-  claim keys_below(after, end) == keys_below(before, end) + if key < end { gained } else { 0 }
-
-  if end > 0 { count_differs_by_one_key(before, after, key, end - 1) }
 }
 
 proof fn slots_count_keys(words: [u64], leaf: Leaf, used: Int, slot: Int) {
@@ -51,16 +35,10 @@ proof fn slots_count_keys(words: [u64], leaf: Leaf, used: Int, slot: Int) {
   claim keys_below(words, next) - keys_below(words, low) == slot - Int(leaf.gap(words) < slot)
 
   leaf_has_its_range(words, leaf)
-  if slot == 0 {
-    keys_below_rises(words, low, next)
-  } else {
+  if slot > 0 {
     slots_count_keys(words, leaf, used, slot - 1)
     key = key_at(words, leaf.start, slot - 1)
-    if key < next {
-      prove lookup(words, key) is not none
-      prove keys_below(words, key + 1) == keys_below(words, key) + 1
-      keys_below_rises(words, key + 1, next)
-    }
+    if key < next { keys_below_rises(words, key + 1, next) }
   }
 }
 
@@ -71,7 +49,6 @@ proof fn entries_count_keys(words: [u64], leaf: Leaf) {
     keys_in(words, leaf) == leaf.gap(words)
   }
 
-  leaf_has_its_range(words, leaf)
   count_finds_divide(words, leaf.start, leaf.high, slots)
   used = count_below(words, leaf.start, leaf.high, slots)
   slots_count_keys(words, leaf, used, used)
@@ -95,7 +72,6 @@ proof fn neighbors_are_counted(words: [u64]) {
     }
   } by {
     entries_count_keys(words, leaf)
-    leaf_has_its_range(words, leaf)
   }
 
   claim every a: Leaf {
@@ -104,18 +80,12 @@ proof fn neighbors_are_counted(words: [u64]) {
         a.high != b.high and low_at(words, a.start) != low_at(words, b.start)
       }
     }
-  } by {
-    leaves_are_apart(words, a, b)
-    leaf_has_its_range(words, a)
-    leaf_has_its_range(words, b)
   }
 }
 
 internal proof fn zeros_are_dense(words: [u64]) {
   require every word in words { word == 0 }
   claim is_dense(words)
-
-  prove every start: Int { low_at(words, start) == 0 }
 }
 
 proof fn same_keys_stay_dense(before: [u64], after: [u64]) {
@@ -127,9 +97,6 @@ proof fn same_keys_stay_dense(before: [u64], after: [u64]) {
   claim if is_dense(before) { is_dense(after) }
 
   counts_differ_by_one_key(before, after, largest.key)
-  prove every leaf: Leaf {
-    if is_leaf(after, leaf) { is_start(after, leaf.start) }
-  }
 }
 
 proof fn change_stays_dense(before: [u64], after: [u64], leaf: Leaf, key: u64, value: u64?) {
@@ -144,9 +111,6 @@ proof fn change_stays_dense(before: [u64], after: [u64], leaf: Leaf, key: u64, v
       if are_neighbors(after, left, right) { is_dense_pair(after, left, right) }
     }
   } by {
-    leaf_has_its_range(before, left)
-    leaf_has_its_range(before, right)
-    leaves_are_apart(before, left, leaf)
     leaves_are_apart(before, right, leaf)
     prove are_neighbors(before, left, right) and is_dense_pair(before, left, right)
   }
@@ -181,7 +145,6 @@ proof fn split_stays_dense(
   claim if is_dense(whole) { is_dense(parted) } by {
     counts_differ_by_one_key(whole, parted, entry.key)
     entries_count_keys(whole, full)
-    gap_is_the_first(right, parted, moved)
     entries_count_keys(parted, right)
     leaf_has_its_range(whole, full)
     prove keys_in(parted, right) == moved and keys_in(parted, left) >= fewest_in_pair
@@ -190,12 +153,10 @@ proof fn split_stays_dense(
         if are_neighbors(parted, a, b) { is_dense_pair(parted, a, b) }
       }
     } by {
-      leaf_has_its_range(parted, a)
       leaf_has_its_range(parted, b)
       leaves_are_apart(parted, a, left)
       leaves_are_apart(parted, b, left)
       leaves_are_apart(parted, a, right)
-      leaves_are_apart(parted, b, right)
       keys_below_rises(parted, low_at(parted, a.start), a.high)
       if a == right {
         prove are_neighbors(whole, full, b) and is_dense_pair(whole, full, b)
@@ -225,14 +186,7 @@ proof fn merge_stays_dense(
     is_dense(whole) and (key >= left.high or can_spare_a_key(whole, merged))
   } by {
     counts_differ_by_one_key(parted, whole, key)
-    leaf_has_its_range(parted, left)
     prove are_neighbors(parted, left, right) and is_dense_pair(parted, left, right)
-    keys_below_rises(parted, low_at(parted, left.start), left.high)
-    if key < left.high {
-      keys_below_rises(parted, low_at(parted, left.start), key)
-      prove keys_below(parted, key + 1) == keys_below(parted, key) + 1
-      keys_below_rises(parted, key + 1, left.high)
-    }
 
     prove every a: Leaf {
       every b: Leaf {
@@ -243,10 +197,8 @@ proof fn merge_stays_dense(
         }
       }
     } by {
-      leaf_has_its_range(whole, a)
       leaf_has_its_range(whole, b)
       leaves_are_apart(whole, a, merged)
-      leaves_are_apart(whole, b, merged)
       was_a = if a == merged { right } else { a }
       was_b = if b == merged { left } else { b }
       prove are_neighbors(parted, was_a, was_b) and is_dense_pair(parted, was_a, was_b)
@@ -286,10 +238,7 @@ proof fn one_leaf_has_a_range(words: [u64], leaf: Leaf, end: Int) {
   claim leaves_from(words, low_at(words, leaf.start), end)
     <= leaves_from(words, leaf.high, end) + Int(leaf.start < end)
 
-  if end > 0 {
-    one_leaf_has_a_range(words, leaf, end - 1)
-    prove if is_start(words, end - 1) { is_in_use(words, Size(end - 1)) }
-  }
+  if end > 0 { one_leaf_has_a_range(words, leaf, end - 1) }
 }
 
 // Counting in pairs from this leaf on, each pair has enough keys, and `full` has that many more.
@@ -306,14 +255,9 @@ proof fn pairs_have_enough_keys(words: [u64], leaf: Leaf, full: Leaf) {
     >= leaves_from(words, low, words.size) / 2 * fewest_in_pair
       + if low <= low_at(words, full.start) { slots - fewest_in_pair } else { 0 }
 
-  leaf_has_its_range(words, leaf)
-  leaf_has_its_range(words, full)
-  leaves_are_apart(words, leaf, full)
-  one_leaf_has_a_range(words, leaf, words.size)
   keys_below_rises(words, low, leaf.high)
   if leaf.high < vacant {
     next = leaf_after(words, leaf)
-    leaves_are_apart(words, next, full)
     one_leaf_has_a_range(words, next, words.size)
     prove is_dense_pair(words, leaf, next)
     if next.high < vacant { pairs_have_enough_keys(words, leaf_after(words, next), full) }

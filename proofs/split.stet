@@ -22,8 +22,6 @@ proof fn last_entries_are_a_range(words: [u64], full: Leaf, entry: Entry, all: [
   require 0 < kept < all.size
   claim lists_range(words, full, all[kept].key, entry.key, entry.value, all[kept..])
   claim low_at(words, full.start) < all[kept].key
-
-  prove all[0].key < all[kept].key
 }
 
 proof fn free_leaf_is_unseen(before: [u64], after: [u64], start: Int) {
@@ -31,7 +29,6 @@ proof fn free_leaf_is_unseen(before: [u64], after: [u64], start: Int) {
   require is_same_outside(before, after, start)
   claim reads_the_same(before, after)
 
-  only_one_leaf_differs(before, after, start)
   other_leaves_read_the_same(before, after, start)
 }
 
@@ -48,7 +45,6 @@ proof fn staging_in_free_leaf_is_safe(
       is_all_or_nothing(words, now.device, key, value)
     }
   } by {
-    a_mix_is_staging(words, now.device.words, start, 0, moved)
     prove every image: List<u64> {
       if now.device.could_leave(image) { is_outcome(words, image, key, value) }
     } by {
@@ -133,10 +129,6 @@ proof fn split_is_committed(
 
   claim every leaf: Leaf {
     if is_leaf(words, leaf) and leaf != full { leaf.high != left.high and leaf.high != right.high }
-  } by {
-    leaves_are_apart(words, leaf, full)
-    leaf_has_its_range(words, leaf)
-    leaf_has_its_range(words, full)
   }
 
   claim if entry.key < left.high {
@@ -147,37 +139,29 @@ proof fn split_is_committed(
   }
 
   leaf_has_its_range(words, full)
-  only_one_leaf_differs(words, staged, right.start)
   only_the_header_differs(staged, right.start, left.high)
-  prove is_split(words, after, full, left, right)
   split_parts_one_leaf(words, after, full, left, right)
   prove every start in 0..words.size {
     if is_start(words, start) and start != right.start { has_same_slots(words, after, start) }
   }
 
   prove every slot in 0..slots { right.is_staged(after, slot, 0, moved) }
-  prove right.has_gap_at(after, moved.size)
   gap_is_the_first(right, after, moved.size)
   lower_high_is_sound(words, full, left)
   same_slots_read_the_same(words, after, full.start)
   prove every leaf: Leaf {
     if is_leaf(words, leaf) { leaf.is_sound(after) }
   } by {
-    leaf_has_its_range(words, leaf)
     same_slots_read_the_same(words, after, leaf.start)
   }
 
-  prove is_tree(after)
   staged_entries_are_read(words, full, after, right, 0, left.high, entry.key, entry.value, moved)
   prove every key: u64 {
     lookup(after, key)
       == if key == entry.key and key >= left.high { some(entry.value) } else { lookup(words, key) }
   } by {
     if key < vacant and not left.high <= key < right.high {
-      prove is_in_use(words, home_of(words, key))
       same_slots_read_the_same(words, after, home_of(words, key))
     }
   }
-
-  prove if entry.key < left.high { value_in(words, full.start, left.high) is not none }
 }

@@ -18,10 +18,6 @@ proof fn only_this_line_is_unsaved(device: Device, address: Size, word: u64) {
     if could_leave_next(device, words, image) { device.could_leave(image) or image == words }
   } by {
     device.keeps_saved_lines()
-    prove every line in 0..words.size / words_per_line {
-      line == address / words_per_line
-        or (device.could_leave_line(image, line) and is_same_line(words, image, line))
-    }
 
     if is_same_line(words, image, address / words_per_line) {
       prove every other in 0..words.size { image[other] == words[other] } by {
@@ -42,19 +38,6 @@ proof fn only_this_word_is_new(device: Device, address: Size, word: u64) {
     }
   } by {
     without = image.with_item_at(address, device.words[address])
-    device.keeps_saved_lines()
     device.keeps_lines_apart(image, without)
-    prove every line in 0..words.size / words_per_line {
-      if is_same_line(words, image, line) { device.could_leave_line(without, line) }
-    } by {
-      device.keeps_lines_apart(device.words, without)
-    }
-
-    prove every line in 0..words.size / words_per_line {
-      line == address / words_per_line
-        or (device.could_leave_line(image, line) and device.could_leave_line(without, line))
-    }
-
-    prove is_same_line(words, image, address / words_per_line)
   }
 }
