@@ -9,7 +9,7 @@ pub module
 
 import random
 
-part proofs/device
+part spec/device, proofs/device
 
 pub const words_per_line = 8
 
@@ -72,114 +72,6 @@ pub type Device {
   claim @words.size % words_per_line == 0
   claim every store in @unsaved { store.address < @words.size }
   claim is_flushed_in_order(@unsaved)
-
-// What a cut can keep. An image is a list of words that the device might have after a restart.
-// Each of its lines is as that line is now, or as it was before some of its unsaved stores.
-pub spec fn Device.could_leave(self, image: [u64]) -> Bool {
-  opaque
-  image.size == @words.size
-    and every line in 0..@words.size / words_per_line { @could_leave_line(image, line) }
-}
-
-pub spec fn Device.could_leave_line(self, image: [u64], line: Int) -> Bool {
-  had_line(@words, @unsaved, image, line)
-}
-
-// Undoes the line's stores, latest first, until it looks as it does in the image.
-spec fn had_line(words: [u64], stores: [UnsavedStore], image: [u64], line: Int) -> Bool {
-  opaque
-
-  decreases stores.size
-
-  if is_same_line(words, image, line) { return true }
-  if stores.size == 0 { return false }
-  latest = stores[stores.size - 1]
-  had_line(undone(words, latest, line), stores[..stores.size - 1], image, line)
-}
-
-spec fn undone(words: [u64], store: UnsavedStore, line: Int) -> [u64] {
-  if store.address / words_per_line == line and store.address < words.size {
-    words.with_item_at(store.address, store.previous)
-  } else {
-    words
-  }
-}
-
-pub spec fn is_same_line(words: [u64], image: [u64], line: Int) -> Bool {
-  image.size == words.size and every address in 0..words.size {
-    if address / words_per_line == line { image[address] == words[address] }
-  }
-}
-
-// No cut can undo a store to this line.
-pub spec fn Device.is_saved(self, line: Int) -> Bool {
-  every store in @unsaved { store.address / words_per_line != line }
-}
-
-// The next fence will save this line.
-pub spec fn Device.is_flushed(self, line: Int) -> Bool {
-  every store in @unsaved { store.address / words_per_line != line or store.is_flushed }
-}
-
-// A cut always could leave the words as they are, and a saved line can't be any other way.
-pub proof fn Device.keeps_saved_lines(self) {
-  claim @could_leave(@words)
-  claim @has_unsaved_stores() == any line: Size { not @is_saved(line) } by {
-    if @has_unsaved_stores() { prove not @is_saved(line_of(@unsaved[0].address)) }
-  }
-
-  claim every line: Int {
-    every image: List<u64> {
-      if @is_saved(line) {
-        @could_leave_line(image, line) == is_same_line(@words, image, line)
-      }
-    }
-  } by {
-    saved_line_stays(@words, @unsaved, image, line)
-  }
-}
-
-// With no unsaved stores, a cut changes nothing.
-pub proof fn Device.keeps_everything(self) {
-  require not @has_unsaved_stores()
-  claim every image: List<u64> { @could_leave(image) == (image == @words) }
-
-  prove every image: List<u64> {
-    every address in 0..@words.size {
-      if @could_leave(image) { image[address] == @words[address] }
-    }
-  } by {
-    prove @could_leave_line(image, address / words_per_line)
-  }
-}
-
-// How one line is left has no bearing on any other.
-pub proof fn Device.keeps_lines_apart(self, a: [u64], b: [u64]) {
-  claim every line: Int {
-    if is_same_line(a, b, line) { @could_leave_line(a, line) == @could_leave_line(b, line) }
-  } by {
-    only_the_line_is_compared(@words, @unsaved, a, b, line)
-  }
-}
-
-pub spec fn Device.has_counted(
-  self,
-  earlier: Device,
-  stores: Int,
-  flushes: Int,
-  fences: Int,
-) -> Bool {
-  @cost.stores == earlier.cost.stores + stores
-    and @cost.flushes == earlier.cost.flushes + flushes
-    and @cost.fences == earlier.cost.fences + fences
-}
-
-pub spec fn Device.flushes_of(self, line: Size) -> Int { @flushed.count_of(line) }
-
-pub spec fn Device.has_power(self) -> Bool { @power is not :off }
-
-// The power is on, and no cut has been arranged.
-pub spec fn Device.has_steady_power(self) -> Bool { @power is :on }
 
 // Returns a device with this many cache lines, all zero.
 pub fn Device.new(lines: Size) -> Device {

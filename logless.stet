@@ -16,7 +16,7 @@ import ./leaf {
   Leaf, count_below, count_finds_divide, gap_is_the_first, is_ascending, is_divide, is_same_outside,
   is_staging, key_at, low_at, slots, vacant, value_at, value_in, with_low, words_per_leaf,
 }
-import ./writer { Writer, is_mix }
+import ./writer { Writer }
 
 part merge, split, spec/logless, proofs/logless, proofs/merge, proofs/room, proofs/split
 

@@ -109,3 +109,44 @@ proof fn fence_adds_nothing(words: [u64], stores: [UnsavedStore], image: [u64], 
     }
   }
 }
+
+// A cut always could leave the words as they are, and a saved line can't be any other way.
+pub proof fn Device.keeps_saved_lines(self) {
+  claim @could_leave(@words)
+  claim @has_unsaved_stores() == any line: Size { not @is_saved(line) } by {
+    if @has_unsaved_stores() { prove not @is_saved(line_of(@unsaved[0].address)) }
+  }
+
+  claim every line: Int {
+    every image: List<u64> {
+      if @is_saved(line) {
+        @could_leave_line(image, line) == is_same_line(@words, image, line)
+      }
+    }
+  } by {
+    saved_line_stays(@words, @unsaved, image, line)
+  }
+}
+
+// With no unsaved stores, a cut changes nothing.
+pub proof fn Device.keeps_everything(self) {
+  require not @has_unsaved_stores()
+  claim every image: List<u64> { @could_leave(image) == (image == @words) }
+
+  prove every image: List<u64> {
+    every address in 0..@words.size {
+      if @could_leave(image) { image[address] == @words[address] }
+    }
+  } by {
+    prove @could_leave_line(image, address / words_per_line)
+  }
+}
+
+// How one line is left has no bearing on any other.
+pub proof fn Device.keeps_lines_apart(self, a: [u64], b: [u64]) {
+  claim every line: Int {
+    if is_same_line(a, b, line) { @could_leave_line(a, line) == @could_leave_line(b, line) }
+  } by {
+    only_the_line_is_compared(@words, @unsaved, a, b, line)
+  }
+}
