@@ -17,6 +17,9 @@
 4. A scan shows each key in its range once, in order. It never shows a leftover duplicate.
 5. An insertion without a split flushes each cache line that it changes at most twice.
 6. The flushes and fences that an operation reports are the ones that it used.
+7. A device that starts new at `lines_for(n)` has room for any n keys, whatever came before.
+8. An insertion that's refused with `Full` changes nothing.
+9. A scan reads no further than the leaf where its range or its limit ends.
 
 ## Other rules
 - Every `u64` can be a key or a value, and values may repeat.
@@ -25,5 +28,6 @@
 - Storing the value that a key already has, or removing a key that isn't there, costs nothing.
 - A device never grows. Past the keys that `lines_for` allowed for, an insertion can fail with `Full`
   while other leaves have room. Replacing a value and removing a key never fail that way.
+- `lines_for` takes at most 2^52 keys, and `Cost.since` takes no negative counts. Both panic otherwise.
 - `open` also refuses a device that has fewer than five lines, has no power, or has unsaved stores.
 - A tree has one owner, so nothing reads it while it's being changed. A copy has its own device.

@@ -62,7 +62,7 @@ store  the leaf's slots                     what a scan shows
   the first can be given another value unseen (leaf.stet). A shift flushes a line as it leaves it
   (writer.stet).
 - **A split or a merge** copies entries to where no reader looks, and commits with one store to a
-  leaf's header (logless.stet).
+  leaf's header (split.stet and merge.stet).
 - **The levels above the leaves** are in ordinary memory, and cost no flushes. The price is that
   `open` reads every leaf, which takes about 25 ms for a million keys (directory.stet).
 
@@ -79,19 +79,45 @@ With random keys, a lookup took about 0.2 µs, an insertion 0.5 µs and a remova
 simulator's times, and it adds no delay for a flush.
 
 ## What's proved, and what's tested
-Proved:
-- A receipt's cost is what the device's counters went up by during that operation.
-- An insertion that fails with `Full` leaves the device as it was, and so does opening a tree.
+Proved, for a cut at any store and any way in which the device could then be left:
+- What's left can be opened. The insertion or removal happened wholly or not at all, and no other key
+  changed, even in a split or a merge. So a lookup never gives another key's value.
+- An operation that finished survives.
+- A scan has each key in its range once, in order, with the value that a lookup gives it. It leaves
+  out only the keys past its limit, and reads no leaf after the one where its range or limit ends.
+- An insertion that finishes without a split flushes no line more than once, even after a cut.
+- A device that starts new at `lines_for(n)` refuses a key only if it has n others already, whatever
+  was inserted, removed and cut. `lines_for(n)` is at most n + 5.
+- `Full` changes nothing, on the device or in the levels above the leaves. Apart from that, a lookup,
+  a scan or a change fails only if the power does.
+- A receipt has the key's previous value, says whether a leaf was split or merged, and costs what
+  the device's counters went up by. Those count each store, flush and fence once.
+- `open` changes nothing. It accepts a device just when that has power, has no unsaved stores, and
+  holds a tree whose leaves keep their rules.
 
-The rules about power cuts are only tested. The tests cut an operation at each of its stores, and
-check everything that the device could then be left with. They do so for every insertion and removal
-in every shape of leaf, and for chosen splits and merges. Long random runs, with cut after cut, are
-compared with a Map. They check that:
-- A lookup never gives another key's value, and every finished operation survives.
-- The operation that was cut happened wholly or not at all.
-- A scan has each key in its range once, in order, and never a duplicate.
-- An insertion without a split flushes each line that it changes once, even after a cut.
-- The device's counters agree with its trace, and `lines_for` gives enough room.
+The claims are on the calls in logless.stet, and proved.stet puts those calls together from a new
+device on. spec/ defines their terms, and proofs/ has the lemmas.
 
-Indexes and sums are checked at run time. `open` checks each leaf's order, and refuses a device that
-breaks it. There are no checksums, so it can't notice a value that something else has overwritten.
+Where the proofs stop:
+- They're about the simulated device. spec/device.stet says what a cut can keep, and the simulator's
+  restarts are proved to keep to that. Hardware that saves one line's words out of order wouldn't
+  (see NOTES.md).
+- They rely on the claims of std and of Stet's `sorted` and `random` packages.
+- There are no checksums, so `open` can't notice a value that something else has overwritten. It
+  also accepts thin leaves that were written by hand, and `lines_for` promises nothing for those.
+
+Only tested:
+- That `cut_power_after` cuts at the store that it names, that `possible_restarts` leaves nothing
+  out, and that seeds reach all of those restarts.
+- The trace, `raw_leaves`, and which error `open` gives.
+- That an insertion flushes no line that it didn't change, and the exact cost of chosen operations.
+- That a short scan of a million keys is quick.
+
+The tests also check the proved rules against a Map. They cut every insertion and removal in every
+shape of leaf at each of its stores, do the same for chosen splits and merges, and make long random
+runs with cut after cut.
+
+Every index and sum in the package is proved safe, except that the device's three counters are
+checked for overflow at run time. The directory's SortedMap would panic at 2^48 leaves. Those are
+the three guards and the one `panic` that `stet add` reports. Arguments are checked at run time too,
+such as an address that's given to `Device.store`.

@@ -2,8 +2,8 @@
 
 part of device
 
-// An image is a list of words that the device might have after a restart.
-// Each of its lines is as that line is now, or as it was before some of its unsaved stores.
+// An image is a list of words that the device might have after a restart. Each of its lines is as
+// that line is now, or as it was before the last few of its unsaved stores.
 pub spec fn Device.could_leave(self, image: [u64]) -> Bool {
   opaque
   image.size == @words.size
