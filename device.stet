@@ -7,6 +7,7 @@
 
 pub module
 
+import cost
 import random
 
 part spec/device, proofs/device
@@ -72,6 +73,9 @@ pub type Device {
   claim @words.size % words_per_line == 0
   claim every store in @unsaved { store.address < @words.size }
   claim is_flushed_in_order(@unsaved)
+
+  // A call's work doesn't grow with the size of the device, or with how much on it is unsaved.
+  claim every pub method except [restart] { cost.steps() <= 100 }
 
 // Returns a device with this many cache lines, all zero.
 pub fn Device.new(lines: Size) -> Device {
