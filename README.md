@@ -64,7 +64,7 @@ store  the leaf's slots                     what a scan shows
 - **A split or a merge** copies entries to where no reader looks, and commits with one store to a
   leaf's header (split.stet and merge.stet).
 - **The levels above the leaves** are in ordinary memory, and cost no flushes. The price is that
-  `open` reads every leaf, which takes about 25 ms for a million keys (directory.stet).
+  `open` reads every leaf, which takes 10 to 50 ms for a million keys (directory.stet).
 
 ## What it costs
 `stet build bench/main.stet -o tmp/bench && tmp/bench` gives these averages for a million keys.
@@ -75,8 +75,9 @@ store  the leaf's slots                     what a scan shows
 | Random | 2.28, 2.28 | 2.03, 1.96 |
 | Descending | 3.86, 3.86 | 1.00, 1.00 |
 
-With random keys, a lookup took about 0.2 µs, an insertion 0.5 µs and a removal 0.8 µs. Those are the
-simulator's times, and it adds no delay for a flush.
+With random keys, a lookup took about 0.6 µs, an insertion 1.3 µs and a removal 2.1 µs. Those are the
+simulator's times, and it adds no delay for a flush. It keeps 64 bytes for each store until that's
+saved.
 
 ## What's proved, and what's tested
 Proved, for a cut at any store and any way in which the device could then be left:
@@ -94,6 +95,8 @@ Proved, for a cut at any store and any way in which the device could then be lef
   the device's counters went up by. Those count each store, flush and fence once.
 - `open` changes nothing. It accepts a device just when that has power, has no unsaved stores, and
   holds a tree whose leaves keep their rules.
+- A store, a flush or a fence takes a fixed number of steps, however much of the device is unsaved.
+  Growing and freeing the simulator's lists isn't counted.
 
 The claims are on the calls in logless.stet, and proved.stet puts those calls together from a new
 device on. spec/ defines their terms, and proofs/ has the lemmas.

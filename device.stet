@@ -7,6 +7,7 @@
 
 pub module
 
+import arrays
 import cost
 import random
 
@@ -52,8 +53,12 @@ PowerCut is Shown {
 
 type Power = on | cut_after(Size) | off
 
-// A store that a cut could still undo. This is the simulator's bookkeeping, and no reader sees it.
-type UnsavedStore { address: Size, previous: u64, is_flushed: Bool = false }
+// A line as it was just before one of its unsaved stores, which is how a cut could still leave it.
+// This is the simulator's bookkeeping, and no reader sees it.
+type Snapshot = [u64; words_per_line]
+
+// A flush that's waiting for a fence, with a snapshot for each store that it will save.
+type PendingFlush { line: Size, snapshots: List<Snapshot> }
 
 pub type Device {
   // What a load sees, which includes the stores that aren't saved yet.
@@ -64,15 +69,18 @@ pub type Device {
   pub readonly trace: List<Event> = [],
   is_tracing: Bool = false,
   power: Power = :on,
-  unsaved: List<UnsavedStore> = [],
+  // Each line's snapshots since its latest flush, oldest first.
+  unflushed: Map<Size, List<Snapshot>> = Map(),
+  // The flushes since the latest fence, of lines that had something to save.
+  pending: List<PendingFlush> = [],
   // The line of each flush so far.
   flushed: ProofOnly<List<Size>> = proof_only([]),
 }
   claim @flushed.size == @cost.flushes
   claim @cost.is_reading()
   claim @words.size % words_per_line == 0
-  claim every store in @unsaved { store.address < @words.size }
-  claim is_flushed_in_order(@unsaved)
+  claim every line, _ in @unflushed { line < @words.size / words_per_line }
+  claim every flush in @pending { flush.line < @words.size / words_per_line }
 
   // A call's work doesn't grow with the size of the device, or with how much on it is unsaved.
   claim every pub method except [restart] { cost.steps() <= 100 }
@@ -89,7 +97,9 @@ pub fn line_of(address: Size) -> Size { address / words_per_line }
 
 pub fn Device.lines(self) -> Size { @words.size / words_per_line }
 
-pub fn Device.has_unsaved_stores(self) -> Bool { not @unsaved.is_empty() }
+pub fn Device.has_unsaved_stores(self) -> Bool {
+  not (@unflushed.is_empty() and @pending.is_empty())
+}
 
 pub fn Device.store(edit self, address: Size, word: u64) fails PowerCut {
   require address < @words.size
@@ -116,8 +126,8 @@ pub fn Device.store(edit self, address: Size, word: u64) fails PowerCut {
   }
 
   @check_power()
-  proof store_adds_a_moment(@words, @unsaved, address, word)
-  @unsaved.push(UnsavedStore { address, previous: @words[address] })
+  line = line_of(address)
+  @unflushed.get_or_insert(line, []).push(snapshot_of(@words, line))
   @words[address] = word
   @cost.stores += 1
   @record(:store(address, word))
@@ -128,7 +138,7 @@ pub fn Device.store(edit self, address: Size, word: u64) fails PowerCut {
   }
 }
 
-// Starts to write back a line's stores so far. Like a fence, it looks at every unsaved store.
+// Starts to write back a line's stores so far.
 pub fn Device.flush(edit self, line: Size) fails PowerCut {
   require line < @lines()
   claim fails == not @has_power()
@@ -146,17 +156,8 @@ pub fn Device.flush(edit self, line: Size) fails PowerCut {
   }
 
   @check_power()
-  spec before = @unsaved
-  for edit store in @unsaved {
-    if line_of(store.address) == line { store.is_flushed = true }
-  }
-
-  prove every image: List<u64> {
-    every each: Int {
-      had_line(@words, @unsaved, image, each) == had_line(@words, before, image, each)
-    }
-  } by {
-    flushes_are_ignored(@words, @unsaved, before, image, each)
+  if @unflushed.swap_remove(line) is some(snapshots) {
+    @pending.push(PendingFlush { line, snapshots })
   }
 
   @cost.flushes += 1
@@ -179,17 +180,7 @@ pub fn Device.fence(edit self) fails PowerCut {
   }
 
   @check_power()
-  prove every image: List<u64> {
-    every line: Int {
-      if had_line(@words, @unsaved.filter(store => not store.is_flushed), image, line) {
-        had_line(@words, @unsaved, image, line)
-      }
-    }
-  } by {
-    fence_adds_nothing(@words, @unsaved, image, line)
-  }
-
-  @unsaved.retain(store => not store.is_flushed)
+  @pending.clear()
   @cost.fences += 1
   @record(:fence)
 }
@@ -222,9 +213,15 @@ pub fn Device.cut_power_after(edit self, stores: Size) {
 pub fn Device.restart(edit self, seed: Int) {
   claim (old self).could_leave(@words) and @has_steady_power() and not @has_unsaved_stores()
 
-  var rng = random.new(seed), lost = @unsaved_by_line()
-  for _, edit count in lost { count = rng.below(count + 1) }
-  @restart_without(lost)
+  var rng = random.new(seed)
+  by_line = @snapshots_by_line()
+  @restart_with_everything()
+  for line, snapshots in by_line {
+    invariant (old self).could_leave(@words)
+
+    lost = rng.below(snapshots.size + 1)
+    if lost > 0 { restore(edit @words, line, snapshots[snapshots.size - lost]) }
+  }
 }
 
 // Returns a restarted copy of the device for each thing that a cut could leave. Their number is
@@ -236,75 +233,61 @@ pub fn Device.possible_restarts(self) -> List<Device> {
       and not restarted.has_unsaved_stores()
   }
 
-  var losses: List<Map<Size, Int>> = [Map()]
-  for line, unsaved in @unsaved_by_line() {
-    for loss in replace(edit losses, []) {
-      for count in 0..=unsaved {
-        var extended = copy loss
-        extended[line] = count
-        losses.push(extended)
+  var restarts: List<Device> = [copy self]
+  restarts[0].restart_with_everything()
+  for line, snapshots in @snapshots_by_line() {
+    invariant every restarted in restarts { @could_restart_as(restarted) }
+
+    for kept in replace(edit restarts, []) {
+      invariant every restarted in restarts { @could_restart_as(restarted) }
+
+      restarts.push(kept)
+      for snapshot in reverse snapshots {
+        invariant every restarted in restarts { @could_restart_as(restarted) }
+
+        var undone = copy kept
+        restore(edit undone.words, line, snapshot)
+        prove @could_restart_as(undone)
+        restarts.push(undone)
       }
     }
   }
 
-  losses.map(lost => {
-    var restarted = copy self
-    restarted.restart_without(copy lost)
-    restarted
-  })
+  restarts
 }
 
-fn Device.unsaved_by_line(self) -> Map<Size, Int> {
-  claim every _, count in result { 0 <= count <= @unsaved.size }
-
-  var counts = Map<Size, Int>()
-  for done, store in @unsaved {
-    invariant every _, count in counts { 0 <= count <= done }
-
-    counts.increment(line_of(store.address))
+// Returns a snapshot for each unsaved store, oldest first.
+fn Device.snapshots_by_line(self) -> Map<Size, List<Snapshot>> {
+  claim every line, snapshots in result {
+    line < @lines() and every snapshot in snapshots { @could_go_back(line, snapshot) }
   }
 
-  counts
+  var by_line = Map<Size, List<Snapshot>>()
+  for flush in @pending {
+    by_line.get_or_insert(flush.line, []).extend(flush.snapshots)
+  }
+
+  for line, snapshots in @unflushed { by_line.get_or_insert(line, []).extend(snapshots) }
+  by_line
 }
 
-// `lost` says, for each line with unsaved stores, how many of the latest ones to undo.
-fn Device.restart_without(edit self, take lost: Map<Size, Int>) {
-  claim (old self).could_leave(@words) and @has_steady_power() and not @has_unsaved_stores()
-
-  while @unsaved.pop() is some(store) {
-    invariant @words.size == old @words.size
-    invariant every each in @unsaved { each.address < @words.size }
-    invariant every line: Int { (old self).could_leave_line(@words, line) }
-    invariant every line: Size {
-      if lost.get(line) is some(count) and count > 0 {
-        every image: List<u64> {
-          if had_line(@words, @unsaved, image, line) { (old self).could_leave_line(image, line) }
-        }
-      }
-    }
-
-    if edit lost.get(line_of(store.address)) is some(count) and count > 0 {
-      spec before = @words
-      @words[store.address] = store.previous
-      count -= 1
-      prove every line: Int {
-        every image: List<u64> {
-          if had_line(@words, @unsaved, image, line) {
-            had_line(before, @unsaved + [store], image, line)
-          }
-        }
-      } by {
-        other_lines_are_ignored(@words, undone(before, store, line), @unsaved, line)
-      }
-
-      prove had_line(@words, @unsaved, @words, line_of(store.address))
-      prove every line: Int { (old self).could_leave_line(@words, line) } by {
-        if line != line_of(store.address) {
-          only_the_line_is_compared(old @words, old @unsaved, @words, before, line)
-        }
-      }
-    }
-  }
-
+// Restarts as though every store had been written back in time.
+fn Device.restart_with_everything(edit self) {
+  @unflushed = Map()
+  @pending = []
   @power = :on
+}
+
+fn snapshot_of(words: [u64], line: Size) -> Snapshot {
+  proved require line < words.size / words_per_line
+
+  arrays.filled_by(i => words[line * words_per_line + i])
+}
+
+fn restore(edit words: List<u64>, line: Size, snapshot: Snapshot) {
+  proved require line < words.size / words_per_line
+  claim words.size == old words.size and has_snapshot(words, line, snapshot)
+  claim every other: Int { other == line or is_same_line(old words, words, other) }
+
+  words.chunk(line, words_per_line).copy_from(snapshot)
 }

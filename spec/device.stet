@@ -3,7 +3,7 @@
 part of device
 
 // An image is a list of words that the device might have after a restart. Each of its lines is as
-// that line is now, or as it was before the last few of its unsaved stores.
+// that line is now, or as it was just before one of its unsaved stores.
 pub spec fn Device.could_leave(self, image: [u64]) -> Bool {
   opaque
   image.size == @words.size
@@ -11,26 +11,31 @@ pub spec fn Device.could_leave(self, image: [u64]) -> Bool {
 }
 
 pub spec fn Device.could_leave_line(self, image: [u64], line: Int) -> Bool {
-  had_line(@words, @unsaved, image, line)
-}
-
-// Undoes the line's stores, latest first, until it looks as it does in the image.
-spec fn had_line(words: [u64], stores: [UnsavedStore], image: [u64], line: Int) -> Bool {
   opaque
-
-  decreases stores.size
-
-  if is_same_line(words, image, line) { return true }
-  if stores.size == 0 { return false }
-  latest = stores[stores.size - 1]
-  had_line(undone(words, latest, line), stores[..stores.size - 1], image, line)
+  is_same_line(@words, image, line)
+    or (image.size == @words.size and any snapshot: Snapshot {
+      @could_go_back(line, snapshot) and has_snapshot(image, line, snapshot)
+    })
 }
 
-spec fn undone(words: [u64], store: UnsavedStore, line: Int) -> [u64] {
-  if store.address / words_per_line == line and store.address < words.size {
-    words.with_item_at(store.address, store.previous)
-  } else {
-    words
+// The snapshot was taken before a store to this line, which no flush and fence have saved yet.
+spec fn Device.could_go_back(self, line: Int, snapshot: Snapshot) -> Bool {
+  opaque
+  (Size.of(line) is some(key) and @unflushed.get(key) is some(taken) and taken.has(snapshot))
+    or any flush in @pending { flush.line == line and flush.snapshots.has(snapshot) }
+}
+
+spec fn Device.could_restart_as(self, restarted: Device) -> Bool {
+  opaque
+  @could_leave(restarted.words)
+    and restarted.has_steady_power()
+    and not restarted.has_unsaved_stores()
+}
+
+spec fn has_snapshot(image: [u64], line: Int, snapshot: Snapshot) -> Bool {
+  opaque
+  every address in 0..image.size {
+    if address / words_per_line == line { image[address] == snapshot[address % words_per_line] }
   }
 }
 
@@ -42,12 +47,12 @@ pub spec fn is_same_line(words: [u64], image: [u64], line: Int) -> Bool {
 
 // No cut can undo a store to this line.
 pub spec fn Device.is_saved(self, line: Int) -> Bool {
-  every store in @unsaved { store.address / words_per_line != line }
+  @is_flushed(line) and every flush in @pending { flush.line != line }
 }
 
 // The next fence will save this line.
 pub spec fn Device.is_flushed(self, line: Int) -> Bool {
-  every store in @unsaved { store.address / words_per_line != line or store.is_flushed }
+  every other, _ in @unflushed { other != line }
 }
 
 pub spec fn Device.has_counted(
