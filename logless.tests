@@ -61,6 +61,15 @@ test "nothing works from a cut until the device is restarted" {
   expect keys(reopened(tree).scan()) == [10]
 }
 
+// The cut comes at the store that commits a split, so the levels above the leaves are out of date.
+test "the leaves aren't shown after a cut" {
+  var tree = tree_of(9, List.filled_by(15, i => u64(i)))
+  tree.cut_power_after(3)
+  expect tree.insert(99, 1) fails PowerCut {}
+  expect tree.device().words[40] == 99
+  expect tree.raw_leaves() fails PowerCut {}
+}
+
 test "a device that's too small or has unsaved stores isn't opened" {
   expect Tree.open(Device(each(0..5))) fails OpenError.too_small
 
