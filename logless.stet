@@ -120,7 +120,12 @@ pub fn Tree.raw_leaves(self) -> List<List<Entry>> {
   @directory.leaves().map(current => current.raw_slots(@words()))
 }
 
-fn Tree.words(self) -> [u64] { @writer.device.words }
+// A cut can leave the directory out of date, so nothing may read the words until a restart.
+fn Tree.words(self) -> [u64] {
+  proved require @writer.device.has_power()
+
+  @writer.device.words
+}
 
 // Returns a key's value. Like a scan, this never stores, flushes or fences.
 pub fn Tree.get(self, key: u64) -> u64? fails PowerCut {
