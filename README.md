@@ -34,7 +34,7 @@ fn main() {
 | `get(key)`, `scan(first, last, limit)` | Read, with no flush or fence. A range includes both ends, and each argument of `scan` is optional. |
 | `cut_power_after(stores)` | Makes that store, and every later read or change, fail with `PowerCut`. |
 | `device.restart(seed)`, `device.possible_restarts()` | Bring the power back with one of the things that a cut could leave, or list all of them. |
-| `start_trace()`, `device().trace`, `raw_leaves()` | Show each store, flush and fence, and the slots as they are on the device. |
+| `start_trace()`, `device().trace`, `raw_leaves()` | Show each store, flush and fence, and the slots as they are on the device. To see the slots after a cut, restart and open it first. |
 
 `insert` and `remove` return a `Receipt`, which has the key's `previous` value, the `cost` in stores,
 flushes and fences, and `did_split` and `did_merge`.

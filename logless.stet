@@ -52,7 +52,6 @@ OpenError is Shown {
 }
 
 pub type Tree { writer: Writer, directory: Directory }
-  claim @directory.fits(@writer.device.words)
   claim if @writer.device.has_power() {
     @directory.describes(@writer.device.words)
       and @writer.is_idle()
@@ -116,8 +115,12 @@ pub fn Tree.start_trace(edit self) {
 
 // Returns each leaf's slots as they are on the device, with any duplicate that a cut has left. This
 // is for seeing how the tree works. To read its entries, use `scan`.
-pub fn Tree.raw_leaves(self) -> List<List<Entry>> {
-  @directory.leaves().map(current => current.raw_slots(@words()))
+pub fn Tree.raw_leaves(self) -> List<List<Entry>> fails PowerCut {
+  claim fails == not @device().has_power()
+
+  @writer.device.check_power()
+  words = @words()
+  @directory.leaves().map(current => current.raw_slots(words))
 }
 
 // A cut can leave the directory out of date, so nothing may read the words until a restart.

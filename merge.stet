@@ -43,7 +43,7 @@ fn merge_without(
   proved require is_thin_pair(words, left, right)
     or (key >= left.high and right.entry_count(words) == 1)
   claim fails == not writer.device.has_power()
-  claim writer.follows(old writer) and directory.fits(writer.device.words)
+  claim writer.follows(old writer)
   claim is_all_or_nothing(words, writer.device, key, none)
   claim if succeeds { not has_same_headers(words, writer.device.words) }
   claim if succeeds {

@@ -13,7 +13,7 @@ fn split(edit writer: Writer, edit directory: Directory, full: Leaf, entry: Entr
   proved require directory.describes(words) and is_leaf_for(words, full, entry.key)
   proved require full.gap(words) == slots and value_in(words, full.start, entry.key) is none
   claim (fails PowerCut(_)) == not writer.device.has_power()
-  claim writer.follows(old writer) and directory.fits(writer.device.words)
+  claim writer.follows(old writer)
   claim is_all_or_nothing(words, writer.device, entry.key, entry.value)
   claim if succeeds {
     directory.describes(writer.device.words)

@@ -135,10 +135,3 @@ pub spec fn Directory.describes(self, words: [u64]) -> Bool {
       @is_free(start) == (is_start(words, start) and not is_in_use(words, start))
     }
 }
-
-// This stays true even when a cut has left the directory out of date.
-pub spec fn Directory.fits(self, words: [u64]) -> Bool {
-  every leaf: Leaf {
-    if @has(leaf) { leaf.fits(words) }
-  }
-}
