@@ -155,6 +155,12 @@ pub fn Tree.scan(self, first: u64 = 0, last: u64 = largest.key, limit: Size? = n
     is_scan(@device().words, first, last, limit, result, largest.key + 1)
   }
 
+  // It makes one pass over the leaves, which stops where the caller's range or limit does.
+  claim Directory.scan.calls.size <= 1
+  claim before Directory.scan(_, _, from, to, most) {
+    from == first and to == last and most == limit
+  }
+
   @writer.device.check_power()
   var found = @directory.scan(@words(), first, last, limit)
   if last == largest.key and found.size != limit and largest.get(@words()) is some(value) {
