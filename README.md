@@ -92,7 +92,10 @@ Proved, for a cut at any store and any way in which the device could then be lef
 - `Full` changes nothing, on the device or in the levels above the leaves. Apart from that, a lookup,
   a scan or a change fails only if the power does.
 - A receipt has the key's previous value, says whether a leaf was split or merged, and costs what
-  the device's counters went up by. Those count each store, flush and fence once.
+  the device's counters went up by. Those count each store, flush and fence once, and nothing else
+  changes them.
+- The device loses power at just the store that `cut_power_after` names, unless it's restarted or
+  given another cut first.
 - `open` changes nothing. It accepts a device just when that has power, has no unsaved stores, and
   holds a tree whose leaves keep their rules.
 - A store, a flush or a fence takes a fixed number of steps, however much of the device is unsaved.
@@ -110,15 +113,14 @@ Where the proofs stop:
   also accepts thin leaves that were written by hand, and `lines_for` promises nothing for those.
 
 Only tested:
-- That `cut_power_after` cuts at the store that it names, that `possible_restarts` leaves nothing
-  out, and that seeds reach all of those restarts.
-- The trace, `raw_leaves`, and which error `open` gives.
+- That `possible_restarts` leaves nothing out, and that seeds reach all of those restarts.
+- The trace, what `raw_leaves` shows, and which error `open` gives.
 - That an insertion flushes no line that it didn't change, and the exact cost of chosen operations.
 - That a short scan of a million keys is quick.
 
 The tests also check the proved rules against a Map. They cut every insertion and removal in every
 shape of leaf at each of its stores, do the same for chosen splits and merges, and make long random
-runs with cut after cut.
+runs with cut after cut. Generated runs of the device's own calls are checked against a model.
 
 Every index and sum in the package is proved safe, except that the device's three counters are
 checked for overflow at run time. The directory's SortedMap would panic at 2^48 leaves. Those are

@@ -77,10 +77,16 @@ pub type Device {
   flushed: ProofOnly<List<Size>> = proof_only([]),
 }
   claim @flushed.size == @cost.flushes
-  claim @cost.is_reading()
+  claim @cost.is_reading() and @power != :cut_after(0)
   claim @words.size % words_per_line == 0
   claim every line, _ in @unflushed { line < @words.size / words_per_line }
   claim every flush in @pending { flush.line < @words.size / words_per_line }
+
+  // Nothing but a store, a flush or a fence is counted, and no count is ever reset.
+  claim every pub method except [store, flush, fence] { @cost == old @cost }
+
+  // Nothing else moves or cancels a cut that has been arranged.
+  claim every pub method except [store, cut_power_after, restart] { @power == old @power }
 
   // A call's work doesn't grow with the size of the device, or with how much on it is unsaved.
   claim every pub method except [restart] { cost.steps() <= 100 }
@@ -109,6 +115,9 @@ pub fn Device.store(edit self, address: Size, word: u64) fails PowerCut {
   claim if not (old self).has_power() { identical(self, old self) }
   claim if (old self).has_power() { @words == (old @words).with_item_at(address, word) }
   claim every line: Size { @flushes_of(line) == (old self).flushes_of(line) }
+
+  // A cut that was arranged comes at just the store that it names.
+  claim @stores_to_cut() == (old self).stores_to_cut().map(left => max(left - 1, 0))
 
   // A cut can leave what it could before, or else this line as it is now.
   claim every image: List<u64> {
@@ -143,7 +152,7 @@ pub fn Device.flush(edit self, line: Size) fails PowerCut {
   require line < @lines()
   claim fails == not @has_power()
   claim @has_counted(old self, stores: 0, flushes: Int(succeeds), fences: 0)
-  claim @words == old @words and @power == old @power
+  claim @words == old @words
   claim every other: Size {
     @flushes_of(other) == (old self).flushes_of(other) + Int(succeeds and other == line)
   }
@@ -169,7 +178,7 @@ pub fn Device.flush(edit self, line: Size) fails PowerCut {
 pub fn Device.fence(edit self) fails PowerCut {
   claim fails == not @has_power()
   claim @has_counted(old self, stores: 0, flushes: 0, fences: Int(succeeds))
-  claim @words == old @words and @power == old @power
+  claim @words == old @words
   claim every line: Size { @flushes_of(line) == (old self).flushes_of(line) }
   claim every image: List<u64> {
     if @could_leave(image) { (old self).could_leave(image) }
@@ -204,6 +213,7 @@ pub fn Device.check_power(self) fails PowerCut {
 // store before it couldn't.
 pub fn Device.cut_power_after(edit self, stores: Size) {
   require stores >= 1
+  claim @stores_to_cut() == if (old self).has_power() { stores } else { 0 }
 
   if @power is not :off { @power = :cut_after(stores) }
 }

@@ -102,6 +102,7 @@ pub fn Tree.cut_power_after(edit self, stores: Size) {
   require stores >= 1
   claim @device().words == (old self).device().words
   claim @device().has_power() == (old self).device().has_power()
+  claim if @device().has_power() { @device().stores_to_cut() == stores }
 
   @writer.cut_power_after(stores)
 }
@@ -109,6 +110,7 @@ pub fn Tree.cut_power_after(edit self, stores: Size) {
 // Has the device record each store, flush and fence from now on, in its `trace`.
 pub fn Tree.start_trace(edit self) {
   claim @device().words == (old self).device().words
+  claim @device().stores_to_cut() == (old self).device().stores_to_cut()
 
   @writer.start_trace()
 }

@@ -73,3 +73,13 @@ pub spec fn Device.has_power(self) -> Bool { @power is not :off }
 
 // The power is on, and no cut has been arranged.
 pub spec fn Device.has_steady_power(self) -> Bool { @power is :on }
+
+// The store at which the power will fail, counting from 1. It's 0 if the power has failed, and none
+// if no cut has been arranged.
+pub spec fn Device.stores_to_cut(self) -> Int? {
+  match @power {
+    :on => none
+    :cut_after(stores) => some(Int(stores))
+    :off => some(0)
+  }
+}
