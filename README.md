@@ -94,6 +94,7 @@ Proved, for a cut at any store and any way in which the device could then be lef
 - A receipt has the key's previous value, says whether a leaf was split or merged, and costs what
   the device's counters went up by. Those count each store, flush and fence once, and nothing else
   changes them.
+- The device saves a store for sure only once its line has been flushed after it, and then fenced.
 - The device loses power at just the store that `cut_power_after` names, unless it's restarted or
   given another cut first.
 - `open` changes nothing. It accepts a device just when that has power, has no unsaved stores, and

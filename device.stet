@@ -127,6 +127,14 @@ pub fn Device.store(edit self, address: Size, word: u64) fails PowerCut {
     }
   }
 
+  // No fence can save this store, until its line is flushed again.
+  claim every image: List<u64> {
+    every line in 0..@words.size / words_per_line {
+      @fence_could_leave_line(image, line)
+        == ((old self).fence_could_leave_line(image, line) or is_same_line(@words, image, line))
+    }
+  }
+
   claim every line: Int {
     if line != address / words_per_line {
       @is_saved(line) == (old self).is_saved(line)
@@ -164,6 +172,18 @@ pub fn Device.flush(edit self, line: Size) fails PowerCut {
       and @is_flushed(other) == ((old self).is_flushed(other) or (succeeds and other == line))
   }
 
+  // It has the next fence save this line as it is now, and no other.
+  claim every image: List<u64> {
+    every other: Int {
+      @fence_could_leave_line(image, other)
+        == if succeeds and other == line {
+          is_same_line(@words, image, other)
+        } else {
+          (old self).fence_could_leave_line(image, other)
+        }
+    }
+  }
+
   @check_power()
   if @unflushed.swap_remove(line) is some(snapshots) {
     @pending.push(PendingFlush { line, snapshots })
@@ -186,6 +206,14 @@ pub fn Device.fence(edit self) fails PowerCut {
 
   claim every line: Int {
     if succeeds { @is_saved(line) == (old self).is_flushed(line) }
+  }
+
+  // It saves nothing that wasn't flushed, so a cut can still undo all of that.
+  claim every image: List<u64> {
+    every line: Int {
+      @fence_could_leave_line(image, line) == (old self).fence_could_leave_line(image, line)
+        and (fails or @could_leave_line(image, line) == @fence_could_leave_line(image, line))
+    }
   }
 
   @check_power()

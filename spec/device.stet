@@ -18,11 +18,24 @@ pub spec fn Device.could_leave_line(self, image: [u64], line: Int) -> Bool {
     })
 }
 
+// A cut could leave the line this way even if a fence came first.
+pub spec fn Device.fence_could_leave_line(self, image: [u64], line: Int) -> Bool {
+  opaque
+  is_same_line(@words, image, line)
+    or (image.size == @words.size and any snapshot: Snapshot {
+      @is_unflushed(line, snapshot) and has_snapshot(image, line, snapshot)
+    })
+}
+
 // The snapshot was taken before a store to this line, which no flush and fence have saved yet.
 spec fn Device.could_go_back(self, line: Int, snapshot: Snapshot) -> Bool {
   opaque
-  (Size.of(line) is some(key) and @unflushed.get(key) is some(taken) and taken.has(snapshot))
+  @is_unflushed(line, snapshot)
     or any flush in @pending { flush.line == line and flush.snapshots.has(snapshot) }
+}
+
+spec fn Device.is_unflushed(self, line: Int, snapshot: Snapshot) -> Bool {
+  Size.of(line) is some(key) and @unflushed.get(key) is some(taken) and taken.has(snapshot)
 }
 
 spec fn Device.could_restart_as(self, restarted: Device) -> Bool {
