@@ -277,12 +277,8 @@ pub fn Device.possible_restarts(self) -> List<Device> {
     invariant every restarted in restarts { @could_restart_as(restarted) }
 
     for kept in replace(edit restarts, []) {
-      invariant every restarted in restarts { @could_restart_as(restarted) }
-
       restarts.push(kept)
       for snapshot in reverse snapshots {
-        invariant every restarted in restarts { @could_restart_as(restarted) }
-
         var undone = copy kept
         restore(edit undone.words, line, snapshot)
         prove @could_restart_as(undone)

@@ -77,7 +77,6 @@ pub fn Writer.finish(edit self) {
 
   @flush()
   @fence()
-  proof @device.keeps_saved_lines()
 }
 
 fn Writer.enter(edit self, line: Size) {

@@ -1,4 +1,4 @@
-// Why each of the device's operations does what it claims to what a cut can keep.
+// What follows for a cut, once a line or the whole device is saved.
 
 part of device
 
@@ -27,12 +27,5 @@ pub proof fn Device.keeps_everything(self) {
     }
   } by {
     prove @could_leave_line(image, address / words_per_line)
-  }
-}
-
-// How one line is left has no bearing on any other.
-pub proof fn Device.keeps_lines_apart(self, a: [u64], b: [u64]) {
-  claim every line: Int {
-    if is_same_line(a, b, line) { @could_leave_line(a, line) == @could_leave_line(b, line) }
   }
 }

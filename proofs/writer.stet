@@ -36,8 +36,5 @@ proof fn only_this_word_is_new(device: Device, address: Size, word: u64) {
       image[address] == word
         and device.could_leave(image.with_item_at(address, device.words[address]))
     }
-  } by {
-    without = image.with_item_at(address, device.words[address])
-    device.keeps_lines_apart(image, without)
   }
 }
