@@ -9,6 +9,16 @@
 - **Do the tree's upper levels have to be persistent?** The spec asks for as few flushes as
   possible, so only the leaves are on the device. The levels above are rebuilt in ordinary memory
   when a tree is opened, which reads every leaf and writes nothing.
+- **Does `open` have to notice damage that no cut could do?** The spec only speaks of cuts, so there
+  are no checksums. If something else zeroes a leaf's header, the device opens without that leaf's
+  keys. Leaves that were written by hand can be so thin that `Full` comes before `lines_for` says.
+  A checksum would cost more stores and flushes for each change.
+- **Should `possible_restarts` work on a large device?** It returns a whole copy for each outcome,
+  and one cut of a tree can have several hundred. At a million keys each copy is 64 MB, so use
+  `restart(seed)` there. The alternative is a new call that visits the outcomes one at a time.
+- **Should using a device after `Tree.open` took it be an error?** Today the tree silently gets a
+  copy, so the caller's own device never sees the changes. Only `close` gives the changed one back.
+  Making both types `unique` would refuse that, but also the copies that let a caller try each cut.
 
 ## Rules that always hold
 1. After a cut at any store, a lookup never gives me another key's value.
@@ -30,4 +40,7 @@
   while other leaves have room. Replacing a value and removing a key never fail that way.
 - `lines_for` takes at most 2^52 keys, and `Cost.since` takes no negative counts. Both panic otherwise.
 - `open` also refuses a device that has fewer than five lines, has no power, or has unsaved stores.
+- A restart cancels a cut that was arranged and hasn't come. The counters and the trace carry on.
+- A trace can't be turned off, and grows until `start_trace` empties it.
+- `possible_restarts` lists the same words more than once if different stores would leave them.
 - A tree has one owner, so nothing reads it while it's being changed. A copy has its own device.

@@ -28,12 +28,12 @@ fn main() {
 | Call | What it does |
 |-|-|
 | `Device(lines)` | Makes a zeroed device of 64-byte lines. `lines_for(keys)` is always enough for that many keys. |
-| `Tree.open(device)`, `close()` | Take the device and give it back. A new device has an empty tree. |
+| `Tree.open(device)`, `close()` | Take the device and give it back. Only the one that `close` returns has the changes. A new device has an empty tree. |
 | `insert(key, value)` | Adds a key or replaces its value, and splits a full leaf. It fails with `Full` if there's no room. |
 | `remove(key)` | Removes a key, and merges thin leaves. |
 | `get(key)`, `scan(first, last, limit)` | Read, with no flush or fence. A range includes both ends, and each argument of `scan` is optional. |
 | `cut_power_after(stores)` | Makes that store, and every later read or change, fail with `PowerCut`. |
-| `device.restart(seed)`, `device.possible_restarts()` | Bring the power back with one of the things that a cut could leave, or list all of them. |
+| `device.restart(seed)`, `device.possible_restarts()` | Bring the power back with one of the things that a cut could leave, or list all of them, each as a whole copy. |
 | `start_trace()`, `device().trace`, `raw_leaves()` | Show each store, flush and fence, and the slots as they are on the device. To see the slots after a cut, restart and open it first. |
 
 `insert` and `remove` return a `Receipt`, which has the key's `previous` value, the `cost` in stores,
@@ -110,14 +110,16 @@ Where the proofs stop:
   restarts are proved to keep to that. Hardware that saves one line's words out of order wouldn't
   (see NOTES.md).
 - They rely on the claims of std and of Stet's `sorted` and `random` packages.
-- There are no checksums, so `open` can't notice a value that something else has overwritten. It
-  also accepts thin leaves that were written by hand, and `lines_for` promises nothing for those.
+- There are no checksums, so `open` can miss a value, a key or a header that something else has
+  overwritten. It also accepts thin leaves that were written by hand, and `lines_for` promises
+  nothing for those.
 
 Only tested:
 - That `possible_restarts` leaves nothing out, and that seeds reach all of those restarts.
 - The trace, what `raw_leaves` shows, and which error `open` gives.
 - That an insertion flushes no line that it didn't change, and the exact cost of chosen operations.
-- That a short scan of a million keys is quick.
+  No claim limits the flushes of a split or a removal, or the fences of anything.
+- That a short scan of a million keys is quick, and so is loading a tree's words into a new device.
 
 The tests also check the proved rules against a Map. They cut every insertion and removal in every
 shape of leaf at each of its stores, do the same for chosen splits and merges, and make long random
