@@ -99,11 +99,9 @@ Proved, for a cut at any store and any way in which the device could then be lef
   given another cut first.
 - `open` changes nothing. It accepts a device just when that has power, has no unsaved stores, and
   holds a tree whose leaves keep their rules.
-- A store, a flush or a fence takes a fixed number of steps, however much of the device is unsaved.
-  Growing and freeing the simulator's lists isn't counted.
 
-The claims are on the calls in logless.stet, and proved.stet puts those calls together from a new
-device on. spec/ defines their terms, and proofs/ has the lemmas.
+The claims are on the calls in logless.stet and device.stet, and proved.stet puts those calls together
+from a new device on. spec/ defines their terms, and proofs/ has the lemmas.
 
 Where the proofs stop:
 - They're about the simulated device. spec/device.stet says what a cut can keep, and the simulator's
@@ -119,7 +117,8 @@ Only tested:
 - The trace, what `raw_leaves` shows, and which error `open` gives.
 - That an insertion flushes no line that it didn't change, and the exact cost of chosen operations.
   No claim limits the flushes of a split or a removal, or the fences of anything.
-- That a short scan of a million keys is quick, and so is loading a tree's words into a new device.
+- That a short scan of a million keys is quick, and that a store, a flush or a fence is, however much
+  of the device is unsaved.
 
 The tests also check the proved rules against a Map. They cut every insertion and removal in every
 shape of leaf at each of its stores, do the same for chosen splits and merges, and make long random

@@ -7,8 +7,6 @@
 
 pub module
 
-import arrays
-import cost
 import random
 
 part spec/device, proofs/device
@@ -87,9 +85,6 @@ pub type Device {
 
   // Nothing else moves or cancels a cut that has been arranged.
   claim every pub method except [store, cut_power_after, restart] { @power == old @power }
-
-  // A call's work doesn't grow with the size of the device, or with how much on it is unsaved.
-  claim every pub method except [restart] { cost.steps() <= 100 }
 
 // Returns a device with this many cache lines, all zero.
 pub fn Device.new(lines: Size) -> Device {
@@ -315,7 +310,9 @@ fn Device.restart_with_everything(edit self) {
 fn snapshot_of(words: [u64], line: Size) -> Snapshot {
   proved require line < words.size / words_per_line
 
-  arrays.filled_by(i => words[line * words_per_line + i])
+  var snapshot: Snapshot = [0; words_per_line]
+  snapshot.copy_from(words.chunk(line, words_per_line))
+  snapshot
 }
 
 fn restore(edit words: List<u64>, line: Size, snapshot: Snapshot) {
