@@ -1,41 +1,49 @@
 # Notes
 
 ## Open questions
-- **May the words of one cache line be saved out of order?** The spec says that lines may be written
-  back in any order, and is silent on the words inside one. We take a write-back to be a snapshot
-  of its line, as on x86, so a cut keeps the first few of a line's stores and loses the rest. If
-  words could overtake each other, every store of a shift would need a flush of its own, and the
-  spec's two flushes for a line couldn't be met.
-- **Do the tree's upper levels have to be persistent?** The spec asks for as few flushes as
-  possible, so only the leaves are on the device. The levels above are rebuilt in ordinary memory
-  when a tree is opened, which reads every leaf and writes nothing.
-- **Does `open` have to notice damage that no cut could do?** The spec only speaks of cuts, so there
-  are no checksums. If something else zeroes a leaf's header, the device opens without that leaf's
-  keys. Leaves that were written by hand can be so thin that `Full` comes before `lines_for` says.
-  A checksum would cost more stores and flushes for each change.
-- **Should `possible_restarts` work on a large device?** It returns a whole copy for each outcome,
-  and one cut of a tree can have several hundred. At a million keys each copy is 64 MB, so use
-  `restart(seed)` there. The alternative is a new call that visits the outcomes one at a time.
-- **Should using a device after `Tree.open` took it be an error?** Today the tree silently gets a
-  copy, so the caller's own device never sees the changes. Only `close` gives the changed one back.
-  Making both types `unique` would refuse that, but also the copies that let a caller try each cut.
+- **Is a batch one "insertion" in the spec's limit of two flushes for a line?** We take that limit
+  to be for one key, since the ticket gives a batch limits of its own (rules 13 to 15). A batch has
+  to add its smallest key first, and a leaf can hide only one duplicate, so each key that lands among
+  others shifts them again. Such a batch can flush a line once for each key that it adds there.
 
 ## Rules that always hold
 1. After a cut at any store, a lookup never gives me another key's value.
 2. Every operation that finished survives a cut.
-3. The operation that was cut either happened or didn't, and no other key is touched.
+3. A change to one key that was cut either happened or didn't, and no other key is touched.
 4. A scan shows each key in its range once, in order. It never shows a leftover duplicate.
-5. An insertion without a split flushes each cache line that it changes at most twice.
+5. An insertion of one key without a split flushes each cache line that it changes at most twice.
 6. The flushes and fences that an operation reports are the ones that it used.
-7. A device that starts new at `lines_for(n)` has room for any n keys, whatever came before.
-8. An insertion that's refused with `Full` changes nothing.
+7. A device that starts new at `lines_for(n)` has room for any n keys, whatever came before. That
+   includes batches, range removals and cuts.
+8. An insertion or a batch that's refused with `Full` changes nothing.
 9. A scan reads no further than the leaf where its range or its limit ends.
+10. After a cut in a batch, no key has changed unless all of the batch's smaller keys have their new
+    values. A key that's listed twice only ever gets its last entry's value.
+11. A range removal never touches a key outside its range, wherever it's cut. Each key inside is gone
+    or has its old value, and repeating the call finishes the job.
+12. A batch is refused only if inserting its keys one at a time, in ascending order, would be too. A
+    range removal is never refused, and the leaves that it frees can be used again.
+13. A batch never uses more flushes than those single insertions would.
+14. A batch whose keys are above all of the tree's uses at most 0.3 flushes a key, plus 10.
+15. A batch that adds no key flushes each line that it changes once, and no other.
+16. A range removal uses at most two flushes for each leaf that holds keys of the range, plus 250.
 
 ## Other rules
+- One line's stores are saved in order, so a cut keeps the first few of them and loses the rest.
+- Only the leaves are persistent. `open` rebuilds the levels above them, and writes nothing.
+- `open` needn't notice damage that no cut could do. It accepts thin or empty leaves that were
+  written by hand, and rules 7, 14 and 16 don't cover those.
+- `possible_restarts` is for small devices only. On a large one, use `restart(seed)`.
+- Using a device after `Tree.open` took it is no error. Only `close` gives the changes back.
 - Every `u64` can be a key or a value, and values may repeat.
 - Splits and merges happen by themselves. There's no call that asks for one.
 - A duplicate that a cut left may stay until a key is next added to its leaf or removed from it.
-- Storing the value that a key already has, or removing a key that isn't there, costs nothing.
+- A call that changes nothing costs nothing: storing values that are already there, an empty batch,
+  removing a key that isn't there or a range with no keys, or a first key above the last. Without
+  power, those fail too.
+- A batch counts each of its keys once, however often it's listed. A key that already has the
+  batch's value counts as already there.
+- A small batch or range stays quick in a tree of a million keys, even if the device is full.
 - A device never grows. Past the keys that `lines_for` allowed for, an insertion can fail with `Full`
   while other leaves have room. Replacing a value and removing a key never fail that way.
 - `lines_for` takes at most 2^52 keys, and `Cost.since` takes no negative counts. Both panic otherwise.
