@@ -18,7 +18,7 @@ import ./leaf {
 }
 import ./writer { Writer }
 
-part merge, split, spec/logless, proofs/logless, proofs/merge, proofs/room, proofs/split
+part merge, range, split, spec/logless, proofs/logless, proofs/merge, proofs/room, proofs/split
 
 pub type Cost = device.Cost
 pub type Device = device.Device
@@ -31,6 +31,9 @@ const fewest_in_pair = 8
 
 // What an operation found, and what it cost.
 pub data Receipt { previous: u64?, cost: Cost, did_split: Bool = false, did_merge: Bool = false }
+
+// How many keys a range had, and what removing them cost.
+pub data RangeReceipt { removed: Int, cost: Cost }
 
 // An insertion needed a new leaf, and the device has no room for one. Nothing was changed.
 pub data Full {}
@@ -292,4 +295,19 @@ pub fn Tree.remove(edit self, key: u64) -> Receipt fails PowerCut {
 
   @writer.finish()
   Receipt { previous, cost: @writer.device.cost.since(earlier), did_merge }
+}
+
+// Removes the keys from `first` to `last`, including both. Once this has returned, that survives
+// any cut. A cut before then may leave any of them, and repeating the call removes the rest.
+pub fn Tree.remove_range(edit self, first: u64 = 0, last: u64 = largest.key) -> RangeReceipt
+    fails PowerCut {
+  @writer.device.check_power()
+  earlier = @writer.device.cost
+  dropped = drop_leaves(edit @writer, edit @directory, first, last)
+
+  // Only a few leaves' keys are left. Taking the last one first shifts the fewest entries.
+  rest = @scan(first, last)
+  for entry in reverse rest { _ = @remove(entry.key) }
+
+  RangeReceipt { removed: dropped + rest.size, cost: @writer.device.cost.since(earlier) }
 }
