@@ -18,7 +18,15 @@ import ./leaf {
 }
 import ./writer { Writer }
 
-part merge, range, split, spec/logless, proofs/logless, proofs/merge, proofs/room, proofs/split
+part batch
+part merge
+part range
+part split
+part spec/logless
+part proofs/logless
+part proofs/merge
+part proofs/room
+part proofs/split
 
 pub type Cost = device.Cost
 pub type Device = device.Device
@@ -31,6 +39,9 @@ const fewest_in_pair = 8
 
 // What an operation found, and what it cost.
 pub data Receipt { previous: u64?, cost: Cost, did_split: Bool = false, did_merge: Bool = false }
+
+// How many of a batch's keys were new, how many were already there, and what the batch cost.
+pub data BatchReceipt { added: Int, existing: Int, cost: Cost }
 
 // How many keys a range had, and what removing them cost.
 pub data RangeReceipt { removed: Int, cost: Cost }
@@ -228,22 +239,56 @@ pub fn Tree.insert(edit self, key: u64, value: u64) -> Receipt fails Full | Powe
     largest.put(edit @writer, value)
   } else {
     home = @directory.leaf_for(key)
-    proof leaf_has_its_range(words, home)
-    proof leaf_change_is_safe(words, @writer, home, key, value)
-    if home.find(@words(), key) is some(slot) {
-      previous = home.value(@words(), slot)
-      home.replace(edit @writer, slot, value)
-    } else if home.first_gap(@words()) is not none {
-      home.insert(edit @writer, Entry { key, value })
-    } else {
-      split(edit @writer, edit @directory, home, Entry { key, value })
-      did_split = true
-    }
+    (previous, did_split) = insert_at(edit @writer, edit @directory, home, Entry { key, value })
   }
 
   prove @directory.describes(@writer.device.words) and lookup(@writer.device.words, key) == value
   @writer.finish()
   Receipt { previous, cost: @writer.device.cost.since(earlier), did_split }
+}
+
+// Gives a key its value, in the leaf that it belongs to or by splitting that. Returns its previous
+// value, and whether the leaf was split.
+fn insert_at(
+  edit writer: Writer,
+  edit directory: Directory,
+  home: Leaf,
+  entry: Entry,
+) -> (u64?, Bool) {
+  if home.find(writer.device.words, entry.key) is some(slot) {
+    previous = home.value(writer.device.words, slot)
+    home.replace(edit writer, slot, entry.value)
+    return (previous, false)
+  }
+
+  is_full = home.first_gap(writer.device.words) is none
+  if is_full {
+    writer.finish()  // A split starts with all of a batch's earlier stores saved.
+    split(edit writer, edit directory, home, entry)
+  } else {
+    home.insert(edit writer, entry)
+  }
+
+  (none, is_full)
+}
+
+// Adds each key or replaces its value, in any order. If a key is listed more than once, only its
+// last entry counts. Once this has returned, all of it survives any cut. After a cut before then,
+// the keys below some point have their new values, and the others are as they were.
+pub fn Tree.insert_batch(edit self, entries: [Entry]) -> BatchReceipt fails Full | PowerCut {
+  @writer.device.check_power()
+  earlier = @writer.device.cost
+  batch = latest_entries(entries)
+  in_leaves = batch[..batch.partition_point(entry => entry.key < largest.key)]
+
+  var added = insert_ascending(edit @writer, edit @directory, in_leaves)
+  if batch.get(in_leaves.size) is some(top) {
+    added += Int(largest.get(@words()) is none)
+    largest.put(edit @writer, top.value)
+  }
+
+  @writer.finish()
+  BatchReceipt { added, existing: batch.size - added, cost: @writer.device.cost.since(earlier) }
 }
 
 // Removes a key, if it's there. Once this has returned, the change survives any cut.

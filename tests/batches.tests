@@ -1,0 +1,119 @@
+// Checks batches from outside the package, against inserting their keys one at a time.
+
+import logless { BatchReceipt, Cost, Device, Entry, Full, PowerCut, Tree, lines_for }
+import ./helpers {
+  entries_for, expect_finished, largest, span, tree_of, trees_after_cuts, with_duplicate,
+}
+
+fn pairs(listed: [(u64, u64)]) -> List<Entry> { listed.map(((key, value)) => Entry { key, value }) }
+
+// Returns the entries that count, in order of key.
+fn latest(entries: [Entry]) -> List<Entry> {
+  var values = Map<u64, u64>()
+  for entry in entries { values[entry.key] = entry.value }
+  values.map((key, value) => Entry { key, value }).sorted_by(entry => entry.key)
+}
+
+fn insert_singly(edit tree: Tree, batch: [Entry]) {
+  for entry in latest(batch) { _ = tree.insert(entry.key, entry.value) }
+}
+
+// Inserts a batch with no cut, and checks the tree, the receipt and each limit on flushes.
+pub fn finish_batch(edit tree: Tree, batch: [Entry]) -> BatchReceipt {
+  before = copy tree
+  var singly = copy tree
+  insert_singly(edit singly, batch)
+
+  tree.start_trace()
+  receipt = tree.insert_batch(batch)
+  expect tree.scan() == latest(before.scan() + batch)
+  expect receipt.added == latest(batch).count(entry => before.get(entry.key) is none)
+  expect receipt.existing == latest(batch).size - receipt.added
+  expect_finished(tree, receipt.cost)
+
+  expect receipt.cost.flushes <= singly.device().cost.since(before.device().cost).flushes
+  expect tree.scan() != before.scan() or receipt.cost == Cost {}
+  if receipt.added == 0 { expect_one_flush_per_change(before.device(), tree.device()) }
+  receipt
+}
+
+fn expect_one_flush_per_change(before: Device, after: Device) {
+  var flushes = List.filled(after.lines(), 0)
+  for event in after.trace {
+    if event is :flush(line) { flushes[line] += 1 }
+  }
+
+  for line, count in flushes {
+    expect count == Int(before.words.chunk(line, 8) != after.words.chunk(line, 8))
+  }
+}
+
+// Expects `after` to be `before` with just the batch's keys below some point.
+pub fn expect_partly_inserted(before: [Entry], after: Tree, batch: [Entry]) {
+  ordered = latest(batch)
+  done = ordered.find_where(entry => after.get(entry.key) != entry.value) else ordered.size
+  expect after.scan() == latest(before + ordered[..done])
+}
+
+fn cut_batch_everywhere(tree: Tree, batch: [Entry]) {
+  before = tree.scan()
+  for restarted in trees_after_cuts(tree, (edit cut) => cut.insert_batch(batch).cost) {
+    expect_partly_inserted(before, restarted, batch)
+    var again = copy restarted
+    _ = finish_batch(edit again, batch)
+  }
+}
+
+test "a batch may be in any order, and only a key's last entry counts" {
+  var tree = tree_of(5, [])
+  expect tree.insert_batch(pairs([(30, 3), (10, 1), (20, 2), (10, 9)]))
+    is BatchReceipt { added: 3, existing: 0, .. }
+  expect tree.scan() == pairs([(10, 9), (20, 2), (30, 3)])
+  expect tree.insert_batch(pairs([(20, 2), (30, 7), (40, 4)]))
+    is BatchReceipt { added: 1, existing: 2, .. }
+  expect tree.scan() == pairs([(10, 9), (20, 2), (30, 7), (40, 4)])
+  expect tree.insert_batch([]) == BatchReceipt { added: 0, existing: 0, cost: Cost {} }
+}
+
+test "a batch of new values flushes each line once, and nothing when it's repeated" {
+  var tree = tree_of(lines_for(30_000), span(0, 29_999))
+  batch = span(5_000, 5_999).map(key => Entry { key: u64(key), value: 7 })
+  receipt = finish_batch(edit tree, batch)
+  expect receipt.added == 0 and receipt.existing == 1_000 and receipt.cost.flushes == 267
+  expect tree.insert_batch(batch) == BatchReceipt { added: 0, existing: 1_000, cost: Cost {} }
+
+  removal = tree.remove_range(0, 9_999)
+  expect removal.removed == 10_000 and removal.cost.flushes <= 1_584
+  expect tree.scan() == entries_for(span(10_000, 29_999))
+}
+
+test "a cut leaves a batch's smallest keys, and never a value that was listed and then replaced" {
+  var tree = tree_of(5, [])
+  _ = tree.insert_batch(pairs([(10, 1), (20, 2), (30, 3)]))
+  batch = pairs([(25, 5), (10, 7), (5, 4), (10, 8)])
+  trees = trees_after_cuts(tree, (edit cut) => cut.insert_batch(batch).cost)
+  expect Set.of(trees.map(restarted => restarted.scan())) == Set.of([
+    pairs([(10, 1), (20, 2), (30, 3)]),
+    pairs([(5, 4), (10, 1), (20, 2), (30, 3)]),
+    pairs([(5, 4), (10, 8), (20, 2), (30, 3)]),
+    pairs([(5, 4), (10, 8), (20, 2), (25, 5), (30, 3)]),
+  ])
+}
+
+test "a batch among other keys survives every cut, through splits and duplicates" {
+  set_time_limit(120s)
+  var tree = tree_of(lines_for(60), span(1, 25).map(key => 100 * key))
+  if each(false, true) { tree = with_duplicate(tree, 1650) }
+  start = each(101, 1001, 1701)
+  cut_batch_everywhere(
+    tree,
+    entries_for(span(start, start + 9)) + pairs([(largest, 1), (2000, 1), (0, 1)]),
+  )
+}
+
+test "a batch fails without power, even if it's empty" {
+  var tree = tree_of(5, [])
+  tree.cut_power_after(1)
+  expect tree.insert_batch(entries_for([1])) fails PowerCut {}
+  expect tree.insert_batch([]) fails PowerCut {}
+}
