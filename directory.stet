@@ -174,6 +174,8 @@ pub fn Directory.put(edit self, leaf: Leaf) {
   _ = @starts.put(leaf.high, leaf.start)
 }
 
+pub fn Directory.free_leaves(self) -> Size { @free.size }
+
 // Returns the start of a leaf that was free.
 pub fn Directory.allocate(edit self) -> Size? {
   claim every leaf: Leaf { @has(leaf) == (old self).has(leaf) }

@@ -115,6 +115,15 @@ pub fn Leaf.size(self, words: [u64]) -> Int {
   if @first_gap(words) is some(gap) and gap < used { used - 1 } else { used }
 }
 
+// Counts the entries whose keys are greater than this one.
+pub fn Leaf.count_above(self, words: [u64], key: u64) -> Int {
+  proved require @is_sound(words) and key < @high
+
+  used = @used_slots(words)
+  place = @slots_below(words, key + 1)
+  used - place - Int(@first_gap(words) is some(gap) and place <= gap < used)
+}
+
 // Returns the slot that has a key's value, which is the last one with that key.
 pub fn Leaf.find(self, words: [u64], key: u64) -> Int? {
   require key < @high

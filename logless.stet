@@ -19,6 +19,7 @@ import ./leaf {
 import ./writer { Writer }
 
 part batch
+part forecast
 part merge
 part range
 part split
@@ -46,7 +47,7 @@ pub data BatchReceipt { added: Int, existing: Int, cost: Cost }
 // How many keys a range had, and what removing them cost.
 pub data RangeReceipt { removed: Int, cost: Cost }
 
-// An insertion needed a new leaf, and the device has no room for one. Nothing was changed.
+// An insertion or a batch needed more new leaves than the device has room for. Nothing was changed.
 pub data Full {}
 
 Full is Shown {
@@ -280,6 +281,7 @@ pub fn Tree.insert_batch(edit self, entries: [Entry]) -> BatchReceipt fails Full
   earlier = @writer.device.cost
   batch = latest_entries(entries)
   in_leaves = batch[..batch.partition_point(entry => entry.key < largest.key)]
+  if leaves_needed(@words(), @directory, in_leaves) > @directory.free_leaves() { fail Full {} }
 
   var added = insert_ascending(edit @writer, edit @directory, in_leaves)
   if batch.get(in_leaves.size) is some(top) {

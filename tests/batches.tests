@@ -1,6 +1,7 @@
 // Checks batches from outside the package, against inserting their keys one at a time.
 
 import logless { BatchReceipt, Cost, Device, Entry, Full, PowerCut, Tree, lines_for }
+import random
 import ./helpers {
   entries_for, expect_finished, largest, span, tree_of, trees_after_cuts, with_duplicate,
 }
@@ -109,6 +110,72 @@ test "a batch among other keys survives every cut, through splits and duplicates
     tree,
     entries_for(span(start, start + 9)) + pairs([(largest, 1), (2000, 1), (0, 1)]),
   )
+}
+
+test "a batch that doesn't fit is refused whole" {
+  var tree = tree_of(5, span(1, 14))
+  tree.start_trace()
+  expect tree.insert_batch(pairs([(1, 100), (20, 20), (21, 21)])) fails Full {}
+  expect tree.device().trace.is_empty()
+  expect tree.get(1) == 1 and tree.get(20) is none
+  expect tree.insert_batch(pairs([(1, 100), (20, 20), (largest, 7)]))
+    is BatchReceipt { added: 2, existing: 1, .. }
+}
+
+// Builds the same tree on ever larger devices, until single insertions have room for the batch.
+fn expect_refused_like_single_keys(keys: [Int], batch: [Entry]) {
+  var leaves = tree_of(lines_for(keys.size), keys).raw_leaves().size
+  loop {
+    var tree = tree_of(1 + 4 * leaves, keys)
+    var singly = copy tree
+    insert_singly(edit singly, batch) catch Full(_) {
+      tree.start_trace()
+      expect tree.insert_batch(batch) fails Full {}
+      expect tree.device().trace.is_empty()
+      leaves += 1
+      continue
+    }
+
+    _ = finish_batch(edit tree, batch)
+    return
+  }
+}
+
+test "a batch is refused just when its keys would be, wherever a run of them lands" {
+  set_time_limit(120s)
+  keys = span(1, 30).map(key => 100 * key)
+  start = 100 * each(0..=30) + 1
+  for size in 1..=25 {
+    expect_refused_like_single_keys(keys, entries_for(span(start, start + size - 1)))
+  }
+}
+
+test "a batch is refused just when its keys would be, however they're spread" (seed: Int) {
+  set_time_limit(120s)
+  var rng = random.new(seed)
+  keys = List.filled_by(rng.below(60), _ => rng.below(300))
+  var batch = List<Int>()
+  for _ in 0..1 + rng.below(6) {
+    start = rng.below(330)
+    batch.extend(List.filled_by(rng.below(25), _ => start + rng.below(30)))
+  }
+
+  expect_refused_like_single_keys(
+    if rng.chance(0.5) { keys.sorted() } else { keys },
+    entries_for(batch),
+  )
+}
+
+test "batches fit in the room that range removals leave" {
+  var tree = tree_of(lines_for(1_000), [])
+  for start in 0..9_000 by 300 {
+    _ = tree.insert_batch(entries_for(span(start, start + 299)))
+    for kept in start..start + 300 by 15 {
+      expect tree.remove_range(u64(kept + 1), u64(kept + 14)).removed == 14
+    }
+  }
+
+  expect tree.scan() == entries_for(span(0, 599).map(key => 15 * key))
 }
 
 test "a batch fails without power, even if it's empty" {
