@@ -124,6 +124,13 @@ pub fn Leaf.count_above(self, words: [u64], key: u64) -> Int {
   used - place - Int(@first_gap(words) is some(gap) and place <= gap < used)
 }
 
+// Whether the leaf is full, and all of its keys are less than this one.
+pub fn Leaf.is_full_below(self, words: [u64], key: u64) -> Bool {
+  proved require @is_sound(words)
+
+  @key(words, slots - 1) < key and @first_gap(words) is none
+}
+
 // Returns the slot that has a key's value, which is the last one with that key.
 pub fn Leaf.find(self, words: [u64], key: u64) -> Int? {
   require key < @high

@@ -34,6 +34,10 @@ pub fn finish_batch(edit tree: Tree, batch: [Entry]) -> BatchReceipt {
 
   expect receipt.cost.flushes <= singly.device().cost.since(before.device().cost).flushes
   expect tree.scan() != before.scan() or receipt.cost == Cost {}
+  if batch.all(entry => before.scan(entry.key).is_empty()) {
+    expect 10 * receipt.cost.flushes <= 3 * receipt.added + 100
+  }
+
   if receipt.added == 0 { expect_one_flush_per_change(before.device(), tree.device()) }
   receipt
 }
@@ -110,6 +114,27 @@ test "a batch among other keys survives every cut, through splits and duplicates
     tree,
     entries_for(span(start, start + 9)) + pairs([(largest, 1), (2000, 1), (0, 1)]),
   )
+}
+
+test "sorted keys take four flushes for each leaf, on a new device or a used one" {
+  var tree = tree_of(lines_for(30_000), [])
+  batch = entries_for(span(0, 29_999))
+  for _ in 0..2 {
+    receipt = tree.insert_batch(batch)
+    expect receipt.added == 30_000 and receipt.cost.flushes <= 9_010
+    expect tree.remove_range().removed == 30_000
+  }
+
+  // Here none of the words that the free leaves still have is of any use.
+  expect finish_batch(edit tree, entries_for(span(30_000, 59_999))).cost.flushes == 8_000
+}
+
+test "a batch past the last key survives every cut, in leaves that had other keys" {
+  set_time_limit(120s)
+  var tree = tree_of(13, span(1, 45).map(key => 10 * key))
+  _ = tree.remove_range(130)
+  if each(false, true) { tree = with_duplicate(tree, 5) }
+  cut_batch_everywhere(tree, entries_for(span(301, 321)) + pairs([(largest, 1)]))
 }
 
 test "a batch that doesn't fit is refused whole" {
