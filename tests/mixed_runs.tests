@@ -1,0 +1,91 @@
+// Mixes batches, range removals, single keys and cuts, on a device with no room to spare.
+
+import logless { Cost, Device, Entry, Full, PowerCut, Tree, lines_for }
+import random
+import ./batches { expect_partly_inserted, finish_batch }
+import ./helpers { expect_dense }
+import ./ranges { expect_partly_removed, finish_removal }
+
+// The tree never has more keys than this, so nothing may be refused.
+const most_keys = 200
+
+// Keys come from both ends of their range.
+fn random_key(edit rng: random.Rng) -> u64 {
+  if rng.chance(0.97) { u64(rng.below(600)) } else { ~u64(rng.below(3)) }
+}
+
+// A batch is scattered, or close together, or past the last key. Keys and values often repeat.
+fn random_batch(edit rng: random.Rng, tree: Tree) -> List<Entry> {
+  size = rng.below(min(most_keys - tree.scan().size, 60) + 1)
+  past_the_end = tree.scan(last: 1 << 32).last().map(entry => entry.key + 1) else 0
+  start = if rng.chance(0.4) { past_the_end } else { u64(rng.below(600)) }
+  is_scattered = rng.chance(0.3)
+  List.filled_by(size, _ => Entry {
+    key: if is_scattered { random_key(edit rng) } else { start + u64(rng.below(2 * size)) },
+    value: u64(rng.below(3)),
+  })
+}
+
+// Cuts a change at any one of its stores, and restarts in any way.
+fn cut_somewhere(
+  edit rng: random.Rng,
+  edit tree: Tree,
+  change: fn(edit Tree) -> Cost fails Full | PowerCut,
+) {
+  var trial = copy tree
+  stores = change(edit trial).stores
+  if stores == 0 { return }
+
+  tree.cut_power_after(1 + rng.below(stores))
+  expect change(edit tree) fails PowerCut {}
+  var device = tree.close()
+  device.restart(rng.below(1 << 30))
+  tree = Tree.open(device)
+  expect_dense(tree)
+}
+
+fn insert_some(edit rng: random.Rng, edit tree: Tree) {
+  before = tree.scan()
+  batch = random_batch(edit rng, tree)
+  if rng.chance(0.3) {
+    cut_somewhere(edit rng, edit tree, (edit cut) => cut.insert_batch(batch).cost)
+    expect_partly_inserted(before, tree, batch)
+  } else {
+    _ = finish_batch(edit tree, batch)
+  }
+}
+
+fn remove_some(edit rng: random.Rng, edit tree: Tree) {
+  before = tree.scan()
+  first = random_key(edit rng)
+  last = if rng.chance(0.5) {
+    first.saturating_add(u64(rng.below(40)))
+  } else {
+    random_key(edit rng)
+  }
+
+  if rng.chance(0.5) {
+    cut_somewhere(edit rng, edit tree, (edit cut) => cut.remove_range(first, last).cost)
+    expect_partly_removed(before, tree, first, last)
+  } else {
+    _ = finish_removal(edit tree, first, last)
+  }
+}
+
+test "a long run of batches, range removals and cuts keeps every rule" (seed: Int) {
+  set_time_limit(120s)
+  var rng = random.new(seed), tree = Tree.open(Device(lines_for(most_keys)))
+  for _ in 0..100 {
+    if rng.chance(0.5) {
+      insert_some(edit rng, edit tree)
+    } else {
+      remove_some(edit rng, edit tree)
+    }
+
+    // Single removals thin the leaves out, and cutting them leaves duplicates.
+    for _ in 0..rng.below(8) {
+      entry = rng.choice(tree.scan()) else break
+      cut_somewhere(edit rng, edit tree, (edit cut) => cut.remove(entry.key).cost)
+    }
+  }
+}
