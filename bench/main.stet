@@ -1,6 +1,6 @@
 // Times each operation, and counts its flushes and fences. The argument is the number of keys.
 
-import logless { Device, Full, PowerCut, Tree, lines_for }
+import logless { Device, Entry, Full, PowerCut, Tree, lines_for }
 import random
 
 // Runs `work`, which makes `count` operations, and prints their averages.
@@ -45,6 +45,49 @@ fn run(order: Str, keys: [u64]) {
   Console.print("opening took {opening}\n")
 }
 
+// Measures a batch, and then the same keys one at a time.
+fn compare_batch(name: Str, tree: Tree, batch: [Entry]) {
+  var together = copy tree, singly = copy tree
+  measure(name, edit together, batch.size, (edit index) => { _ = index.insert_batch(batch) })
+  measure("  one at a time", edit singly, batch.size, (edit index) => {
+    for entry in batch { _ = index.insert(entry.key, entry.value) }
+  })
+}
+
+// Measures removing these entries, which are in order, by ranges of `size` and then one at a time.
+fn compare_ranges(name: Str, tree: Tree, entries: [Entry], size: Size) {
+  var together = copy tree, singly = copy tree
+  measure(name, edit together, entries.size, (edit index) => {
+    for part in entries.chunks(size) {
+      _ = index.remove_range(part[0].key, part[part.size - 1].key)
+    }
+  })
+
+  measure("  one at a time", edit singly, entries.size, (edit index) => {
+    for entry in entries { _ = index.remove(entry.key) }
+  })
+}
+
+fn run_in_bulk(size: Size) {
+  var tree = Tree.open(Device(lines_for(2 * size)))
+  loaded = List.filled_by(size, i => Entry { key: u64(i) << 32, value: u64(i) + 1 })
+  compare_batch("batch, past the end", tree, loaded)
+  _ = tree.insert_batch(loaded)
+  compare_batch("batch, new values", tree, loaded.map(entry => Entry { ..entry, value: 0 }))
+  compare_batch("batch, in each gap", tree, loaded.map(entry => Entry {
+    ..entry,
+    key: entry.key + 1,
+  }))
+
+  compare_batch("batch, in one gap", tree, List.filled_by(size, i => Entry {
+    key: u64(i) + 1,
+    value: u64(i),
+  }))
+
+  compare_ranges("one range", tree, loaded, size)
+  compare_ranges("ranges of 100", tree, loaded, 100)
+}
+
 fn main() -> u8 {
   count = match Env.args() {
     [] => some(1_000_000)
@@ -65,5 +108,6 @@ fn main() -> u8 {
   var rng = random.new(1)
   rng.shuffle(edit keys)
   run("random", keys)
+  run_in_bulk(size)
   0
 }
