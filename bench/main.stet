@@ -74,16 +74,12 @@ fn run_in_bulk(size: Size) {
   compare_batch("batch, past the end", tree, loaded)
   _ = tree.insert_batch(loaded)
   compare_batch("batch, new values", tree, loaded.map(entry => Entry { ..entry, value: 0 }))
-  compare_batch("batch, in each gap", tree, loaded.map(entry => Entry {
-    ..entry,
-    key: entry.key + 1,
-  }))
+  between = loaded.map(entry => Entry { ..entry, key: entry.key + 1 })
+  compare_batch("batch, in each gap", tree, between)
 
-  compare_batch("batch, in one gap", tree, List.filled_by(size, i => Entry {
-    key: u64(i) + 1,
-    value: u64(i),
-  }))
-
+  // This gap is in the middle of a leaf, so each key has others to shift.
+  crowd = List.filled_by(size, i => Entry { key: (10 << 32) + u64(i) + 1, value: u64(i) })
+  compare_batch("batch, in one gap", tree, crowd)
   compare_ranges("one range", tree, loaded, size)
   compare_ranges("ranges of 100", tree, loaded, 100)
 }
