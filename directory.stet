@@ -194,6 +194,7 @@ pub fn Directory.allocate(edit self) -> Size? {
 // Gives a leaf's keys to the leaf before it, and frees it.
 pub fn Directory.join(edit self, left: Leaf, right: Leaf) {
   proved require not @is_free(right.start)
+  claim @free_leaves() == (old self).free_leaves() + 1
   claim every start: Size {
     @is_free(start) == ((old self).is_free(start) or start == right.start)
   }

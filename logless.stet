@@ -26,6 +26,7 @@ part split
 part spec/logless
 part proofs/logless
 part proofs/merge
+part proofs/range
 part proofs/room
 part proofs/split
 
@@ -348,13 +349,51 @@ pub fn Tree.remove(edit self, key: u64) -> Receipt fails PowerCut {
 // any cut. A cut before then may leave any of them, and repeating the call removes the rest.
 pub fn Tree.remove_range(edit self, first: u64 = 0, last: u64 = largest.key) -> RangeReceipt
     fails PowerCut {
+  spec earlier_device = (old self).device()
+
+  // Whatever a cut leaves, during this call or after it, only keys of the range have changed, by
+  // going.
+  claim if earlier_device.has_power() { only_removes(earlier_device.words, @device(), first, last) }
+  claim if succeeds {
+    not @device().has_unsaved_stores() and every key: u64 {
+      if first <= key <= last { lookup(@device().words, key) is none }
+    }
+  }
+
+  claim if succeeds {
+    result.removed == key_count(earlier_device.words) - key_count(@device().words)
+  }
+
+  claim if succeeds { result.cost == @device().cost.since(earlier_device.cost) }
+  claim fails == not @device().has_power()
+  claim if earlier_device.has_steady_power() { @device().has_steady_power() }
+  claim if not earlier_device.has_power() { identical(self, old self) }
+
   @writer.device.check_power()
   earlier = @writer.device.cost
   dropped = drop_leaves(edit @writer, edit @directory, first, last)
 
   // Only a few leaves' keys are left. Taking the last one first shifts the fewest entries.
   rest = @scan(first, last)
-  for entry in reverse rest { _ = @remove(entry.key) }
+  spec swept = @words()
+  for at, entry in reverse rest {
+    invariant @device().has_power() and @writer.follows(old @writer)
+    invariant only_removes(earlier_device.words, @device(), first, last)
+    invariant key_count(@device().words) == key_count(swept) - (rest.size - at)
+    invariant every left in 0..at { lookup(@device().words, rest[left].key) is not none }
+    invariant every key: u64 {
+      if first <= key <= last and lookup(@device().words, key) is not none {
+        any left in 0..at { rest[left].key == key }
+      }
+    }
+
+    spec words = @words()
+    proof words_are_a_range_outcome(earlier_device.words, @writer.device, first, last)
+    proof removals_add_up(earlier_device.words, words, first, last)
+    _ = @remove(entry.key)
+    proof words_are_one_outcome(words, @writer.device, entry.key, none)
+    proof one_key_is_counted(words, @words(), entry.key, none)
+  }
 
   RangeReceipt { removed: dropped + rest.size, cost: @writer.device.cost.since(earlier) }
 }

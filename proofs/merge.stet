@@ -79,6 +79,72 @@ proof fn merge_is_a_split_undone(
   leaf_has_its_range(parted, right)
 }
 
+// Freeing `right` gives its range to `merged`, with just the entries that were staged.
+proof fn freed_leaf_is_replaced(
+  words: [u64],
+  staged: [u64],
+  merged: Leaf,
+  left: Leaf,
+  right: Leaf,
+  used: Int,
+  moved: [Entry],
+) {
+  require is_tree(words) and are_neighbors(words, left, right)
+  require merged.start == left.start and merged.high == right.high
+  require 0 <= used <= slots - moved.size and is_divide(words, left.start, left.high, used)
+  require is_ascending(moved) and every entry in moved { left.high <= entry.key < right.high }
+  require is_staging(words, staged, left.start, used, moved)
+  require every slot in used..slots { merged.is_staged(staged, slot, used, moved) }
+
+  spec after = with_low(staged, right.start, 0)
+  claim is_tree(after) and is_split(after, words, merged, left, right)
+  claim every leaf: Leaf {
+    is_leaf(after, leaf)
+      == (leaf == merged
+        or (leaf.high != left.high and leaf.high != right.high and is_leaf(words, leaf)))
+  }
+
+  claim every key: u64 {
+    lookup(after, key)
+      == if left.high <= key < right.high {
+        value_in(staged, left.start, key)
+      } else {
+        lookup(words, key)
+      }
+  } by {
+    if key < vacant and home_of(after, key) != left.start {
+      same_slots_read_the_same(words, after, home_of(words, key))
+    }
+  }
+
+  leaf_has_its_range(words, left)
+  leaf_has_its_range(words, right)
+  only_one_leaf_differs(words, staged, left.start)
+  only_the_header_differs(staged, right.start, 0)
+  merge_is_a_split_undone(words, after, merged, left, right)
+  split_parts_one_leaf(after, words, merged, left, right)
+  prove every leaf: Leaf {
+    if is_leaf(words, leaf) and leaf != left and leaf != right {
+      leaf.high != left.high and leaf.high != right.high and leaf.start != left.start
+    }
+  }
+
+  prove every start in 0..words.size {
+    if is_start(words, start) and start != left.start { has_same_slots(words, after, start) }
+  }
+
+  vacant_slots_are_unseen(words, staged, left, used, moved)
+  merged_leaf_is_sound(staged, merged, left, used, moved)
+  same_slots_read_the_same(staged, after, left.start)
+  prove every leaf: Leaf {
+    if is_leaf(after, leaf) { leaf.is_sound(after) }
+  } by {
+    if leaf != merged { same_slots_read_the_same(words, after, leaf.start) }
+  }
+
+  leaf_has_its_range(after, merged)
+}
+
 proof fn merge_is_committed(
   words: [u64],
   staged: [u64],
@@ -107,39 +173,7 @@ proof fn merge_is_committed(
 
   claim lookup(after, key) == if left.high <= key < right.high { none } else { lookup(words, key) }
 
-  leaf_has_its_range(words, left)
   leaf_has_its_range(words, right)
-  only_one_leaf_differs(words, staged, left.start)
-  only_the_header_differs(staged, right.start, 0)
-  merge_is_a_split_undone(words, after, merged, left, right)
-  split_parts_one_leaf(after, words, merged, left, right)
-  prove every leaf: Leaf {
-    if is_leaf(words, leaf) and leaf != left and leaf != right {
-      leaf.high != left.high and leaf.high != right.high and leaf.start != left.start
-    }
-  }
-
-  prove every start in 0..words.size {
-    if is_start(words, start) and start != left.start { has_same_slots(words, after, start) }
-  }
-
-  vacant_slots_are_unseen(words, staged, left, used, moved)
-  merged_leaf_is_sound(staged, merged, left, used, moved)
-  same_slots_read_the_same(staged, after, left.start)
-  prove every leaf: Leaf {
-    if is_leaf(after, leaf) { leaf.is_sound(after) }
-  } by {
-    if leaf != merged { same_slots_read_the_same(words, after, leaf.start) }
-  }
-
+  freed_leaf_is_replaced(words, staged, merged, left, right, used, moved)
   staged_entries_are_read(words, right, staged, merged, used, left.high, key, none, moved)
-  leaf_has_its_range(after, merged)
-  prove every other: u64 {
-    lookup(after, other)
-      == if other == key and left.high <= key < right.high { none } else { lookup(words, other) }
-  } by {
-    if other < vacant and home_of(after, other) != left.start {
-      same_slots_read_the_same(words, after, home_of(words, other))
-    }
-  }
 }

@@ -25,6 +25,56 @@ proof fn counts_differ_by_one_key(before: [u64], after: [u64], key: u64) {
   }
 }
 
+proof fn same_keys_count_the_same(before: [u64], after: [u64], from: Int, to: Int) {
+  require 0 <= from <= to
+  require every key: u64 {
+    not from <= key < to or lookup(after, key) == lookup(before, key)
+  }
+
+  decreases to
+  claim keys_below(after, to) - keys_below(after, from)
+    == keys_below(before, to) - keys_below(before, from)
+
+  if from < to { same_keys_count_the_same(before, after, from, to - 1) }
+}
+
+// Only keys from `from` up to `to` differ, so every count that covers those differs by as much.
+proof fn counts_differ_in_range(before: [u64], after: [u64], from: Int, to: Int) {
+  require 0 <= from <= to <= largest.key + 1
+  require every key: u64 {
+    from <= key < to or lookup(after, key) == lookup(before, key)
+  }
+
+  spec gained = keys_below(after, to) - keys_below(before, to)
+  claim key_count(after) == key_count(before) + gained by {
+    same_keys_count_the_same(before, after, to, largest.key + 1)
+  }
+
+  claim keys_below(after, from) == keys_below(before, from) by {
+    same_keys_count_the_same(before, after, 0, from)
+  }
+
+  claim every end: u64 {
+    if end <= from { keys_below(after, end) == keys_below(before, end) }
+  } by {
+    same_keys_count_the_same(before, after, 0, end)
+  }
+
+  claim every end: u64 {
+    if end >= to { keys_below(after, end) == keys_below(before, end) + gained }
+  } by {
+    same_keys_count_the_same(before, after, to, end)
+  }
+}
+
+proof fn one_key_is_counted(before: [u64], after: [u64], key: u64, value: u64?) {
+  require differs_at_most(before, after, key, value)
+  claim key_count(after) - key_count(before)
+    == Int(lookup(after, key) is not none) - Int(lookup(before, key) is not none)
+
+  counts_differ_in_range(before, after, key, key + 1)
+}
+
 proof fn slots_count_keys(words: [u64], leaf: Leaf, used: Int, slot: Int) {
   require is_tree(words) and is_leaf(words, leaf) and is_divide(words, leaf.start, leaf.high, used)
   require 0 <= slot <= used <= slots

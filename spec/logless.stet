@@ -25,6 +25,27 @@ pub spec fn is_all_or_nothing(before: [u64], memory: Device, key: u64, value: u6
   }
 }
 
+// `after` is a tree that reads as `before` does, except that keys from `first` to `last` may be
+// gone. It's still dense if it was.
+pub spec fn is_range_outcome(before: [u64], after: [u64], first: u64, last: u64) -> Bool {
+  opaque
+  after.size == before.size
+    and is_tree(after)
+    and (is_dense(after) or not is_dense(before))
+    and every key: u64 {
+      lookup(after, key) == lookup(before, key)
+        or (first <= key <= last and lookup(after, key) is none)
+    }
+}
+
+// That's true of all that a cut could leave on the device.
+pub spec fn only_removes(before: [u64], memory: Device, first: u64, last: u64) -> Bool {
+  opaque
+  every image: List<u64> {
+    if memory.could_leave(image) { is_range_outcome(before, image, first, last) }
+  }
+}
+
 pub spec fn has_no_free_leaf(words: [u64]) -> Bool {
   every start: Size {
     if is_start(words, start) { is_in_use(words, start) }
@@ -82,3 +103,11 @@ pub spec fn is_past_its_room(words: [u64]) -> Bool {
 }
 
 spec fn room_for(keys: Int) -> Int { keys / 8 * 8 + 5 }
+
+// The device has power and has saved everything, and the directory is up to date.
+spec fn is_at_rest(writer: Writer, directory: Directory) -> Bool {
+  writer.device.has_power()
+    and writer.is_idle()
+    and not writer.device.has_unsaved_stores()
+    and directory.describes(writer.device.words)
+}
