@@ -5,6 +5,9 @@ part of logless
 
 // Returns each key's last entry, in order of key.
 fn latest_entries(entries: [Entry]) -> List<Entry> {
+  claim is_ascending(result)
+  claim every key: u64 { listed_value(result, key) == listed_value(entries, key) }
+
   var latest = entries.reversed()
   latest.sort_by(entry => entry.key)
   latest.dedup_by(entry => entry.key)
@@ -13,21 +16,46 @@ fn latest_entries(entries: [Entry]) -> List<Entry> {
 
 // Inserts entries that are in order, and that there's room for. Returns how many keys were new.
 fn insert_ascending(edit writer: Writer, edit directory: Directory, batch: [Entry]) -> Int {
+  spec words = old writer.device.words
+  proved require is_at_rest(writer, directory) and is_for_leaves(batch)
+  claim (fails PowerCut(_)) == not writer.device.has_power()
+  claim writer.follows(old writer) and inserts_in_order(words, writer.device, batch)
+  claim if succeeds {
+    directory.describes(writer.device.words)
+      and is_done_below(words, writer.device.words, batch, vacant)
+  }
+
+  claim if succeeds { 0 <= result <= batch.size }
+  claim if succeeds { result == key_count(writer.device.words) - key_count(words) }
+
+  proof nothing_is_inserted(writer.device, batch)
   var done = 0, added = 0
   while done < batch.size {
+    invariant writer.device.has_power() and writer.follows(old writer)
+    invariant directory.describes(writer.device.words) and 0 <= added <= done <= batch.size
+    invariant inserts_in_order(words, writer.device, batch)
+    invariant is_done_below(words, writer.device.words, batch, reached(batch, done))
+    invariant added == key_count(writer.device.words) - key_count(words)
+    decreases batch.size - done
+
     home = directory.leaf_for(batch[done].key)
+    proof leaf_has_its_range(writer.device.words, home)
     if home.high == vacant and home.is_full_below(writer.device.words, batch[done].key) {
       run = batch[done..min(done + slots, batch.size)]
+      proof run_goes_on(words, writer.device.words, batch, done, done + run.size)
       append_leaf(edit writer, edit directory, home, run)
       done += run.size
       added += run.size
     } else {
+      proof next_key_is_listed(batch, done)
+      proof batch_goes_on(words, writer, batch, reached(batch, done), batch[done])
       (previous, _) = insert_at(edit writer, edit directory, home, batch[done])
       done += 1
       added += Int(previous is none)
     }
   }
 
+  proof no_key_is_left(words, writer.device.words, batch, reached(batch, done), vacant)
   added
 }
 
@@ -35,11 +63,29 @@ fn insert_ascending(edit writer: Writer, edit directory: Directory, batch: [Entr
 // the first of them, so a leaf that had been used would have each line flushed twice: once to clear
 // its old keys, and again to fill it.
 fn append_leaf(edit writer: Writer, edit directory: Directory, full: Leaf, run: [Entry]) {
+  spec words = old writer.device.words
+  proved require writer.device.has_power() and directory.describes(words)
+  proved require is_for_leaves(run) and 1 <= run.size <= slots
+  proved require is_leaf_for(words, full, run[0].key) and is_overrun(words, full, run[0].key)
+  claim (fails PowerCut(_)) == not writer.device.has_power()
+  claim writer.follows(old writer) and inserts_in_order(words, writer.device, run)
+  claim if succeeds {
+    directory.describes(writer.device.words)
+      and is_done_below(words, writer.device.words, run, vacant)
+      and key_count(writer.device.words) == key_count(words) + run.size
+  }
+
   writer.finish()
+  proof nothing_is_inserted(writer.device, run)
   left = Leaf { start: full.start, high: run[0].key }
   right = Leaf { start: directory.allocate() else fail Full {}, high: vacant }
+  proof staging_a_run_is_safe(words, right.start, run)
   right.stage(edit writer, 0, run)
+
+  spec staged = writer.device.words
+  proof append_is_committed(words, staged, full, left, right, run)
   right.set_low(edit writer, left.high)
   directory.put(left)
   directory.put(right)
+  prove directory.describes(with_low(staged, right.start, left.high))
 }

@@ -5,17 +5,21 @@
 
 part of logless
 
+type KeyCount = Int where 0 <= it <= slots
+
 // The leaf that the latest key would have gone to.
 data Forecast {
   // The `high` of the leaf on the device that this one is, or would have been split from.
   end: u64 = 0,
-  size: Int = 0,
+  size: KeyCount = 0,
   // How many keys are between this leaf and `end`. They're in leaves of `moved_by_split` each.
-  split_off: Int = 0,
+  split_off: KeyCount = 0,
 }
 
 // Returns how many free leaves it takes to insert these entries, which are in order.
 fn leaves_needed(words: [u64], directory: Directory, batch: [Entry]) -> Int {
+  proved require directory.describes(words) and is_for_leaves(batch)
+
   var forecast = Forecast {}, splits = 0
   for entry in batch {
     home = directory.leaf_for(entry.key)
@@ -31,7 +35,7 @@ fn leaves_needed(words: [u64], directory: Directory, batch: [Entry]) -> Int {
 }
 
 // Moves on to a key whose leaf on the device has this `high` and `size`, with `above` greater keys.
-fn Forecast.moved_to(self, high: u64, size: Int, above: Int) -> Forecast {
+fn Forecast.moved_to(self, high: u64, size: KeyCount, above: KeyCount) -> Forecast {
   if high != @end { return Forecast { end: high, size } }
   if above >= @split_off { return self }
 
@@ -39,7 +43,7 @@ fn Forecast.moved_to(self, high: u64, size: Int, above: Int) -> Forecast {
 }
 
 // Adds that key, and splits a full leaf where `entries_to_move` would.
-fn Forecast.with_new_key(self, above: Int) -> Forecast {
+fn Forecast.with_new_key(self, above: KeyCount) -> Forecast {
   if @size < slots { return Forecast { ..self, size: @size + 1 } }
   if above == 0 and @end == vacant { return Forecast { ..self, size: 1 } }
   if above - @split_off < moved_by_split { return Forecast { ..self, size: moved_by_split } }

@@ -127,6 +127,7 @@ pub fn Leaf.count_above(self, words: [u64], key: u64) -> Int {
 // Whether the leaf is full, and all of its keys are less than this one.
 pub fn Leaf.is_full_below(self, words: [u64], key: u64) -> Bool {
   proved require @is_sound(words)
+  claim result == (@gap(words) == slots and key_at(words, @start, slots - 1) < key)
 
   @key(words, slots - 1) < key and @first_gap(words) is none
 }

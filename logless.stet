@@ -24,6 +24,7 @@ part merge
 part range
 part split
 part spec/logless
+part proofs/batch
 part proofs/logless
 part proofs/merge
 part proofs/range
@@ -232,8 +233,8 @@ pub fn Tree.insert(edit self, key: u64, value: u64) -> Receipt fails Full | Powe
 
   @writer.device.check_power()
   proof nothing_has_happened(@writer.device, key, value)
+  proof only_one_key_is_set(@writer, key, value)
   earlier = @writer.device.cost
-  spec words = @words()
   var previous: u64? = none, did_split = false
   if key == largest.key {
     previous = largest.get(@words())
@@ -257,6 +258,30 @@ fn insert_at(
   home: Leaf,
   entry: Entry,
 ) -> (u64?, Bool) {
+  spec words = old writer.device.words
+  proved require writer.device.has_power() and directory.describes(words)
+  proved require is_leaf_for(words, home, entry.key)
+  claim (fails PowerCut(_)) == not writer.device.has_power()
+  claim has_only_set(old writer, writer, entry.key, entry.value)
+  claim if succeeds {
+    directory.describes(writer.device.words)
+      and lookup(writer.device.words, entry.key) == entry.value
+      and result.0 == lookup(words, entry.key)
+  }
+
+  claim if succeeds { result.1 == not has_same_headers(words, writer.device.words) }
+  claim if succeeds and not result.1 { writer.flushes_once(old writer) }
+  claim if fails Full(_) {
+    lookup(words, entry.key) is none
+      and has_no_free_leaf(words)
+      and (is_past_its_room(words) or not is_dense(words))
+      and identical(directory, old directory)
+      and (identical(writer, old writer) or not (old writer).is_idle())
+  }
+
+  proof leaf_has_its_range(words, home)
+  proof leaf_insertion_is_safe(writer, home, entry.key, entry.value)
+  proof only_one_key_is_set(writer, entry.key, entry.value)
   if home.find(writer.device.words, entry.key) is some(slot) {
     previous = home.value(writer.device.words, slot)
     home.replace(edit writer, slot, entry.value)
@@ -278,18 +303,47 @@ fn insert_at(
 // last entry counts. Once this has returned, all of it survives any cut. After a cut before then,
 // the keys below some point have their new values, and the others are as they were.
 pub fn Tree.insert_batch(edit self, entries: [Entry]) -> BatchReceipt fails Full | PowerCut {
-  @writer.device.check_power()
-  earlier = @writer.device.cost
-  batch = latest_entries(entries)
-  in_leaves = batch[..batch.partition_point(entry => entry.key < largest.key)]
-  if leaves_needed(@words(), @directory, in_leaves) > @directory.free_leaves() { fail Full {} }
+  spec earlier_device = (old self).device()
 
-  var added = insert_ascending(edit @writer, edit @directory, in_leaves)
-  if batch.get(in_leaves.size) is some(top) {
-    added += Int(largest.get(@words()) is none)
-    largest.put(edit @writer, top.value)
+  // Whatever a cut leaves, during this call or after it, no key has changed unless all of the
+  // batch's smaller keys have their new values.
+  claim if earlier_device.has_power() { inserts_in_order(earlier_device.words, @device(), entries) }
+  claim if succeeds {
+    is_done_below(earlier_device.words, @device().words, entries, largest.key + 1)
+      and not @device().has_unsaved_stores()
   }
 
+  claim if succeeds {
+    result.added == key_count(@device().words) - key_count(earlier_device.words)
+  }
+
+  claim if succeeds { result.cost == @device().cost.since(earlier_device.cost) }
+  claim (fails PowerCut(_)) == not @device().has_power()
+  claim if earlier_device.has_steady_power() { @device().has_steady_power() }
+  claim if not earlier_device.has_power() { identical(self, old self) }
+
+  @writer.device.check_power()
+  proof nothing_is_inserted(@writer.device, entries)
+  earlier = @writer.device.cost
+  spec words = @words()
+  batch = latest_entries(entries)
+  in_leaves = batch[..batch.partition_point(entry => entry.key < largest.key)]
+  proof largest_key_is_last(batch, in_leaves.size)
+  if leaves_needed(@words(), @directory, in_leaves) > @directory.free_leaves() { fail Full {} }
+
+  proof leaves_come_first(words, in_leaves, entries)
+  var added = insert_ascending(edit @writer, edit @directory, in_leaves)
+  if batch.get(in_leaves.size) is some(top) {
+    added += Int(largest.get(@writer.device.words) is none)
+    proof largest_change_is_safe(@writer, top.value)
+    proof batch_goes_on(words, @writer, entries, vacant, top)
+    largest.put(edit @writer, top.value)
+    prove lookup(@writer.device.words, top.key) == top.value
+  } else {
+    proof no_key_is_left(words, @writer.device.words, entries, vacant, vacant + 1)
+  }
+
+  prove is_done_below(words, @writer.device.words, entries, vacant + 1)
   @writer.finish()
   BatchReceipt { added, existing: batch.size - added, cost: @writer.device.cost.since(earlier) }
 }
@@ -319,6 +373,7 @@ pub fn Tree.remove(edit self, key: u64) -> Receipt fails PowerCut {
 
   @writer.device.check_power()
   proof nothing_has_happened(@writer.device, key, none)
+  proof only_one_key_is_set(@writer, key, none)
   earlier = @writer.device.cost
   spec words = @words()
   var previous: u64? = none, did_merge = false

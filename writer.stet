@@ -73,6 +73,7 @@ pub fn Writer.finish(edit self) {
   proved require @device.has_power()
   claim succeeds and @is_idle() and not @device.has_unsaved_stores()
   claim @only_saved_since(old self)
+  claim if (old self).is_idle() { identical(self, old self) }
   claim every line: Size { @device.flushes_of(line) == (old self).flushes_due(line) }
 
   @flush()

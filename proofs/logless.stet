@@ -120,6 +120,51 @@ proof fn leaf_change_is_safe(before: [u64], writer: Writer, leaf: Leaf, key: u64
   }
 }
 
+// The same, for a change that may follow stores which aren't saved yet.
+proof fn leaf_insertion_is_safe(writer: Writer, leaf: Leaf, key: u64, value: u64) {
+  spec words = writer.device.words
+
+  require is_tree(words) and is_leaf_for(words, leaf, key)
+
+  claim every now: Writer {
+    if leaf.only_set(writer, now, key, value) {
+      has_only_set(writer, now, key, value)
+        and has_same_leaves(words, now.device.words)
+        and lookup(now.device.words, key) == value_in(now.device.words, leaf.start, key)
+    }
+  } by {
+    leaf_differs_as_tree_does(words, now.device.words, leaf, key, value)
+    prove every image: List<u64> {
+      if leaf.differs_at_most(words, image, key, value) { is_outcome(words, image, key, value) }
+    } by {
+      leaf_differs_as_tree_does(words, image, leaf, key, value)
+      if is_dense(words) { change_stays_dense(words, image, leaf, key, value) }
+    }
+  }
+}
+
+// For a writer that has saved everything, the two ways to say that one key was set are the same.
+proof fn only_one_key_is_set(writer: Writer, key: u64, value: u64?) {
+  spec words = writer.device.words
+
+  require is_tree(words)
+
+  claim every now: Writer {
+    if now.follows(writer) and is_all_or_nothing(words, now.device, key, value) {
+      has_only_set(writer, now, key, value)
+    }
+  } by {
+    words_are_one_outcome(words, now.device, key, value)
+  }
+
+  claim every now: Writer {
+    if has_only_set(writer, now, key, value)
+        and is_all_or_nothing(words, writer.device, key, value) {
+      now.follows(writer) and is_all_or_nothing(words, now.device, key, value)
+    }
+  }
+}
+
 proof fn largest_differs_as_tree_does(before: [u64], after: [u64], value: u64?) {
   require is_tree(before) and largest.differs_at_most(before, after, value)
   claim has_same_leaves(before, after) and differs_at_most(before, after, largest.key, value)
@@ -130,17 +175,16 @@ proof fn largest_differs_as_tree_does(before: [u64], after: [u64], value: u64?) 
 proof fn largest_change_is_safe(writer: Writer, value: u64?) {
   spec words = writer.device.words
 
-  require is_all_or_nothing(words, writer.device, largest.key, value) and is_tree(words)
+  require is_tree(words)
 
   claim every now: Writer {
     if largest.only_set(writer, now, value) {
-      now.follows(writer)
-        and is_all_or_nothing(words, now.device, largest.key, value)
-        and has_same_leaves(words, now.device.words)
+      has_only_set(writer, now, largest.key, value) and has_same_leaves(words, now.device.words)
     }
   } by {
+    largest_differs_as_tree_does(words, now.device.words, value)
     prove every image: List<u64> {
-      if now.device.could_leave(image) and not writer.device.could_leave(image) {
+      if largest.differs_at_most(words, image, value) {
         is_outcome(words, image, largest.key, value)
       }
     } by {

@@ -101,6 +101,62 @@ proof fn lower_high_is_sound(words: [u64], full: Leaf, left: Leaf) {
   claim left.is_sound(words)
 }
 
+// Giving a free leaf its `low` gives it the end of `full`'s range, with just the staged entries.
+proof fn free_leaf_takes_over(
+  words: [u64],
+  staged: [u64],
+  full: Leaf,
+  left: Leaf,
+  right: Leaf,
+  moved: [Entry],
+) {
+  require is_tree(words) and is_leaf(words, full) and full.gap(words) == slots
+  require is_start(words, right.start) and not is_in_use(words, right.start)
+  require left.start == full.start and right.high == full.high
+  require 1 <= moved.size <= slots and low_at(words, full.start) < left.high == moved[0].key
+  require is_ascending(moved) and every entry in moved { left.high <= entry.key < right.high }
+  require is_same_outside(words, staged, right.start)
+  require every slot in 0..slots { right.is_staged(staged, slot, 0, moved) }
+
+  spec after = with_low(staged, right.start, left.high)
+  claim has_split_leaves(words, after, full, left, right) and right.has_gap_at(after, moved.size)
+  claim every slot in 0..slots { right.is_staged(after, slot, 0, moved) }
+  claim has_same_slots(words, after, full.start)
+  claim every leaf: Leaf {
+    if is_leaf(words, leaf) and leaf != full { leaf.high != left.high and leaf.high != right.high }
+  }
+
+  claim every key: u64 {
+    lookup(after, key)
+      == if left.high <= key < right.high {
+        value_in(after, right.start, key)
+      } else {
+        lookup(words, key)
+      }
+  } by {
+    if key < vacant and not left.high <= key < right.high {
+      same_slots_read_the_same(words, after, home_of(words, key))
+    }
+  }
+
+  leaf_has_its_range(words, full)
+  only_the_header_differs(staged, right.start, left.high)
+  split_parts_one_leaf(words, after, full, left, right)
+  prove every start in 0..words.size {
+    if is_start(words, start) and start != right.start { has_same_slots(words, after, start) }
+  }
+
+  prove every slot in 0..slots { right.is_staged(after, slot, 0, moved) }
+  gap_is_the_first(right, after, moved.size)
+  lower_high_is_sound(words, full, left)
+  same_slots_read_the_same(words, after, full.start)
+  prove every leaf: Leaf {
+    if is_leaf(words, leaf) { leaf.is_sound(after) }
+  } by {
+    same_slots_read_the_same(words, after, leaf.start)
+  }
+}
+
 proof fn split_is_committed(
   words: [u64],
   staged: [u64],
@@ -139,29 +195,7 @@ proof fn split_is_committed(
   }
 
   leaf_has_its_range(words, full)
-  only_the_header_differs(staged, right.start, left.high)
-  split_parts_one_leaf(words, after, full, left, right)
-  prove every start in 0..words.size {
-    if is_start(words, start) and start != right.start { has_same_slots(words, after, start) }
-  }
-
-  prove every slot in 0..slots { right.is_staged(after, slot, 0, moved) }
-  gap_is_the_first(right, after, moved.size)
-  lower_high_is_sound(words, full, left)
+  free_leaf_takes_over(words, staged, full, left, right, moved)
   same_slots_read_the_same(words, after, full.start)
-  prove every leaf: Leaf {
-    if is_leaf(words, leaf) { leaf.is_sound(after) }
-  } by {
-    same_slots_read_the_same(words, after, leaf.start)
-  }
-
   staged_entries_are_read(words, full, after, right, 0, left.high, entry.key, entry.value, moved)
-  prove every key: u64 {
-    lookup(after, key)
-      == if key == entry.key and key >= left.high { some(entry.value) } else { lookup(words, key) }
-  } by {
-    if key < vacant and not left.high <= key < right.high {
-      same_slots_read_the_same(words, after, home_of(words, key))
-    }
-  }
 }

@@ -25,17 +25,86 @@ pub spec fn is_all_or_nothing(before: [u64], memory: Device, key: u64, value: u6
   }
 }
 
-// `after` is a tree that reads as `before` does, except that keys from `first` to `last` may be
-// gone. It's still dense if it was.
+// That's true of the words now, and of all that a cut could leave since `earlier`.
+spec fn has_only_set(earlier: Writer, now: Writer, key: u64, value: u64?) -> Bool {
+  opaque
+  now.follows(earlier)
+    and is_outcome(earlier.device.words, now.device.words, key, value)
+    and every image: List<u64> {
+      if now.device.could_leave(image) and not earlier.device.could_leave(image) {
+        is_outcome(earlier.device.words, image, key, value)
+      }
+    }
+}
+
+// The last entry before `end` that has this key, or -1.
+spec fn last_entry(entries: [Entry], key: u64, end: Int) -> Int {
+  opaque
+
+  require 0 <= end <= entries.size
+  decreases end
+  claim -1 <= result < end and (result == -1 or entries[result].key == key)
+  claim every later in result + 1..end { entries[later].key != key }
+
+  if end == 0 or entries[end - 1].key == key { return end - 1 }
+  last_entry(entries, key, end - 1)
+}
+
+// The value that a batch gives a key, if it lists it.
+pub spec fn listed_value(entries: [Entry], key: u64) -> u64? {
+  at = last_entry(entries, key, entries.size)
+  if at >= 0 { some(entries[at].value) } else { none }
+}
+
+// A key's value once the whole batch has happened.
+pub spec fn value_after(words: [u64], entries: [Entry], key: u64) -> u64? {
+  listed_value(entries, key) else lookup(words, key)
+}
+
+// `after` is a tree of the same size, which is still dense if `before` was.
+pub spec fn is_later_tree(before: [u64], after: [u64]) -> Bool {
+  after.size == before.size and is_tree(after) and (is_dense(after) or not is_dense(before))
+}
+
+// No key has changed, unless it and all the smaller keys are as the batch leaves them.
+pub spec fn is_batch_outcome(before: [u64], after: [u64], entries: [Entry]) -> Bool {
+  opaque
+  is_later_tree(before, after) and every key: u64 {
+    lookup(after, key) == lookup(before, key) or every smaller: u64 {
+      smaller > key or lookup(after, smaller) == value_after(before, entries, smaller)
+    }
+  }
+}
+
+// That's true of all that a cut could leave on the device.
+pub spec fn inserts_in_order(before: [u64], memory: Device, entries: [Entry]) -> Bool {
+  opaque
+  every image: List<u64> {
+    if memory.could_leave(image) { is_batch_outcome(before, image, entries) }
+  }
+}
+
+// The batch has happened for just the keys that are less than `end`.
+pub spec fn is_done_below(before: [u64], after: [u64], entries: [Entry], end: Int) -> Bool {
+  opaque
+  is_later_tree(before, after) and every key: u64 {
+    lookup(after, key)
+      == if key < end { value_after(before, entries, key) } else { lookup(before, key) }
+  }
+}
+
+// The entries are in order, and all of them belong in leaves.
+spec fn is_for_leaves(batch: [Entry]) -> Bool {
+  is_ascending(batch) and every entry in batch { entry.key < vacant }
+}
+
+// No key has changed, except that those from `first` to `last` may be gone.
 pub spec fn is_range_outcome(before: [u64], after: [u64], first: u64, last: u64) -> Bool {
   opaque
-  after.size == before.size
-    and is_tree(after)
-    and (is_dense(after) or not is_dense(before))
-    and every key: u64 {
-      lookup(after, key) == lookup(before, key)
-        or (first <= key <= last and lookup(after, key) is none)
-    }
+  is_later_tree(before, after) and every key: u64 {
+    lookup(after, key) == lookup(before, key)
+      or (first <= key <= last and lookup(after, key) is none)
+  }
 }
 
 // That's true of all that a cut could leave on the device.
