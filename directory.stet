@@ -183,6 +183,8 @@ pub fn Directory.allocate(edit self) -> Size? {
     @is_free(start) == ((old self).is_free(start) and result != start)
   }
 
+  claim @free_leaves() == max((old self).free_leaves() - 1, 0)
+  claim (result is none) == ((old self).free_leaves() == 0)
   claim if result is some(start) { (old self).is_free(start) }
   claim if result is none {
     identical(self, old self) and every start: Size { not @is_free(start) }

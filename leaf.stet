@@ -118,6 +118,7 @@ pub fn Leaf.size(self, words: [u64]) -> Int {
 // Counts the entries whose keys are greater than this one.
 pub fn Leaf.count_above(self, words: [u64], key: u64) -> Int {
   proved require @is_sound(words) and key < @high
+  claim result == @entries_above(words, key) and 0 <= result <= slots
 
   used = @used_slots(words)
   place = @slots_below(words, key + 1)

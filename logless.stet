@@ -23,8 +23,10 @@ part forecast
 part merge
 part range
 part split
+part spec/insertion
 part spec/logless
 part proofs/batch
+part proofs/insertion
 part proofs/logless
 part proofs/merge
 part proofs/range
@@ -271,6 +273,13 @@ fn insert_at(
 
   claim if succeeds { result.1 == not has_same_headers(words, writer.device.words) }
   claim if succeeds and not result.1 { writer.flushes_once(old writer) }
+  claim if succeeds {
+    is_insertion(words, writer.device.words, entry.key)
+      and directory.free_leaves()
+        == (old directory).free_leaves() - Int(needs_split(words, entry.key))
+  }
+
+  claim (fails Full(_)) == (needs_split(words, entry.key) and (old directory).free_leaves() == 0)
   claim if fails Full(_) {
     lookup(words, entry.key) is none
       and has_no_free_leaf(words)
@@ -279,7 +288,8 @@ fn insert_at(
       and (identical(writer, old writer) or not (old writer).is_idle())
   }
 
-  proof leaf_has_its_range(words, home)
+  proof leaf_is_seen_from_key(words, home, entry.key)
+  proof change_in_leaf_is_an_insertion(words, home, entry.key, entry.value)
   proof leaf_insertion_is_safe(writer, home, entry.key, entry.value)
   proof only_one_key_is_set(writer, entry.key, entry.value)
   if home.find(writer.device.words, entry.key) is some(slot) {

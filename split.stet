@@ -21,6 +21,9 @@ fn split(edit writer: Writer, edit directory: Directory, full: Leaf, entry: Entr
   }
 
   claim if succeeds { not has_same_headers(words, writer.device.words) }
+  claim if succeeds { is_insertion(words, writer.device.words, entry.key) }
+  claim if succeeds { directory.free_leaves() == (old directory).free_leaves() - 1 }
+  claim (fails Full(_)) == ((old directory).free_leaves() == 0)
   claim if fails Full(_) and is_dense(words) { is_past_its_room(words) }
   claim if fails Full(_) {
     identical(writer, old writer)
@@ -41,6 +44,7 @@ fn split(edit writer: Writer, edit directory: Directory, full: Leaf, entry: Entr
   spec committed = with_low(staged, right.start, left.high)
   proof split_is_committed(words, staged, full, left, right, entry, moved)
   proof split_stays_dense(words, committed, full, left, right, entry, moved.size)
+  proof split_is_an_insertion(words, committed, full, left, right, entry, moved.size)
   right.set_low(edit writer, left.high)
   directory.put(left)
   directory.put(right)
@@ -50,13 +54,20 @@ fn split(edit writer: Writer, edit directory: Directory, full: Leaf, entry: Entr
     proof leaf_change_is_safe(words, writer, left, entry.key, entry.value)
     left.insert(edit writer, entry)
   }
+
+  proof words_are_one_outcome(words, writer.device, entry.key, entry.value)
 }
 
 // Returns the last few of a full leaf's entries, counting the new one.
 fn entries_to_move(words: [u64], full: Leaf, entry: Entry) -> List<Entry> {
   proved require full.has_gap_at(words, slots) and value_in(words, full.start, entry.key) is none
   proved require low_at(words, full.start) <= entry.key < full.high
-  claim result.size == moved_by_split or (result.size == 1 and full.high == vacant)
+  claim if full.high == vacant and key_at(words, full.start, slots - 1) < entry.key {
+    result.size == 1 and result[0] == entry
+  } else {
+    result.size == moved_by_split
+  }
+
   claim low_at(words, full.start) < result[0].key
   claim lists_range(words, full, result[0].key, entry.key, entry.value, result)
 

@@ -177,6 +177,7 @@ proof fn split_is_committed(
   spec after = with_low(staged, right.start, left.high)
   claim differs_at_most(words, after, entry.key, entry.value) and is_tree(after)
   claim is_split(words, after, full, left, right) and right.has_gap_at(after, moved.size)
+  claim key_at(after, right.start, 0) == left.high
   claim moved.size == slots or key_at(after, right.start, moved.size) >= right.high
   claim every leaf: Leaf {
     is_leaf(after, leaf)

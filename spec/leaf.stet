@@ -104,6 +104,13 @@ pub spec fn Leaf.entry_count(self, words: [u64]) -> Int {
   used - Int(@gap(words) < used)
 }
 
+// How many entries have keys that are greater than this one, which is less than `high`.
+pub spec fn Leaf.entries_above(self, words: [u64], key: u64) -> Int {
+  used = count_below(words, @start, @high, slots)
+  place = count_below(words, @start, u64(min(key + 1, vacant)), slots)
+  used - place - Int(place <= @gap(words) < used)
+}
+
 // `found` is `before`, and then the entries from `first` to `last` whose keys are less than `end`.
 // It leaves one out only if it has reached its limit with lesser keys.
 pub spec fn Leaf.has_scanned(
