@@ -18,7 +18,8 @@ fn latest_entries(entries: [Entry]) -> List<Entry> {
 fn insert_ascending(edit writer: Writer, edit directory: Directory, batch: [Entry]) -> Int {
   spec words = old writer.device.words
   proved require is_at_rest(writer, directory) and is_for_leaves(batch)
-  claim (fails PowerCut(_)) == not writer.device.has_power()
+  proved require splits_for(words, batch) <= directory.free_leaves()
+  claim fails == not writer.device.has_power() and not (fails Full(_))
   claim writer.follows(old writer) and inserts_in_order(words, writer.device, batch)
   claim if succeeds {
     directory.describes(writer.device.words)
@@ -29,6 +30,7 @@ fn insert_ascending(edit writer: Writer, edit directory: Directory, batch: [Entr
   claim if succeeds { result == key_count(writer.device.words) - key_count(words) }
 
   proof nothing_is_inserted(writer.device, batch)
+  proof nothing_is_foreseen_yet(words)
   var done = 0, added = 0
   while done < batch.size {
     invariant writer.device.has_power() and writer.follows(old writer)
@@ -36,6 +38,16 @@ fn insert_ascending(edit writer: Writer, edit directory: Directory, batch: [Entr
     invariant inserts_in_order(words, writer.device, batch)
     invariant is_done_below(words, writer.device.words, batch, reached(batch, done))
     invariant added == key_count(writer.device.words) - key_count(words)
+
+    // The forecast has been right so far, so the leaves that are still free are enough.
+    invariant foresees(
+      outlook_after(words, batch, done),
+      words,
+      writer.device.words,
+      reached(batch, done),
+    )
+    invariant directory.free_leaves()
+      == (old directory).free_leaves() - outlook_after(words, batch, done).splits
     decreases batch.size - done
 
     home = directory.leaf_for(batch[done].key)
@@ -43,12 +55,16 @@ fn insert_ascending(edit writer: Writer, edit directory: Directory, batch: [Entr
     if home.high == vacant and home.is_full_below(writer.device.words, batch[done].key) {
       run = batch[done..min(done + slots, batch.size)]
       proof run_goes_on(words, writer.device.words, batch, done, done + run.size)
+      proof next_run_is_foreseen(words, writer.device.words, home, batch, done, done + run.size)
+      proof splits_only_rise(words, batch, done + run.size, batch.size)
       append_leaf(edit writer, edit directory, home, run)
       done += run.size
       added += run.size
     } else {
       proof next_key_is_listed(batch, done)
       proof batch_goes_on(words, writer, batch, reached(batch, done), batch[done])
+      proof next_key_is_foreseen(words, writer.device.words, batch, done)
+      proof splits_only_rise(words, batch, done + 1, batch.size)
       (previous, _) = insert_at(edit writer, edit directory, home, batch[done])
       done += 1
       added += Int(previous is none)
@@ -64,21 +80,24 @@ fn insert_ascending(edit writer: Writer, edit directory: Directory, batch: [Entr
 // its old keys, and again to fill it.
 fn append_leaf(edit writer: Writer, edit directory: Directory, full: Leaf, run: [Entry]) {
   spec words = old writer.device.words
-  proved require writer.device.has_power() and directory.describes(words)
+  proved require writer.device.has_power()
+    and directory.describes(words)
+    and directory.free_leaves() > 0
   proved require is_for_leaves(run) and 1 <= run.size <= slots
   proved require is_leaf_for(words, full, run[0].key) and is_overrun(words, full, run[0].key)
-  claim (fails PowerCut(_)) == not writer.device.has_power()
+  claim fails == not writer.device.has_power()
   claim writer.follows(old writer) and inserts_in_order(words, writer.device, run)
   claim if succeeds {
     directory.describes(writer.device.words)
-      and is_done_below(words, writer.device.words, run, vacant)
+      and directory.free_leaves() == (old directory).free_leaves() - 1
+      and is_appended(words, writer.device.words, run)
       and key_count(writer.device.words) == key_count(words) + run.size
   }
 
   writer.finish()
   proof nothing_is_inserted(writer.device, run)
   left = Leaf { start: full.start, high: run[0].key }
-  right = Leaf { start: directory.allocate() else fail Full {}, high: vacant }
+  right = Leaf { start: directory.allocate() else never, high: vacant }
   proof staging_a_run_is_safe(words, right.start, run)
   right.stage(edit writer, 0, run)
 

@@ -19,10 +19,15 @@ data Forecast {
 // Returns how many free leaves it takes to insert these entries, which are in order.
 fn leaves_needed(words: [u64], directory: Directory, batch: [Entry]) -> Int {
   proved require directory.describes(words) and is_for_leaves(batch)
+  claim result == splits_for(words, batch)
 
   var forecast = Forecast {}, splits = 0
-  for entry in batch {
+  for done, entry in batch {
+    invariant outlook_after(words, batch, done)
+      == Outlook { end: forecast.end, size: forecast.size, split_off: forecast.split_off, splits }
+
     home = directory.leaf_for(entry.key)
+    proof leaf_is_seen_from_key(words, home, entry.key)
     above = home.count_above(words, entry.key)
     forecast = forecast.moved_to(home.high, home.size(words), above)
     if home.find(words, entry.key) is none {

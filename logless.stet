@@ -23,9 +23,11 @@ part forecast
 part merge
 part range
 part split
+part spec/forecast
 part spec/insertion
 part spec/logless
 part proofs/batch
+part proofs/forecast
 part proofs/insertion
 part proofs/logless
 part proofs/merge
@@ -331,6 +333,9 @@ pub fn Tree.insert_batch(edit self, entries: [Entry]) -> BatchReceipt fails Full
   claim (fails PowerCut(_)) == not @device().has_power()
   claim if earlier_device.has_steady_power() { @device().has_steady_power() }
   claim if not earlier_device.has_power() { identical(self, old self) }
+
+  // A refusal changes nothing, on the device or above it.
+  claim if fails Full(_) { identical(self, old self) }
 
   @writer.device.check_power()
   proof nothing_is_inserted(@writer.device, entries)

@@ -207,6 +207,7 @@ proof fn append_is_committed(
   run: [Entry],
 ) {
   require is_for_leaves(run) and 1 <= run.size <= slots and left.high == run[0].key
+  require words.size <= Size.max_items()
   require is_tree(words)
     and is_leaf_for(words, full, left.high)
     and is_overrun(words, full, left.high)
@@ -216,8 +217,8 @@ proof fn append_is_committed(
   require every slot in 0..slots { right.is_staged(staged, slot, 0, run) }
 
   spec after = with_low(staged, right.start, left.high)
-  claim is_done_below(words, after, run, vacant) and key_count(after) == key_count(words) + run.size
-  claim has_split_leaves(words, after, full, left, right) and keys_in(after, right) == run.size
+  claim is_appended(words, after, run) and key_count(after) == key_count(words) + run.size
+  claim has_split_leaves(words, after, full, left, right)
   claim every leaf: Leaf {
     if is_leaf(words, leaf) and leaf != full { leaf.high != left.high and leaf.high != right.high }
   }
@@ -234,4 +235,5 @@ proof fn append_is_committed(
   entries_count_keys(words, full)
   entries_count_keys(after, right)
   append_stays_dense(words, after, full, left, right)
+  split_parts_the_keys(words, after, full, left, right, left.high)
 }
