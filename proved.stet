@@ -3,8 +3,9 @@
 
 import ./directory { lookup, zeros_are_an_empty_tree }
 import ./logless {
-  Device, Full, Tree, is_all_or_nothing, is_dense, is_outcome, key_count, lines_for,
-  zeros_are_dense,
+  Device, Entry, Full, Tree, inserts_in_order, is_all_or_nothing, is_batch_outcome, is_dense,
+  is_done_below, is_later_tree, is_outcome, is_range_outcome, key_count, lines_for, listed_value,
+  only_removes, value_after, zeros_are_dense,
 }
 
 // Makes a change, which any cut that was arranged may stop at any store. Then it restarts the
@@ -56,8 +57,80 @@ fn change(edit tree: Tree, key: u64, value: u64?) -> Bool {
   true
 }
 
+// The same for a batch.
+pub fn batch_and_restart(take tree: Tree, entries: [Entry], seed: Int) -> (Tree, Bool) {
+  proved require tree.device().has_power()
+  claim succeeds and result.0.device().has_steady_power()
+  claim if succeeds { is_later_tree(tree.device().words, result.0.device().words) }
+
+  // A batch that finished survives, and no key is touched that it doesn't list.
+  claim if succeeds {
+    every key: u64 {
+      result.0.get(key) == (listed_value(entries, key) else tree.get(key))
+        or (not result.1 and result.0.get(key) == tree.get(key))
+    }
+  }
+
+  // No key has changed unless all of the batch's smaller keys have their new values.
+  claim if succeeds {
+    every key: u64 {
+      every entry in entries {
+        if entry.key < key and result.0.get(key) != tree.get(key) {
+          result.0.get(entry.key) == listed_value(entries, entry.key)
+        }
+      }
+    }
+  }
+
+  spec before = tree.device().words
+  var is_finished = true
+  _ = tree.insert_batch(entries) catch _ { is_finished = false }
+  var device = tree.close()
+  proof if is_finished { device.keeps_everything() }
+  device.restart(seed)
+  prove is_batch_outcome(before, device.words, entries)
+  (Tree.open(device), is_finished)
+}
+
+// The same for a range removal.
+pub fn range_and_restart(take tree: Tree, first: u64, last: u64, seed: Int) -> (Tree, Bool) {
+  proved require tree.device().has_power()
+  claim succeeds and result.0.device().has_steady_power()
+  claim if succeeds { is_later_tree(tree.device().words, result.0.device().words) }
+
+  // No key outside the range is touched. One inside is gone, or if it was cut, may be as it was.
+  claim if succeeds {
+    every key: u64 {
+      if first <= key <= last {
+        result.0.get(key) is none or (not result.1 and result.0.get(key) == tree.get(key))
+      } else {
+        result.0.get(key) == tree.get(key)
+      }
+    }
+  }
+
+  spec before = tree.device().words
+  var is_finished = true
+  _ = tree.remove_range(first, last) catch _ { is_finished = false }
+  var device = tree.close()
+  proof if is_finished { device.keeps_everything() }
+  device.restart(seed)
+  prove is_range_outcome(before, device.words, first, last)
+  (Tree.open(device), is_finished)
+}
+
+pub type Change = one(u64, u64?) | batch(List<Entry>) | range(u64, u64)
+
+pub spec fn Change.gives(self, key: u64, value: u64) -> Bool {
+  match self {
+    :one(changed, given) => changed == key and given == value
+    :batch(entries) => listed_value(entries, key) == value
+    :range(_, _) => false
+  }
+}
+
 // A change, with a cut at one of its stores if it makes that many, and a restart.
-pub data Step { key: u64, value: u64?, stores: Size, seed: Int } where stores >= 1
+pub data Step { change: Change, stores: Size, seed: Int } where stores >= 1
 
 // Starts with a new device, and returns the tree after any number of changes and cuts.
 pub fn tree_after(lines: Size, steps: [Step]) -> Tree {
@@ -68,7 +141,7 @@ pub fn tree_after(lines: Size, steps: [Step]) -> Tree {
   claim if succeeds {
     every key: u64 {
       if result.get(key) is some(value) {
-        any step in steps { step.key == key and step.value == value }
+        any step in steps { step.change.gives(key, value) }
       }
     }
   }
@@ -79,7 +152,11 @@ pub fn tree_after(lines: Size, steps: [Step]) -> Tree {
   var tree = Tree.open(device)
   for step in steps {
     tree.cut_power_after(step.stores)
-    (tree, _) = change_and_restart(tree, step.key, step.value, step.seed)
+    (tree, _) = match step.change {
+      :one(key, value) => change_and_restart(tree, key, value, step.seed)
+      :batch(entries) => batch_and_restart(tree, entries, step.seed)
+      :range(first, last) => range_and_restart(tree, first, last, step.seed)
+    }
   }
 
   tree
