@@ -4,7 +4,7 @@
 part of logless
 
 // Returns each key's last entry, in order of key.
-fn latest_entries(entries: [Entry]) -> List<Entry> {
+internal fn latest_entries(entries: [Entry]) -> List<Entry> {
   claim is_ascending(result)
   claim every key: u64 { listed_value(result, key) == listed_value(entries, key) }
 

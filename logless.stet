@@ -232,6 +232,16 @@ pub fn Tree.insert(edit self, key: u64, value: u64) -> Receipt fails Full | Powe
     lookup(@device().words, key) is none and has_no_free_leaf(@device().words)
   }
 
+  // It takes a free leaf just when the key's own is full, and is refused if there's none.
+  claim if earlier_device.has_power() {
+    (fails Full(_)) == (needs_split(earlier_device.words, key) and (old self).free_leaves() == 0)
+  }
+
+  claim if succeeds and key != largest.key {
+    is_insertion(earlier_device.words, @device().words, key)
+      and @free_leaves() == (old self).free_leaves() - Int(needs_split(earlier_device.words, key))
+  }
+
   // A dense tree is never refused the keys that `lines_for` allowed for.
   claim if fails Full(_) and is_dense(@device().words) { is_past_its_room(@device().words) }
 
@@ -329,13 +339,23 @@ pub fn Tree.insert_batch(edit self, entries: [Entry]) -> BatchReceipt fails Full
     result.added == key_count(@device().words) - key_count(earlier_device.words)
   }
 
+  claim if succeeds {
+    result.added + result.existing == latest_entries(entries).size
+  }
+
   claim if succeeds { result.cost == @device().cost.since(earlier_device.cost) }
   claim (fails PowerCut(_)) == not @device().has_power()
   claim if earlier_device.has_steady_power() { @device().has_steady_power() }
   claim if not earlier_device.has_power() { identical(self, old self) }
 
-  // A refusal changes nothing, on the device or above it.
+  // A refusal changes nothing, on the device or above it. proved.stet shows that single insertions
+  // would be refused too.
   claim if fails Full(_) { identical(self, old self) }
+  claim if earlier_device.has_power() {
+    (fails Full(_))
+      == (splits_for(earlier_device.words, leaf_entries(latest_entries(entries)))
+        > (old self).free_leaves())
+  }
 
   @writer.device.check_power()
   proof nothing_is_inserted(@writer.device, entries)
@@ -344,6 +364,7 @@ pub fn Tree.insert_batch(edit self, entries: [Entry]) -> BatchReceipt fails Full
   batch = latest_entries(entries)
   in_leaves = batch[..batch.partition_point(entry => entry.key < largest.key)]
   proof largest_key_is_last(batch, in_leaves.size)
+  prove in_leaves == leaf_entries(batch)
   if leaves_needed(@words(), @directory, in_leaves) > @directory.free_leaves() { fail Full {} }
 
   proof leaves_come_first(words, in_leaves, entries)

@@ -3,9 +3,10 @@
 
 import ./directory { lookup, zeros_are_an_empty_tree }
 import ./logless {
-  Device, Entry, Full, Tree, inserts_in_order, is_all_or_nothing, is_batch_outcome, is_dense,
-  is_done_below, is_later_tree, is_outcome, is_range_outcome, key_count, lines_for, listed_value,
-  only_removes, value_after, zeros_are_dense,
+  Device, Entry, Full, Tree, foresees, is_all_or_nothing, is_batch_outcome, is_dense, is_for_leaves,
+  is_later_tree, is_outcome, is_range_outcome, key_count, latest_entries, leaf_entries, lines_for,
+  listed_value, next_key_is_foreseen, nothing_is_foreseen_yet, one_key_is_counted, outlook_after,
+  reached, room_for, splits_for, splits_only_rise, words_are_one_outcome, zeros_are_dense,
 }
 
 // Makes a change, which any cut that was arranged may stop at any store. Then it restarts the
@@ -136,6 +137,7 @@ pub data Step { change: Change, stores: Size, seed: Int } where stores >= 1
 pub fn tree_after(lines: Size, steps: [Step]) -> Tree {
   require 5 <= lines <= 1 << 53
   claim succeeds and result.device().lines() == lines and is_dense(result.device().words)
+  claim if succeeds { result.device().has_steady_power() }
 
   // A lookup never gives another key's value, or one that nobody stored.
   claim if succeeds {
@@ -174,4 +176,72 @@ pub fn tree_that_refuses(keys: Size, steps: [Step], key: u64, value: u64) -> Tre
   var tree = tree_after(lines_for(keys), steps)
   _ = tree.insert(key, value) catch Full(_) { return tree }
   none
+}
+
+// How many of these entries have keys that aren't in the tree.
+pub spec fn new_keys(words: [u64], batch: [Entry]) -> Int {
+  batch.count(entry => lookup(words, entry.key) is none)
+}
+
+// Inserts entries one at a time, and returns whether one of them is refused.
+fn is_refused_singly(take tree: Tree, batch: [Entry]) -> Bool {
+  spec words = (old tree).device().words
+  proved require tree.device().has_steady_power() and is_for_leaves(batch)
+  claim succeeds and result == (splits_for(words, batch) > tree.free_leaves())
+  claim if succeeds and result and is_dense(words) {
+    words.size < 8 * room_for(key_count(words) + new_keys(words, batch))
+  }
+
+  spec free = tree.free_leaves()
+  proof nothing_is_foreseen_yet(tree.device().words)
+  for done, entry in batch {
+    spec outlook = outlook_after(words, batch, done)
+
+    invariant tree.device().has_steady_power() and is_later_tree(words, tree.device().words)
+    invariant foresees(outlook, words, tree.device().words, reached(batch, done))
+    invariant tree.free_leaves() == free - outlook.splits
+    invariant key_count(tree.device().words) == key_count(words) + new_keys(words, batch[..done])
+
+    spec now = tree.device().words
+    proof next_key_is_foreseen(words, now, batch, done)
+    proof splits_only_rise(words, batch, done + 1, batch.size)
+    prove lookup(now, entry.key) == lookup(words, entry.key)
+    prove new_keys(words, batch[..done + 1]) <= new_keys(words, batch)
+    _ = tree.insert(entry.key, entry.value) catch Full(_) { return true }
+    proof words_are_one_outcome(now, tree.device(), entry.key, entry.value)
+    proof one_key_is_counted(now, tree.device().words, entry.key, entry.value)
+  }
+
+  false
+}
+
+// Returns whether a batch is refused, and whether inserting its keys one at a time, in ascending
+// order, would be. The largest key needs no room, so it's left out of those.
+pub fn refusals(take tree: Tree, entries: [Entry]) -> (Bool, Bool) {
+  spec words = (old tree).device().words
+  proved require tree.device().has_steady_power()
+  claim succeeds and result.0 == result.1
+  claim if succeeds and result.0 and is_dense(words) {
+    words.size < 8 * room_for(key_count(words) + new_keys(words, latest_entries(entries)))
+  }
+
+  batch = latest_entries(entries)
+  in_leaves = if batch.last()?.key == u64.max_value() { batch[..batch.size - 1] } else { batch[..] }
+  prove in_leaves == leaf_entries(batch) and new_keys(words, in_leaves) <= new_keys(words, batch)
+  is_single_refused = is_refused_singly(tree, in_leaves)
+  _ = tree.insert_batch(entries) catch Full(_) { return (true, is_single_refused) }
+  (false, is_single_refused)
+}
+
+// Tries one more batch on a device of `lines_for(keys)`, and returns the tree if it's refused.
+pub fn tree_that_refuses_batch(keys: Size, steps: [Step], entries: [Entry]) -> Tree? {
+  require keys <= 1 << 52
+
+  // It's only refused if the tree would then have more than that many.
+  claim if succeeds and result is some(tree) {
+    key_count(tree.device().words) + new_keys(tree.device().words, latest_entries(entries)) > keys
+  }
+
+  tree = tree_after(lines_for(keys), steps)
+  if refusals(tree, entries).0 { tree } else { none }
 }

@@ -3,7 +3,7 @@
 part of logless
 
 // The least key that's above the first `done` entries.
-spec fn reached(batch: [Entry], done: Int) -> Int {
+internal spec fn reached(batch: [Entry], done: Int) -> Int {
   if 0 < done <= batch.size { batch[done - 1].key + 1 } else { 0 }
 }
 

@@ -88,7 +88,7 @@ proof fn nothing_has_happened(memory: Device, key: u64, value: u64?) {
   memory.keeps_everything()
 }
 
-proof fn words_are_one_outcome(before: [u64], memory: Device, key: u64, value: u64?) {
+internal proof fn words_are_one_outcome(before: [u64], memory: Device, key: u64, value: u64?) {
   require is_all_or_nothing(before, memory, key, value)
   claim is_outcome(before, memory.words, key, value)
 }

@@ -67,7 +67,7 @@ proof fn counts_differ_in_range(before: [u64], after: [u64], from: Int, to: Int)
   }
 }
 
-proof fn one_key_is_counted(before: [u64], after: [u64], key: u64, value: u64?) {
+internal proof fn one_key_is_counted(before: [u64], after: [u64], key: u64, value: u64?) {
   require differs_at_most(before, after, key, value)
   claim key_count(after) - key_count(before)
     == Int(lookup(after, key) is not none) - Int(lookup(before, key) is not none)

@@ -80,3 +80,10 @@ spec fn foresees_leaf(outlook: Outlook, before: [u64], now: [u64], key: u64) -> 
 pub spec fn splits_for(words: [u64], batch: [Entry]) -> Int {
   outlook_after(words, batch, batch.size).splits
 }
+
+// A batch that's in order, without any entry for the largest key.
+pub spec fn leaf_entries(batch: [Entry]) -> [Entry] {
+  if batch.last()?.key == largest.key { batch[..batch.size - 1] } else { batch }
+}
+
+pub spec fn Tree.free_leaves(self) -> Int { @directory.free_leaves() }

@@ -94,7 +94,7 @@ pub spec fn is_done_below(before: [u64], after: [u64], entries: [Entry], end: In
 }
 
 // The entries are in order, and all of them belong in leaves.
-spec fn is_for_leaves(batch: [Entry]) -> Bool {
+internal spec fn is_for_leaves(batch: [Entry]) -> Bool {
   is_ascending(batch) and every entry in batch { entry.key < vacant }
 }
 
@@ -171,7 +171,7 @@ pub spec fn is_past_its_room(words: [u64]) -> Bool {
   words.size < words_per_line * room_for(key_count(words) + 1)
 }
 
-spec fn room_for(keys: Int) -> Int { keys / 8 * 8 + 5 }
+pub spec fn room_for(keys: Int) -> Int { keys / 8 * 8 + 5 }
 
 // The device has power and has saved everything, and the directory is up to date.
 spec fn is_at_rest(writer: Writer, directory: Directory) -> Bool {
