@@ -30,14 +30,13 @@ fn insert_ascending(edit writer: Writer, edit directory: Directory, batch: [Entr
   claim if succeeds { result == key_count(writer.device.words) - key_count(words) }
 
   proof nothing_is_inserted(writer.device, batch)
-  proof nothing_is_foreseen_yet(words)
   var done = 0, added = 0
   while done < batch.size {
-    invariant writer.device.has_power() and writer.follows(old writer)
     invariant directory.describes(writer.device.words) and 0 <= added <= done <= batch.size
-    invariant inserts_in_order(words, writer.device, batch)
+
+    // Just the first entries have happened, and a cut could only have left fewer of them.
     invariant is_done_below(words, writer.device.words, batch, reached(batch, done))
-    invariant added == key_count(writer.device.words) - key_count(words)
+    invariant inserts_in_order(words, writer.device, batch)
 
     // The forecast has been right so far, so the leaves that are still free are enough.
     invariant foresees(
@@ -51,7 +50,6 @@ fn insert_ascending(edit writer: Writer, edit directory: Directory, batch: [Entr
     decreases batch.size - done
 
     home = directory.leaf_for(batch[done].key)
-    proof leaf_has_its_range(writer.device.words, home)
     if home.high == vacant and home.is_full_below(writer.device.words, batch[done].key) {
       run = batch[done..min(done + slots, batch.size)]
       proof run_goes_on(words, writer.device.words, batch, done, done + run.size)
@@ -61,7 +59,6 @@ fn insert_ascending(edit writer: Writer, edit directory: Directory, batch: [Entr
       done += run.size
       added += run.size
     } else {
-      proof next_key_is_listed(batch, done)
       proof batch_goes_on(words, writer, batch, reached(batch, done), batch[done])
       proof next_key_is_foreseen(words, writer.device.words, batch, done)
       proof splits_only_rise(words, batch, done + 1, batch.size)
@@ -71,7 +68,6 @@ fn insert_ascending(edit writer: Writer, edit directory: Directory, batch: [Entr
     }
   }
 
-  proof no_key_is_left(words, writer.device.words, batch, reached(batch, done), vacant)
   added
 }
 
@@ -95,7 +91,6 @@ fn append_leaf(edit writer: Writer, edit directory: Directory, full: Leaf, run: 
   }
 
   writer.finish()
-  proof nothing_is_inserted(writer.device, run)
   left = Leaf { start: full.start, high: run[0].key }
   right = Leaf { start: directory.allocate() else never, high: vacant }
   proof staging_a_run_is_safe(words, right.start, run)
@@ -106,5 +101,4 @@ fn append_leaf(edit writer: Writer, edit directory: Directory, full: Leaf, run: 
   right.set_low(edit writer, left.high)
   directory.put(left)
   directory.put(right)
-  prove directory.describes(with_low(staged, right.start, left.high))
 }

@@ -306,7 +306,6 @@ pub fn Leaf.remove(self, edit writer: Writer, key: u64) {
   // A duplicate that a cut left goes first, so that cuts can't pile them up.
   if @first_gap(writer.device.words) is some(gap) { @close_gap(edit writer, gap) }
 
-  prove @only_shifted(old writer, writer) and @has_no_duplicate(writer.device.words)
   slot = @find(writer.device.words, key) else never
   proof hidden_key_is_gone(self, writer.device.words, slot)
   @hide(edit writer, slot)

@@ -247,7 +247,6 @@ pub fn Tree.insert(edit self, key: u64, value: u64) -> Receipt fails Full | Powe
 
   @writer.device.check_power()
   proof nothing_has_happened(@writer.device, key, value)
-  proof only_one_key_is_set(@writer, key, value)
   earlier = @writer.device.cost
   var previous: u64? = none, did_split = false
   if key == largest.key {
@@ -259,7 +258,6 @@ pub fn Tree.insert(edit self, key: u64, value: u64) -> Receipt fails Full | Powe
     (previous, did_split) = insert_at(edit @writer, edit @directory, home, Entry { key, value })
   }
 
-  prove @directory.describes(@writer.device.words) and lookup(@writer.device.words, key) == value
   @writer.finish()
   Receipt { previous, cost: @writer.device.cost.since(earlier), did_split }
 }
@@ -364,7 +362,6 @@ pub fn Tree.insert_batch(edit self, entries: [Entry]) -> BatchReceipt fails Full
   batch = latest_entries(entries)
   in_leaves = batch[..batch.partition_point(entry => entry.key < largest.key)]
   proof largest_key_is_last(batch, in_leaves.size)
-  prove in_leaves == leaf_entries(batch)
   if leaves_needed(@words(), @directory, in_leaves) > @directory.free_leaves() { fail Full {} }
 
   proof leaves_come_first(words, in_leaves, entries)
@@ -375,8 +372,6 @@ pub fn Tree.insert_batch(edit self, entries: [Entry]) -> BatchReceipt fails Full
     proof batch_goes_on(words, @writer, entries, vacant, top)
     largest.put(edit @writer, top.value)
     prove lookup(@writer.device.words, top.key) == top.value
-  } else {
-    proof no_key_is_left(words, @writer.device.words, entries, vacant, vacant + 1)
   }
 
   prove is_done_below(words, @writer.device.words, entries, vacant + 1)
@@ -468,7 +463,7 @@ pub fn Tree.remove_range(edit self, first: u64 = 0, last: u64 = largest.key) -> 
   rest = @scan(first, last)
   spec swept = @words()
   for at, entry in reverse rest {
-    invariant @device().has_power() and @writer.follows(old @writer)
+    // No cut so far could have touched another key, and the range has just the keys before `at`.
     invariant only_removes(earlier_device.words, @device(), first, last)
     invariant key_count(@device().words) == key_count(swept) - (rest.size - at)
     invariant every left in 0..at { lookup(@device().words, rest[left].key) is not none }
@@ -482,7 +477,6 @@ pub fn Tree.remove_range(edit self, first: u64 = 0, last: u64 = largest.key) -> 
     proof words_are_a_range_outcome(earlier_device.words, @writer.device, first, last)
     proof removals_add_up(earlier_device.words, words, first, last)
     _ = @remove(entry.key)
-    proof words_are_one_outcome(words, @writer.device, entry.key, none)
     proof one_key_is_counted(words, @words(), entry.key, none)
   }
 

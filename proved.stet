@@ -5,8 +5,8 @@ import ./directory { lookup, zeros_are_an_empty_tree }
 import ./logless {
   Device, Entry, Full, Tree, foresees, is_all_or_nothing, is_batch_outcome, is_dense, is_for_leaves,
   is_later_tree, is_outcome, is_range_outcome, key_count, latest_entries, leaf_entries, lines_for,
-  listed_value, next_key_is_foreseen, nothing_is_foreseen_yet, one_key_is_counted, outlook_after,
-  reached, room_for, splits_for, splits_only_rise, words_are_one_outcome, zeros_are_dense,
+  listed_value, next_key_is_foreseen, one_key_is_counted, outlook_after, reached, room_for,
+  splits_for, splits_only_rise, words_are_one_outcome, zeros_are_dense,
 }
 
 // Makes a change, which any cut that was arranged may stop at any store. Then it restarts the
@@ -193,11 +193,12 @@ fn is_refused_singly(take tree: Tree, batch: [Entry]) -> Bool {
   }
 
   spec free = tree.free_leaves()
-  proof nothing_is_foreseen_yet(tree.device().words)
   for done, entry in batch {
     spec outlook = outlook_after(words, batch, done)
 
     invariant tree.device().has_steady_power() and is_later_tree(words, tree.device().words)
+
+    // The batch's forecast is right about single insertions too.
     invariant foresees(outlook, words, tree.device().words, reached(batch, done))
     invariant tree.free_leaves() == free - outlook.splits
     invariant key_count(tree.device().words) == key_count(words) + new_keys(words, batch[..done])
@@ -205,8 +206,6 @@ fn is_refused_singly(take tree: Tree, batch: [Entry]) -> Bool {
     spec now = tree.device().words
     proof next_key_is_foreseen(words, now, batch, done)
     proof splits_only_rise(words, batch, done + 1, batch.size)
-    prove lookup(now, entry.key) == lookup(words, entry.key)
-    prove new_keys(words, batch[..done + 1]) <= new_keys(words, batch)
     _ = tree.insert(entry.key, entry.value) catch Full(_) { return true }
     proof words_are_one_outcome(now, tree.device(), entry.key, entry.value)
     proof one_key_is_counted(now, tree.device().words, entry.key, entry.value)
@@ -227,7 +226,6 @@ pub fn refusals(take tree: Tree, entries: [Entry]) -> (Bool, Bool) {
 
   batch = latest_entries(entries)
   in_leaves = if batch.last()?.key == u64.max_value() { batch[..batch.size - 1] } else { batch[..] }
-  prove in_leaves == leaf_entries(batch) and new_keys(words, in_leaves) <= new_keys(words, batch)
   is_single_refused = is_refused_singly(tree, in_leaves)
   _ = tree.insert_batch(entries) catch Full(_) { return (true, is_single_refused) }
   (false, is_single_refused)

@@ -64,8 +64,6 @@ fn drop_leaf(edit writer: Writer, edit directory: Directory, left: Leaf, right: 
       and key_count(writer.device.words) == key_count(words) - right.entry_count(words)
   }
 
-  proof leaf_has_its_range(words, left)
-  proof leaf_has_its_range(words, right)
   merged = Leaf { start: left.start, high: right.high }
   used = left.used_slots(writer.device.words)
   proof clearing_vacant_slots_is_safe(words, left, right, used)
@@ -75,7 +73,6 @@ fn drop_leaf(edit writer: Writer, edit directory: Directory, left: Leaf, right: 
   proof drop_is_committed(words, staged, merged, left, right, used)
   right.set_low(edit writer, 0)
   directory.join(left, right)
-  prove directory.describes(with_low(staged, right.start, 0))
   writer.finish()
   merged
 }

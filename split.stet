@@ -48,7 +48,6 @@ fn split(edit writer: Writer, edit directory: Directory, full: Leaf, entry: Entr
   right.set_low(edit writer, left.high)
   directory.put(left)
   directory.put(right)
-  prove directory.describes(committed)
 
   if entry.key < left.high {
     proof leaf_change_is_safe(words, writer, left, entry.key, entry.value)
@@ -74,9 +73,7 @@ fn entries_to_move(words: [u64], full: Leaf, entry: Entry) -> List<Entry> {
   proof gap_is_the_first(full, words, slots)
   var entries = full.entries(words)
   place = entries.partition_point(other => other.key < entry.key)
-  spec before = entries
   entries.insert(place, entry)
-  proof new_entry_is_listed(words, full, before, place, entry)
 
   // When keys arrive in order, the old leaf will get no more, so it's left full.
   is_append = place == slots and full.high == vacant

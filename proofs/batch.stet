@@ -11,13 +11,6 @@ spec fn lists_nothing(entries: [Entry], from: Int, to: Int) -> Bool {
   every key: u64 { not from <= key < to or listed_value(entries, key) is none }
 }
 
-proof fn next_key_is_listed(batch: [Entry], done: Int) {
-  require is_ascending(batch) and 0 <= done < batch.size
-  claim reached(batch, done) <= batch[done].key
-  claim lists_nothing(batch, reached(batch, done), batch[done].key)
-  claim listed_value(batch, batch[done].key) == batch[done].value
-}
-
 proof fn done_is_an_outcome(before: [u64], after: [u64], entries: [Entry], end: Int) {
   about is_done_below(before, after, entries, end)
 
@@ -32,14 +25,6 @@ proof fn nothing_is_inserted(memory: Device, entries: [Entry]) {
   claim inserts_in_order(memory.words, memory, entries)
 
   memory.keeps_everything()
-  prove is_done_below(memory.words, memory.words, entries, 0)
-}
-
-proof fn no_key_is_left(before: [u64], after: [u64], entries: [Entry], from: Int, to: Int) {
-  require is_done_below(before, after, entries, from)
-    and from <= to
-    and lists_nothing(entries, from, to)
-  claim is_done_below(before, after, entries, to)
 }
 
 // This is cited before the next key is set, so that it also covers a change that's cut.
@@ -66,17 +51,6 @@ proof fn batch_goes_on(before: [u64], writer: Writer, entries: [Entry], from: In
   } by {
     one_key_is_counted(words, now.device.words, next.key, next.value)
   }
-
-  prove every image: List<u64> {
-    if is_outcome(words, image, next.key, next.value) {
-      is_done_below(
-        before,
-        image,
-        entries,
-        if lookup(image, next.key) == next.value { next.key + 1 } else { from },
-      )
-    }
-  }
 }
 
 // The same, for the entries from `done` up to `next` at once.
@@ -88,25 +62,12 @@ proof fn run_goes_on(before: [u64], words: [u64], batch: [Entry], done: Int, nex
   claim is_for_leaves(run)
   claim every memory: Device {
     if inserts_in_order(words, memory, run) { inserts_in_order(before, memory, batch) }
-  } by {
-    prove every image: List<u64> {
-      if is_batch_outcome(words, image, run) { is_batch_outcome(before, image, batch) }
-    }
   }
 
   claim every after: List<u64> {
     if is_done_below(words, after, run, vacant) {
       is_done_below(before, after, batch, reached(batch, next))
     }
-  }
-
-  prove every key: u64 {
-    listed_value(run, key)
-      == if reached(batch, done) <= key < reached(batch, next) {
-        listed_value(batch, key)
-      } else {
-        none
-      }
   }
 }
 
@@ -118,10 +79,6 @@ proof fn leaves_come_first(before: [u64], in_leaves: [Entry], entries: [Entry]) 
 
   claim every memory: Device {
     if inserts_in_order(before, memory, in_leaves) { inserts_in_order(before, memory, entries) }
-  } by {
-    prove every image: List<u64> {
-      if is_batch_outcome(before, image, in_leaves) { is_batch_outcome(before, image, entries) }
-    }
   }
 
   claim every after: List<u64> {
@@ -231,7 +188,6 @@ proof fn append_is_committed(
     }
   }
 
-  gap_is_the_first(right, after, run.size)
   entries_count_keys(words, full)
   entries_count_keys(after, right)
   append_stays_dense(words, after, full, left, right)

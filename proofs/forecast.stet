@@ -12,14 +12,6 @@ proof fn keys_share_a_leaf(words: [u64], key: u64, later: u64) {
   } else {
     low_for(words, later) >= high_of(words, key)
   }
-
-  key_has_a_leaf(words, key)
-  key_has_a_leaf(words, later)
-  leaves_are_apart(
-    words,
-    Leaf { start: home_of(words, key), high: high_of(words, key) },
-    Leaf { start: home_of(words, later), high: high_of(words, later) },
-  )
 }
 
 // Of two keys, the greater has more keys up to it, if it's there itself.
@@ -28,23 +20,6 @@ proof fn key_is_counted_from(words: [u64], key: u64, other: u64) {
     keys_below(words, other + 1) <= keys_below(words, key)
   } else {
     keys_below(words, other + 1) >= keys_below(words, key) + Int(lookup(words, key) is not none)
-  }
-
-  if other < key {
-    keys_below_rises(words, other + 1, key)
-  } else {
-    keys_below_rises(words, key + 1, other + 1)
-  }
-}
-
-internal proof fn nothing_is_foreseen_yet(words: [u64]) {
-  require is_tree(words) and words.size <= Size.max_items()
-  claim foresees(Outlook {}, words, words, 0)
-
-  prove every key: u64 {
-    key == vacant or foresees_leaf(Outlook {}, words, words, key)
-  } by {
-    if key < vacant { keys_share_a_leaf(words, key, key) }
   }
 }
 
@@ -67,12 +42,8 @@ proof fn next_leaf_is_foreseen(outlook: Outlook, before: [u64], now: [u64], from
   claim (high_of(now, key) == high_of(before, key)) == (there.split_off == 0)
   claim outlook.with_key(before, key).splits == outlook.splits + Int(needs_split(now, key))
 
-  key_has_a_leaf(now, key)
   leaf_is_seen_from_key(now, Leaf { start: home_of(now, key), high: high_of(now, key) }, key)
-  keys_share_a_leaf(before, key, key)
   same_keys_count_the_same(before, now, key + 1, high_of(now, key))
-  keys_below_rises(now, key + 1, high_of(now, key))
-  keys_below_rises(before, key + 1, high_of(before, key))
   key_is_counted_from(before, high_of(now, key), high_of(before, key) - 1)
 }
 
@@ -165,7 +136,6 @@ internal proof fn next_key_is_foreseen(before: [u64], now: [u64], batch: [Entry]
   }
 
   next_leaf_is_foreseen(outlook, before, now, from, key)
-  prove next == outlook.with_key(before, key)
 }
 
 // No leaf starts above this key, and no key from it on is in a leaf.
@@ -248,7 +218,6 @@ proof fn next_run_is_foreseen(
     }
   } by {
     keys_share_a_leaf(before, key, later)
-    prove lookup(now, later) is none
   }
 
   run_takes_one_leaf(before, batch, done, next)

@@ -40,7 +40,6 @@ proof fn change_in_leaf_is_an_insertion(before: [u64], leaf: Leaf, key: u64, val
   } by {
     same_headers_find_the_same(before, after)
     leaf_has_its_range(before, leaf)
-    leaf_has_its_range(after, leaf)
     prove is_parted_at(before, after, key, leaf.high)
   }
 }
@@ -67,7 +66,6 @@ proof fn split_parts_the_keys(
     }
   } by {
     key_has_a_leaf(whole, other)
-    leaf_has_its_range(parted, Leaf { start: home_of(whole, other), high: high_of(whole, other) })
   }
 }
 
@@ -102,9 +100,7 @@ proof fn split_is_an_insertion(
   } by {
     leaf_is_seen_from_key(whole, full, entry.key)
     split_parts_the_keys(whole, after, full, left, right, entry.key)
-    leaf_has_its_range(after, left)
     leaf_has_its_range(parted, right)
-    gap_is_the_first(right, parted, moved)
     entries_count_keys(parted, right)
     same_keys_count_the_same(parted, after, left.high, right.high)
     prove lookup(parted, left.high) is not none

@@ -58,8 +58,6 @@ proof fn other_leaves_read_the_same(before: [u64], after: [u64], start: Int) {
 
   prove every leaf: Leaf {
     if is_leaf(before, leaf) and leaf.start != start { leaf.is_sound(after) }
-  } by {
-    same_slots_read_the_same(before, after, leaf.start)
   }
 }
 
@@ -137,7 +135,6 @@ proof fn leaf_insertion_is_safe(writer: Writer, leaf: Leaf, key: u64, value: u64
     prove every image: List<u64> {
       if leaf.differs_at_most(words, image, key, value) { is_outcome(words, image, key, value) }
     } by {
-      leaf_differs_as_tree_does(words, image, leaf, key, value)
       if is_dense(words) { change_stays_dense(words, image, leaf, key, value) }
     }
   }
@@ -153,8 +150,6 @@ proof fn only_one_key_is_set(writer: Writer, key: u64, value: u64?) {
     if now.follows(writer) and is_all_or_nothing(words, now.device, key, value) {
       has_only_set(writer, now, key, value)
     }
-  } by {
-    words_are_one_outcome(words, now.device, key, value)
   }
 
   claim every now: Writer {
@@ -182,7 +177,6 @@ proof fn largest_change_is_safe(writer: Writer, value: u64?) {
       has_only_set(writer, now, largest.key, value) and has_same_leaves(words, now.device.words)
     }
   } by {
-    largest_differs_as_tree_does(words, now.device.words, value)
     prove every image: List<u64> {
       if largest.differs_at_most(words, image, value) {
         is_outcome(words, image, largest.key, value)

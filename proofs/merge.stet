@@ -75,8 +75,6 @@ proof fn merge_is_a_split_undone(
 
   claim is_split(whole, parted, merged, left, right)
   claim has_one_leaf_per_key(whole) and is_leaf(whole, merged)
-
-  leaf_has_its_range(parted, right)
 }
 
 // Freeing `right` gives its range to `merged`, with just the entries that were staged.
@@ -117,17 +115,10 @@ proof fn freed_leaf_is_replaced(
     }
   }
 
-  leaf_has_its_range(words, left)
-  leaf_has_its_range(words, right)
   only_one_leaf_differs(words, staged, left.start)
   only_the_header_differs(staged, right.start, 0)
   merge_is_a_split_undone(words, after, merged, left, right)
   split_parts_one_leaf(after, words, merged, left, right)
-  prove every leaf: Leaf {
-    if is_leaf(words, leaf) and leaf != left and leaf != right {
-      leaf.high != left.high and leaf.high != right.high and leaf.start != left.start
-    }
-  }
 
   prove every start in 0..words.size {
     if is_start(words, start) and start != left.start { has_same_slots(words, after, start) }

@@ -12,8 +12,6 @@ proof fn nothing_is_removed(memory: Device, first: u64, last: u64) {
 proof fn words_are_a_range_outcome(before: [u64], memory: Device, first: u64, last: u64) {
   require only_removes(before, memory, first, last)
   claim is_range_outcome(before, memory.words, first, last)
-
-  memory.keeps_saved_lines()
 }
 
 // Whatever removes a key of the range, or a part of it, keeps to the range.
@@ -23,12 +21,6 @@ proof fn removals_add_up(before: [u64], words: [u64], first: u64, last: u64) {
     every key: u64 {
       if is_all_or_nothing(words, memory, key, none) and first <= key <= last {
         only_removes(before, memory, first, last)
-      }
-    }
-  } by {
-    prove every image: List<u64> {
-      if is_outcome(words, image, key, none) and first <= key <= last {
-        is_range_outcome(before, image, first, last)
       }
     }
   }
@@ -54,7 +46,6 @@ proof fn clearing_vacant_slots_is_safe(words: [u64], left: Leaf, right: Leaf, us
   }
 
   staging_in_vacant_slots_is_safe(words, left, used, [], left.high)
-  removals_add_up(words, words, left.high, right.high - 1)
 }
 
 proof fn drop_stays_dense(parted: [u64], whole: [u64], merged: Leaf, left: Leaf, right: Leaf) {
@@ -71,10 +62,7 @@ proof fn drop_stays_dense(parted: [u64], whole: [u64], merged: Leaf, left: Leaf,
         if are_neighbors(whole, a, b) { is_dense_pair(whole, a, b) }
       }
     } by {
-      leaf_has_its_range(whole, a)
-      leaf_has_its_range(whole, b)
       leaves_are_apart(whole, a, merged)
-      leaves_are_apart(whole, b, merged)
       was_a = if a == merged { right } else { a }
       was_b = if b == merged { left } else { b }
       prove are_neighbors(parted, was_a, was_b) and is_dense_pair(parted, was_a, was_b)
@@ -83,7 +71,6 @@ proof fn drop_stays_dense(parted: [u64], whole: [u64], merged: Leaf, left: Leaf,
 
   counts_differ_in_range(parted, whole, left.high, right.high)
   keys_below_rises(whole, left.high, right.high)
-  prove keys_in(whole, merged) == keys_in(parted, left)
 }
 
 proof fn drop_is_committed(
@@ -112,12 +99,7 @@ proof fn drop_is_committed(
         or (leaf.high != left.high and leaf.high != right.high and is_leaf(words, leaf)))
   }
 
-  leaf_has_its_range(words, right)
   freed_leaf_is_replaced(words, staged, merged, left, right, used, [])
-  split_parts_one_leaf(after, words, merged, left, right)
-  prove every key: u64 {
-    if left.high <= key < right.high { value_in(staged, left.start, key) is none }
-  }
 
   entries_count_keys(words, left)
   entries_count_keys(words, right)

@@ -46,24 +46,16 @@ proof fn counts_differ_in_range(before: [u64], after: [u64], from: Int, to: Int)
   }
 
   spec gained = keys_below(after, to) - keys_below(before, to)
-  claim key_count(after) == key_count(before) + gained by {
-    same_keys_count_the_same(before, after, to, largest.key + 1)
-  }
+  claim key_count(after) == key_count(before) + gained
 
-  claim keys_below(after, from) == keys_below(before, from) by {
-    same_keys_count_the_same(before, after, 0, from)
-  }
+  claim keys_below(after, from) == keys_below(before, from)
 
   claim every end: u64 {
     if end <= from { keys_below(after, end) == keys_below(before, end) }
-  } by {
-    same_keys_count_the_same(before, after, 0, end)
   }
 
   claim every end: u64 {
     if end >= to { keys_below(after, end) == keys_below(before, end) + gained }
-  } by {
-    same_keys_count_the_same(before, after, to, end)
   }
 }
 
@@ -71,8 +63,6 @@ internal proof fn one_key_is_counted(before: [u64], after: [u64], key: u64, valu
   require differs_at_most(before, after, key, value)
   claim key_count(after) - key_count(before)
     == Int(lookup(after, key) is not none) - Int(lookup(before, key) is not none)
-
-  counts_differ_in_range(before, after, key, key + 1)
 }
 
 proof fn slots_count_keys(words: [u64], leaf: Leaf, used: Int, slot: Int) {
@@ -203,10 +193,8 @@ proof fn split_stays_dense(
         if are_neighbors(parted, a, b) { is_dense_pair(parted, a, b) }
       }
     } by {
-      leaf_has_its_range(parted, b)
       leaves_are_apart(parted, a, left)
       leaves_are_apart(parted, b, left)
-      leaves_are_apart(parted, a, right)
       keys_below_rises(parted, low_at(parted, a.start), a.high)
       if a == right {
         prove are_neighbors(whole, full, b) and is_dense_pair(whole, full, b)
@@ -247,7 +235,6 @@ proof fn merge_stays_dense(
         }
       }
     } by {
-      leaf_has_its_range(whole, b)
       leaves_are_apart(whole, a, merged)
       was_a = if a == merged { right } else { a }
       was_b = if b == merged { left } else { b }

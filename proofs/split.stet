@@ -2,21 +2,6 @@
 
 part of logless
 
-proof fn new_entry_is_listed(words: [u64], full: Leaf, entries: [Entry], place: Int, entry: Entry) {
-  require full.has_entries(words, entries) and value_in(words, full.start, entry.key) is none
-  require low_at(words, full.start) <= entry.key < full.high and 0 <= place <= entries.size
-  require place == 0 or entries[place - 1].key < entry.key
-  require place == entries.size or entries[place].key >= entry.key
-  claim lists_range(
-    words,
-    full,
-    low_at(words, full.start),
-    entry.key,
-    entry.value,
-    entries[..place] + [entry] + entries[place..],
-  )
-}
-
 proof fn last_entries_are_a_range(words: [u64], full: Leaf, entry: Entry, all: [Entry], kept: Int) {
   require lists_range(words, full, low_at(words, full.start), entry.key, entry.value, all)
   require 0 < kept < all.size
@@ -95,12 +80,6 @@ proof fn split_parts_one_leaf(whole: [u64], parted: [u64], full: Leaf, left: Lea
   prove high_of(whole, left.high) == full.high
 }
 
-proof fn lower_high_is_sound(words: [u64], full: Leaf, left: Leaf) {
-  require full.has_gap_at(words, slots) and left.start == full.start
-  require low_at(words, full.start) < left.high < full.high
-  claim left.is_sound(words)
-}
-
 // Giving a free leaf its `low` gives it the end of `full`'s range, with just the staged entries.
 proof fn free_leaf_takes_over(
   words: [u64],
@@ -139,8 +118,6 @@ proof fn free_leaf_takes_over(
     }
   }
 
-  leaf_has_its_range(words, full)
-  only_the_header_differs(staged, right.start, left.high)
   split_parts_one_leaf(words, after, full, left, right)
   prove every start in 0..words.size {
     if is_start(words, start) and start != right.start { has_same_slots(words, after, start) }
@@ -148,7 +125,6 @@ proof fn free_leaf_takes_over(
 
   prove every slot in 0..slots { right.is_staged(after, slot, 0, moved) }
   gap_is_the_first(right, after, moved.size)
-  lower_high_is_sound(words, full, left)
   same_slots_read_the_same(words, after, full.start)
   prove every leaf: Leaf {
     if is_leaf(words, leaf) { leaf.is_sound(after) }
@@ -195,8 +171,6 @@ proof fn split_is_committed(
     lookup(after, entry.key) == entry.value
   }
 
-  leaf_has_its_range(words, full)
   free_leaf_takes_over(words, staged, full, left, right, moved)
-  same_slots_read_the_same(words, after, full.start)
   staged_entries_are_read(words, full, after, right, 0, left.high, entry.key, entry.value, moved)
 }
