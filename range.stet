@@ -7,6 +7,7 @@ part of logless
 fn drop_leaves(edit writer: Writer, edit directory: Directory, first: u64, last: u64) -> Int {
   spec words = old writer.device.words
   proved require is_at_rest(writer, directory)
+  claim terminates
   claim fails == not writer.device.has_power()
   claim writer.follows(old writer) and only_removes(words, writer.device, first, last)
   claim if succeeds { is_at_rest(writer, directory) }
