@@ -32,7 +32,7 @@
 - One line's stores are saved in order, so a cut keeps the first few of them and loses the rest.
 - Only the leaves are persistent. `open` rebuilds the levels above them, and writes nothing.
 - `open` needn't notice damage that no cut could do. It accepts thin or empty leaves that were
-  written by hand, and rules 7, 14 and 16 don't cover those.
+  written by hand. Rules 7, 14 and 16 don't cover those, and freeing an empty one costs a flush.
 - `possible_restarts` is for small devices only. On a large one, use `restart(seed)`.
 - Using a device after `Tree.open` took it is no error. Only `close` gives the changes back.
 - Every `u64` can be a key or a value, and values may repeat.

@@ -7,7 +7,7 @@ whatever a power cut leaves can be read as it is, with no log and no repair.
 Add it to a program with `stet add PATH/TO/THIS/FOLDER pmem/logless`, and then:
 
 ```stet
-import pmem/logless { Device, PowerCut, Tree, lines_for }
+import pmem/logless { Device, Entry, PowerCut, Tree, lines_for }
 
 fn main() {
   var tree = Tree.open(Device(lines_for(1000)))
@@ -22,6 +22,12 @@ fn main() {
   device.restart(seed: 7)  // The seed chooses which unsaved stores survive.
   tree = Tree.open(device)
   for entry in tree.scan(10, 30) { Console.print("{entry.key}={entry.value}") }  // 10, 20 and 30
+
+  // Many keys in one call take far fewer flushes.
+  loaded = tree.insert_batch(List.filled_by(900, i => Entry { key: u64(100 + i), value: 1 }))
+  Console.print("{loaded.added} new keys, {loaded.cost.flushes} flushes")  // 900 and 241
+  expired = tree.remove_range(100, 699)
+  Console.print("{expired.removed} removed, {expired.cost.flushes} flushes")  // 600 and 65
 }
 ```
 
@@ -31,13 +37,21 @@ fn main() {
 | `Tree.open(device)`, `close()` | Take the device and give it back. Only the one that `close` returns has the changes. A new device has an empty tree. |
 | `insert(key, value)` | Adds a key or replaces its value, and splits a full leaf. It fails with `Full` if there's no room. |
 | `remove(key)` | Removes a key, and merges thin leaves. |
+| `insert_batch(entries)` | Adds or replaces many keys, listed in any order. Only a key's last entry counts. If they don't all fit, it fails with `Full` and changes nothing. |
+| `remove_range(first, last)` | Removes every key in a range, and frees its leaves. Both ends are included, and each is optional. |
 | `get(key)`, `scan(first, last, limit)` | Read, with no flush or fence. A range includes both ends, and each argument of `scan` is optional. |
 | `cut_power_after(stores)` | Makes that store, and every later read or change, fail with `PowerCut`. |
 | `device.restart(seed)`, `device.possible_restarts()` | Bring the power back with one of the things that a cut could leave, or list all of them, each as a whole copy. |
 | `start_trace()`, `device().trace`, `raw_leaves()` | Show each store, flush and fence, and the slots as they are on the device. To see the slots after a cut, restart and open it first. |
 
 `insert` and `remove` return a `Receipt`, which has the key's `previous` value, the `cost` in stores,
-flushes and fences, and `did_split` and `did_merge`.
+flushes and fences, and `did_split` and `did_merge`. A `BatchReceipt` has the `cost`, and how many
+keys were `added` and how many were `existing`. A `RangeReceipt` has the `cost`, and how many keys
+were `removed`.
+
+A cut leaves a change to one key wholly done or not at all. It leaves a batch done up to some key, so
+a loader can carry on from there. It may leave any of a range's keys, and repeating the call removes
+the rest.
 
 ## How it works
 `stet build demo/main.stet -o tmp/demo && tmp/demo` cuts one insertion at each of its stores:
@@ -63,6 +77,12 @@ store  the leaf's slots                     what a scan shows
   (writer.stet).
 - **A split or a merge** copies entries to where no reader looks, and commits with one store to a
   leaf's header (split.stet and merge.stet).
+- **A batch** first counts the leaves that it will need (forecast.stet). Then it inserts its keys in
+  ascending order, and keys in the same line share a flush. Past the tree's last key, it fills a whole
+  leaf at a time (batch.stet).
+- **A range removal** frees each leaf inside the range with one store to its header. The keys at the
+  ends go one at a time, and so do those of a few leaves that keep a cut from leaving two thin ones
+  side by side (range.stet).
 - **The levels above the leaves** are in ordinary memory, and cost no flushes. The price is that
   `open` reads every leaf, which takes 10 to 50 ms for a million keys (directory.stet).
 
@@ -79,21 +99,46 @@ With random keys, a lookup took about 0.6 µs, an insertion 1.3 µs and a remova
 simulator's times, and it adds no delay for a flush. It keeps 64 bytes for each store until that's
 saved.
 
+It also measures batches and ranges of a million keys, beside the same keys one at a time in
+ascending order. All but the first row start with a million keys in full leaves.
+
+| Call | Flushes, fences for each key | One at a time |
+|-|-|-|
+| A batch above every key in the tree | 0.27, 0.13 | 1.00, 1.00 |
+| A batch of new values for keys that are there | 0.27, 0.27 | 1.00, 1.00 |
+| A batch with a new key after each one that's there | 1.80, 1.80 | 1.93, 1.93 |
+| A batch that all lands between two keys in the middle of a leaf | 2.00, 2.00 | 2.00, 2.00 |
+| One range with every key | 0.07, 0.07 | 2.60, 2.53 |
+| Ranges of 100 keys, oldest first | 0.42, 0.41 | 2.60, 2.53 |
+
+So a batch of new keys saves little or nothing where it lands among others. Its smallest key has to
+go in first, and each one shifts its greater neighbors again. These limits hold for any call:
+- A batch uses no more flushes than its keys would, one at a time in ascending order.
+- A batch above every key in the tree uses at most 0.3 flushes a key, plus 10.
+- A batch that adds no key flushes each line that it changes once, and no other.
+- A range removal uses at most two flushes for each leaf that holds its keys, plus 250.
+- A call that changes nothing costs nothing.
+
 ## What's proved, and what's tested
 Proved, for a cut at any store and any way in which the device could then be left:
-- What's left can be opened. The insertion or removal happened wholly or not at all, and no other key
+- What's left can be opened. A change to one key happened wholly or not at all, and no other key
   changed, even in a split or a merge. So a lookup never gives another key's value.
+- In a batch, no key has changed unless all of the batch's smaller keys have their new values. A key
+  only ever gets the value of its last entry, and one that isn't listed isn't touched.
+- A range removal touches no key outside its range. Each key inside is gone or has its old value, and
+  once the call finishes they're all gone.
 - An operation that finished survives.
 - A scan has each key in its range once, in order, with the value that a lookup gives it. It leaves
   out only the keys past its limit, and reads no leaf after the one where its range or limit ends.
-- An insertion that finishes without a split flushes no line more than once, even after a cut.
-- A device that starts new at `lines_for(n)` refuses a key only if it has n others already, whatever
-  was inserted, removed and cut. `lines_for(n)` is at most n + 5.
+- An `insert` that finishes without a split flushes no line more than once, even after a cut.
+- A device that starts new at `lines_for(n)` refuses a key or a batch only if it would then have more
+  than n keys, whatever keys, batches, ranges and cuts came before. `lines_for(n)` is at most n + 5.
+- A batch is refused just when inserting its keys one at a time, in ascending order, would be.
 - `Full` changes nothing, on the device or in the levels above the leaves. Apart from that, a lookup,
   a scan or a change fails only if the power does.
-- A receipt has the key's previous value, says whether a leaf was split or merged, and costs what
-  the device's counters went up by. Those count each store, flush and fence once, and nothing else
-  changes them.
+- A `Receipt` has the key's previous value, and says whether a leaf was split or merged. A batch's and
+  a range's counts of keys are right. Each receipt costs what the device's counters went up by. Those
+  count each store, flush and fence once, and nothing else changes them.
 - The device saves a store for sure only once its line has been flushed after it, and then fenced.
 - The device loses power at just the store that `cut_power_after` names, unless it's restarted or
   given another cut first.
@@ -105,26 +150,28 @@ from a new device on. spec/ defines their terms, and proofs/ has the lemmas.
 
 Where the proofs stop:
 - They're about the simulated device. spec/device.stet says what a cut can keep, and the simulator's
-  restarts are proved to keep to that. Hardware that saves one line's words out of order wouldn't
-  (see NOTES.md).
+  restarts are proved to keep to that. Hardware that saves one line's words out of order wouldn't.
 - They rely on the claims of std and of Stet's `sorted` and `random` packages.
 - There are no checksums, so `open` can miss a value, a key or a header that something else has
-  overwritten. It also accepts thin leaves that were written by hand, and `lines_for` promises
-  nothing for those.
+  overwritten. It also accepts thin leaves that were written by hand, and neither `lines_for` nor
+  the limits on flushes for a range, or for a batch above every key, promise anything for those.
 
 Only tested:
 - That `possible_restarts` leaves nothing out, and that seeds reach all of those restarts.
 - The trace, what `raw_leaves` shows, and which error `open` gives.
-- That an insertion flushes no line that it didn't change, and the exact cost of chosen operations.
+- That an `insert` flushes no line that it didn't change, and the exact cost of chosen operations.
   No claim limits the flushes of a split or a removal, or the fences of anything.
-- That a short scan of a million keys is quick, and that a store, a flush or a fence is, however much
-  of the device is unsaved.
+- All five limits on what a batch or a range removal costs, under "What it costs".
+- That a short scan, a small batch and a small range are quick in a million keys, and that a store, a
+  flush or a fence is, however much of the device is unsaved.
 
 The tests also check the proved rules against a Map. They cut every insertion and removal in every
-shape of leaf at each of its stores, do the same for chosen splits and merges, and make long random
-runs with cut after cut. Generated runs of the device's own calls are checked against a model.
+shape of leaf at each of its stores, do the same for chosen splits, merges, batches and ranges, and
+make long random runs with cut after cut. Those check each batch against single insertions too.
+Generated runs of the device's own calls are checked against a model.
 
 Every index and sum in the package is proved safe, except that the device's three counters are
 checked for overflow at run time. The directory's SortedMap would panic at 2^48 leaves. Those are
-the three guards and the one `panic` that `stet add` reports. Arguments are checked at run time too,
-such as an address that's given to `Device.store`.
+the three guards and the one `panic` that `stet add` reports. It also reports the loop in range.stet,
+which `stet prove` shows to end. Arguments are checked at run time too, such as an address that's
+given to `Device.store`.
