@@ -1,10 +1,9 @@
 # Notes
 
 ## Open questions
-- **Is a batch one "insertion" in the spec's limit of two flushes for a line?** We take that limit
-  to be for one key, since the ticket gives a batch limits of its own (rules 13 to 15). A batch has
-  to add its smallest key first, and a leaf can hide only one duplicate, so each key that lands among
-  others shifts them again. Such a batch can flush a line once for each key that it adds there.
+- **Does a raise's limit of ten flushes cover empty leaves that were written by hand?** We take it
+  not to, like the limits on batches and ranges. No call or cut leaves such a leaf. A raise frees each
+  one that its key has to enter or cross, at a flush apiece, and keeps all of its other rules.
 
 ## Rules that always hold
 1. After a cut at any store, a lookup never gives me another key's value.
@@ -12,9 +11,10 @@
 3. A change to one key that was cut either happened or didn't, and no other key is touched.
 4. A scan shows each key in its range once, in order. It never shows a leftover duplicate.
 5. An insertion of one key without a split flushes each cache line that it changes at most twice.
+   That limit isn't for a batch, which has its own (rules 13 to 15).
 6. The flushes and fences that an operation reports are the ones that it used.
 7. A device that starts new at `lines_for(n)` has room for any n keys, whatever came before. That
-   includes batches, range removals and cuts.
+   includes batches, range removals, raises and cuts.
 8. An insertion or a batch that's refused with `Full` changes nothing.
 9. A scan reads no further than the leaf where its range or its limit ends.
 10. After a cut in a batch, no key has changed unless all of the batch's smaller keys have their new
@@ -27,17 +27,23 @@
 14. A batch whose keys are above all of the tree's uses at most 0.3 flushes a key, plus 10.
 15. A batch that adds no key flushes each line that it changes once, and no other.
 16. A range removal uses at most two flushes for each leaf that holds keys of the range, plus 250.
+17. A raise that was cut either happened or didn't. The value is under just one of its two keys, and
+    no other key is touched.
+18. A raise that's refused changes nothing. It's never refused for lack of room.
+19. A raise takes one store, one flush and one fence, unless its key is the last in its leaf or a cut
+    left a duplicate of that key. No raise takes more than ten flushes.
 
 ## Other rules
 - One line's stores are saved in order, so a cut keeps the first few of them and loses the rest.
 - Only the leaves are persistent. `open` rebuilds the levels above them, and writes nothing.
 - `open` needn't notice damage that no cut could do. It accepts thin or empty leaves that were
-  written by hand. Rules 7, 14 and 16 don't cover those, and freeing an empty one costs a flush.
+  written by hand. Rules 7, 14, 16 and 19 don't cover those, and freeing an empty one costs a flush.
 - `possible_restarts` is for small devices only. On a large one, use `restart(seed)`.
 - Using a device after `Tree.open` took it is no error. Only `close` gives the changes back.
 - Every `u64` can be a key or a value, and values may repeat.
 - Splits and merges happen by themselves. There's no call that asks for one.
 - A duplicate that a cut left may stay until a key is next added to its leaf or removed from it.
+  Raising the duplicated key passes the duplicate on to the leaf's next key, if there is one.
 - A call that changes nothing costs nothing: storing values that are already there, an empty batch,
   removing a key that isn't there or a range with no keys, or a first key above the last. Without
   power, those fail too.
