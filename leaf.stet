@@ -313,6 +313,23 @@ pub fn Leaf.remove(self, edit writer: Writer, key: u64) {
   @close_gap(edit writer, slot)
 }
 
+// Gives an entry a greater key, which is in the leaf's range and below the next entry's.
+pub fn Leaf.raise(self, edit writer: Writer, key: u64, new_key: u64) {
+  spec words = old writer.device.words
+  proved require writer.device.has_power() and @is_sound(words)
+  proved require key < new_key < @high and value_in(words, @start, key) is not none
+
+  var slot = @find(writer.device.words, key) else never
+
+  // The new key would reveal a duplicate of the old one, so the entry first moves into that slot.
+  if slot > 0 and @is_duplicate(writer.device.words, slot - 1) {
+    @move_gap_right(edit writer, slot - 1, slot)
+    slot -= 1
+  }
+
+  @set_key(edit writer, slot, new_key)
+}
+
 // Moves a duplicate past the last entry, where it's vacant. A vacant slot is already there.
 fn Leaf.close_gap(self, edit writer: Writer, gap: Int) {
   proved require writer.device.has_power() and @has_gap_at(writer.device.words, gap) and gap < slots

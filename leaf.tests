@@ -51,11 +51,12 @@ fn expect_either(device: Device, before: [Entry], after: [Entry]) {
 }
 
 // Cuts a change at each of its stores, and checks all that the device could be left with. Returns
-// the device after the whole change, with its trace.
+// the device after the whole change, with its trace. That has just `duplicates` leftover slots.
 fn cut_everywhere(
   device: Device,
   after: [Entry],
   change: fn(edit Writer) fails PowerCut,
+  duplicates: Int = 0,
 ) -> Device {
   before = subject.entries(device.words)
   var whole = Writer(device)
@@ -64,7 +65,7 @@ fn cut_everywhere(
   whole.finish()
   expect not whole.device.has_unsaved_stores()
   expect_either(whole.device, after, after)
-  expect subject.used_slots(whole.device.words) == after.size
+  expect subject.used_slots(whole.device.words) == after.size + duplicates
 
   for stores in 1..=whole.device.cost.since(device.cost).stores {
     var cut = Writer(device)
@@ -114,6 +115,27 @@ test "every removal survives every cut" {
     for place, entry in entries {
       expected = entries[..place] + entries[place + 1..]
       _ = cut_everywhere(before, expected, (edit writer) => subject.remove(edit writer, entry.key))
+    }
+  }
+}
+
+test "every raise survives every cut, and takes one store unless its key has a duplicate" {
+  set_time_limit(120s)
+  size = each(1..=15)
+  entries = sample_entries(size)
+  for duplicate in duplicate_places(size) {
+    before = sample_device(entries, duplicate)
+    for place, entry in entries {
+      raised = Entry { ..entry, key: entry.key + 5 }
+      is_used_up = duplicate == place and place == size - 1
+      after = cut_everywhere(
+        before,
+        entries[..place] + [raised] + entries[place + 1..],
+        (edit writer) => subject.raise(edit writer, entry.key, raised.key),
+        duplicates: Int(duplicate is not none and not is_used_up),
+      )
+
+      expect after.cost.since(before.cost).stores == if duplicate == place { 3 } else { 1 }
     }
   }
 }
