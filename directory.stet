@@ -174,6 +174,12 @@ pub fn Directory.put(edit self, leaf: Leaf) {
   _ = @starts.put(leaf.high, leaf.start)
 }
 
+// Gives a leaf a greater `high`, in place of any leaf that has that one.
+pub fn Directory.widen(edit self, leaf: Leaf, high: u64) {
+  _ = @starts.remove(leaf.high)
+  @put(Leaf { start: leaf.start, high })
+}
+
 pub fn Directory.free_leaves(self) -> Size { @free.size }
 
 // Returns the start of a leaf that was free.
@@ -210,7 +216,6 @@ pub fn Directory.join(edit self, left: Leaf, right: Leaf) {
       }
   }
 
-  _ = @starts.remove(left.high)
-  @put(Leaf { start: left.start, high: right.high })
+  @widen(left, right.high)
   @free.push(right.start)
 }

@@ -106,6 +106,14 @@ pub fn Leaf.first_gap(self, words: [u64]) -> Int? {
   none
 }
 
+// Returns the least of the leaf's keys, or none if it's empty.
+pub fn Leaf.first_key(self, words: [u64]) -> u64? {
+  proved require @fits(words)
+
+  key = @key(words, 0)
+  if key < @high { key } else { none }
+}
+
 // Counts the entries.
 pub fn Leaf.size(self, words: [u64]) -> Int {
   proved require @is_sound(words)

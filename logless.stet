@@ -21,6 +21,7 @@ import ./writer { Writer }
 part batch
 part forecast
 part merge
+part raise
 part range
 part split
 part spec/forecast
@@ -53,11 +54,24 @@ pub data BatchReceipt { added: Int, existing: Int, cost: Cost }
 // How many keys a range had, and what removing them cost.
 pub data RangeReceipt { removed: Int, cost: Cost }
 
+// The value of the key that was to be raised, if it was there, and what raising it cost.
+pub data RaiseReceipt { value: u64?, cost: Cost }
+
 // An insertion or a batch needed more new leaves than the device has room for. Nothing was changed.
 pub data Full {}
 
 Full is Shown {
   fn text(self) -> Text { "the device has no room for another leaf" }
+}
+
+// A raise's new key was below the old one, reached the tree's next key, or was the largest key.
+// Nothing was changed.
+pub data CannotRaise {}
+
+CannotRaise is Shown {
+  fn text(self) -> Text {
+    "a key can't be lowered, or reach the next key or the largest one"
+  }
 }
 
 pub type OpenError = too_small | unsaved_stores | damaged
@@ -481,4 +495,21 @@ pub fn Tree.remove_range(edit self, first: u64 = 0, last: u64 = largest.key) -> 
   }
 
   RangeReceipt { removed: dropped + rest.size, cost: @writer.device.cost.since(earlier) }
+}
+
+// Gives an entry a greater key, if it's there. That has to be below the tree's next key, and can't
+// be the largest u64. Once this has returned, the change survives any cut.
+pub fn Tree.raise(edit self, key: u64, new_key: u64) -> RaiseReceipt fails CannotRaise | PowerCut {
+  value = @get(key)
+  if value is none or new_key == key { return RaiseReceipt { value, cost: Cost {} } }
+  if not key < new_key < largest.key { fail CannotRaise {} }
+
+  in_the_way = @scan(key + 1, new_key, limit: 1)
+  if not in_the_way.is_empty() { fail CannotRaise {} }
+
+  earlier = @writer.device.cost
+  home = leaf_for_both(edit @writer, edit @directory, key, new_key)
+  home.raise(edit @writer, key, new_key)
+  @writer.finish()
+  RaiseReceipt { value, cost: @writer.device.cost.since(earlier) }
 }

@@ -1,6 +1,6 @@
-// What the tests of batches and of range removals share.
+// What the tests of batches, range removals and raises share.
 
-import logless { Cost, Device, Entry, Full, PowerCut, Tree }
+import logless { CannotRaise, Cost, Device, Entry, Full, PowerCut, Tree }
 
 pub const largest: u64 = 0xffff_ffff_ffff_ffff
 
@@ -34,7 +34,7 @@ pub fn with_duplicate(take tree: Tree, key: u64) -> Tree {
 // Cuts a change at each of its stores, and returns every tree that could be left.
 pub fn trees_after_cuts(
   tree: Tree,
-  change: fn(edit Tree) -> Cost fails Full | PowerCut,
+  change: fn(edit Tree) -> Cost fails CannotRaise | Full | PowerCut,
 ) -> List<Tree> {
   var whole = copy tree, trees = List<Tree>()
   for stores in 1..=change(edit whole).stores {
