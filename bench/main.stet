@@ -1,10 +1,15 @@
 // Times each operation, and counts its flushes and fences. The argument is the number of keys.
 
-import logless { Device, Entry, Full, PowerCut, Tree, lines_for }
+import logless { CannotRaise, Device, Entry, Full, PowerCut, Tree, lines_for }
 import random
 
 // Runs `work`, which makes `count` operations, and prints their averages.
-fn measure(name: Str, edit tree: Tree, count: Int, work: fn(edit Tree) fails Full | PowerCut) {
+fn measure(
+  name: Str,
+  edit tree: Tree,
+  count: Int,
+  work: fn(edit Tree) fails CannotRaise | Full | PowerCut,
+) {
   earlier = tree.device().cost
   start = Clock.monotonic()
   work(edit tree)
@@ -84,6 +89,31 @@ fn run_in_bulk(size: Size) {
   compare_ranges("ranges of 100", tree, loaded, 100)
 }
 
+// Measures raising each of these keys by `step`, and then removing and inserting them instead.
+fn compare_raises(name: Str, tree: Tree, keys: [u64], step: u64) {
+  var in_place = copy tree, moved = copy tree
+  measure(name, edit in_place, keys.size, (edit index) => {
+    for key in keys { _ = index.raise(key, key + step) }
+  })
+
+  measure("  remove and insert", edit moved, keys.size, (edit index) => {
+    for key in keys {
+      value = index.remove(key).previous else panic("a key was lost")
+      _ = index.insert(key + step, value)
+    }
+  })
+}
+
+fn run_raises(size: Size) {
+  var keys = List.filled_by(size, i => u64(100 * i)), tree = Tree.open(Device(lines_for(size)))
+  for key in keys { _ = tree.insert(key, key) }
+  compare_raises("raise, ascending", tree, keys, 50)
+
+  // Each key takes the next one's old place, so every leaf's last key moves a boundary.
+  keys.reverse()
+  compare_raises("raise, descending", tree, keys, 100)
+}
+
 fn main() -> u8 {
   count = match Env.args() {
     [] => some(1_000_000)
@@ -105,5 +135,6 @@ fn main() -> u8 {
   rng.shuffle(edit keys)
   run("random", keys)
   run_in_bulk(size)
+  run_raises(size)
   0
 }

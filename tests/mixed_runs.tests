@@ -1,9 +1,10 @@
-// Mixes batches, range removals, single keys and cuts, on a device with no room to spare.
+// Mixes batches, range removals, raises, single keys and cuts, on a device with no room to spare.
 
-import logless { Cost, Device, Entry, Full, PowerCut, Tree, lines_for }
+import logless { CannotRaise, Cost, Device, Entry, Full, PowerCut, Tree, lines_for }
 import random
 import ./batches { expect_partly_inserted, finish_batch }
-import ./helpers { expect_dense }
+import ./helpers { expect_dense, largest }
+import ./raises { expect_raised_or_not, expect_refused, finish_raise }
 import ./ranges { expect_partly_removed, finish_removal }
 
 // The tree never has more keys than this, so nothing may be refused.
@@ -30,7 +31,7 @@ fn random_batch(edit rng: random.Rng, tree: Tree) -> List<Entry> {
 fn cut_somewhere(
   edit rng: random.Rng,
   edit tree: Tree,
-  change: fn(edit Tree) -> Cost fails Full | PowerCut,
+  change: fn(edit Tree) -> Cost fails CannotRaise | Full | PowerCut,
 ) {
   var trial = copy tree
   stores = change(edit trial).stores
@@ -72,7 +73,24 @@ fn remove_some(edit rng: random.Rng, edit tree: Tree) {
   }
 }
 
-test "a long run of batches, range removals and cuts keeps every rule" (seed: Int) {
+// A leaf's last key is chosen often, since it may have to enter the next leaf's range.
+fn raise_one(edit rng: random.Rng, edit tree: Tree) {
+  before = tree.scan()
+  slots = rng.choice(tree.raw_leaves()) else return
+  entry = (if rng.chance(0.5) { slots.last() } else { rng.choice(slots) }) else return
+  next = before.first_where(other => other.key > entry.key)?.key else largest
+  expect_refused(edit tree, entry.key, next)
+
+  new_key = entry.key + min(u64(rng.below(20)), next - entry.key - 1)
+  if rng.chance(0.5) {
+    cut_somewhere(edit rng, edit tree, (edit cut) => cut.raise(entry.key, new_key).cost)
+    expect_raised_or_not(before, tree, entry.key, new_key)
+  } else {
+    _ = finish_raise(edit tree, entry.key, new_key)
+  }
+}
+
+test "a long run of batches, range removals, raises and cuts keeps every rule" (seed: Int) {
   set_time_limit(120s)
   var rng = random.new(seed), tree = Tree.open(Device(lines_for(most_keys)))
   for _ in 0..100 {
@@ -87,5 +105,7 @@ test "a long run of batches, range removals and cuts keeps every rule" (seed: In
       entry = rng.choice(tree.scan()) else break
       cut_somewhere(edit rng, edit tree, (edit cut) => cut.remove(entry.key).cost)
     }
+
+    for _ in 0..rng.below(4) { raise_one(edit rng, edit tree) }
   }
 }

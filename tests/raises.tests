@@ -10,7 +10,7 @@ fn raised(entries: [Entry], key: u64, new_key: u64) -> List<Entry> {
 }
 
 // Raises a key with no cut, and checks the tree, the receipt and the limits on its cost.
-fn finish_raise(edit tree: Tree, key: u64, new_key: u64) -> RaiseReceipt {
+pub fn finish_raise(edit tree: Tree, key: u64, new_key: u64) -> RaiseReceipt {
   before = tree.scan()
   is_ordinary = tree.raw_leaves()
     .any(slots => slots.count(entry => entry.key == key) == 1 and slots.last()?.key != key)
@@ -30,14 +30,14 @@ fn finish_raise(edit tree: Tree, key: u64, new_key: u64) -> RaiseReceipt {
   receipt
 }
 
-fn expect_refused(edit tree: Tree, key: u64, new_key: u64) {
+pub fn expect_refused(edit tree: Tree, key: u64, new_key: u64) {
   before = copy tree
   expect tree.raise(key, new_key) fails CannotRaise {}
   expect tree.device().cost == before.device().cost
   expect tree.scan() == before.scan()
 }
 
-fn expect_raised_or_not(before: [Entry], after: Tree, key: u64, new_key: u64) {
+pub fn expect_raised_or_not(before: [Entry], after: Tree, key: u64, new_key: u64) {
   expect after.scan() == before or after.scan() == raised(before, key, new_key)
 }
 
