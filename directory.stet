@@ -176,6 +176,16 @@ pub fn Directory.put(edit self, leaf: Leaf) {
 
 // Gives a leaf a greater `high`, in place of any leaf that has that one.
 pub fn Directory.widen(edit self, leaf: Leaf, high: u64) {
+  claim @free == old @free
+  claim every other: Leaf {
+    @has(other)
+      == if other.high == high {
+        other.start == leaf.start
+      } else {
+        other.high != leaf.high and (old self).has(other)
+      }
+  }
+
   _ = @starts.remove(leaf.high)
   @put(Leaf { start: leaf.start, high })
 }

@@ -326,8 +326,18 @@ pub fn Leaf.raise(self, edit writer: Writer, key: u64, new_key: u64) {
   spec words = old writer.device.words
   proved require writer.device.has_power() and @is_sound(words)
   proved require key < new_key < @high and value_in(words, @start, key) is not none
+  proved require every other: u64 {
+    if key < other <= new_key { value_in(words, @start, other) is none }
+  }
+
+  claim fails == not writer.device.has_power()
+  claim writer.follows(old writer) and @only_raised(old writer, writer, key, new_key)
+  claim if succeeds { @is_raised(words, writer.device.words, key, new_key) }
 
   var slot = @find(writer.device.words, key) else never
+  prove every later in slot + 1..slots { key_at(words, @start, later) > new_key } by {
+    prove value_in(words, @start, key_at(words, @start, later)) is not none
+  }
 
   // The new key would reveal a duplicate of the old one, so the entry first moves into that slot.
   if slot > 0 and @is_duplicate(writer.device.words, slot - 1) {
@@ -335,6 +345,8 @@ pub fn Leaf.raise(self, edit writer: Writer, key: u64, new_key: u64) {
     slot -= 1
   }
 
+  proof raised_key_is_seen(self, writer.device.words, slot, new_key)
+  prove @is_raised(words, with_key(writer.device.words, @start, slot, new_key), key, new_key)
   @set_key(edit writer, slot, new_key)
 }
 

@@ -32,6 +32,7 @@ part proofs/forecast
 part proofs/insertion
 part proofs/logless
 part proofs/merge
+part proofs/raise
 part proofs/range
 part proofs/room
 part proofs/split
@@ -500,7 +501,33 @@ pub fn Tree.remove_range(edit self, first: u64 = 0, last: u64 = largest.key) -> 
 // Gives an entry a greater key, if it's there. That has to be below the tree's next key, and can't
 // be the largest u64. Once this has returned, the change survives any cut.
 pub fn Tree.raise(edit self, key: u64, new_key: u64) -> RaiseReceipt fails CannotRaise | PowerCut {
+  spec earlier_device = (old self).device()
+
+  // Whatever a cut leaves, during this call or after it, the raise has happened wholly or not at
+  // all.
+  claim if earlier_device.has_power() { only_raises(earlier_device.words, @device(), key, new_key) }
+  claim if succeeds {
+    is_raised(earlier_device.words, @device().words, key, new_key)
+      and not @device().has_unsaved_stores()
+  }
+
+  claim if succeeds { result.value == lookup(earlier_device.words, key) }
+  claim if succeeds { result.cost == @device().cost.since(earlier_device.cost) }
+  claim if succeeds and (result.value is none or new_key == key) { identical(self, old self) }
+  claim (fails PowerCut(_)) == not @device().has_power()
+  claim if earlier_device.has_steady_power() { @device().has_steady_power() }
+  claim if not earlier_device.has_power() { identical(self, old self) }
+
+  // A refusal changes nothing, on the device or above it. Room has nothing to do with it.
+  claim if fails CannotRaise(_) { identical(self, old self) }
+  claim if earlier_device.has_power() {
+    (fails CannotRaise(_)) == is_bad_raise(earlier_device.words, key, new_key)
+  }
+
   value = @get(key)
+  spec words = @words()
+  proof nothing_is_changed(words, @writer.device)
+  proof unchanged_is_not_raised(words, key, new_key)
   if value is none or new_key == key { return RaiseReceipt { value, cost: Cost {} } }
   if not key < new_key < largest.key { fail CannotRaise {} }
 
@@ -509,6 +536,8 @@ pub fn Tree.raise(edit self, key: u64, new_key: u64) -> RaiseReceipt fails Canno
 
   earlier = @writer.device.cost
   home = leaf_for_both(edit @writer, edit @directory, key, new_key)
+  proof leaf_has_its_range(@writer.device.words, home)
+  proof leaf_raise_is_safe(words, @writer, home, key, new_key)
   home.raise(edit @writer, key, new_key)
   @writer.finish()
   RaiseReceipt { value, cost: @writer.device.cost.since(earlier) }

@@ -4,9 +4,9 @@
 import ./directory { lookup, zeros_are_an_empty_tree }
 import ./logless {
   Device, Entry, Full, Tree, foresees, is_all_or_nothing, is_batch_outcome, is_dense, is_for_leaves,
-  is_later_tree, is_outcome, is_range_outcome, key_count, latest_entries, leaf_entries, lines_for,
-  listed_value, next_key_is_foreseen, one_key_is_counted, outlook_after, reached, room_for,
-  splits_for, splits_only_rise, words_are_one_outcome, zeros_are_dense,
+  is_later_tree, is_outcome, is_raise_outcome, is_range_outcome, key_count, latest_entries,
+  leaf_entries, lines_for, listed_value, next_key_is_foreseen, one_key_is_counted, outlook_after,
+  reached, room_for, splits_for, splits_only_rise, words_are_one_outcome, zeros_are_dense,
 }
 
 // Makes a change, which any cut that was arranged may stop at any store. Then it restarts the
@@ -120,18 +120,63 @@ pub fn range_and_restart(take tree: Tree, first: u64, last: u64, seed: Int) -> (
   (Tree.open(device), is_finished)
 }
 
-pub type Change = one(u64, u64?) | batch(List<Entry>) | range(u64, u64)
+// The same for a raise.
+pub fn raise_and_restart(take tree: Tree, key: u64, new_key: u64, seed: Int) -> (Tree, Bool) {
+  proved require tree.device().has_power()
+  claim succeeds and result.0.device().has_steady_power()
+  claim if succeeds { is_later_tree(tree.device().words, result.0.device().words) }
+
+  // The value is under just one of the two keys, which is the new one if the raise finished.
+  claim if succeeds and new_key != key and tree.get(key) is some(value) {
+    (result.0.get(key) is none and result.0.get(new_key) == value)
+      or (not result.1
+        and result.0.get(key) == value
+        and result.0.get(new_key) == tree.get(new_key))
+  }
+
+  // No other entry is lost or overwritten, and no key appears but the new one, with that value.
+  claim if succeeds {
+    every other: u64 {
+      result.0.get(other) == tree.get(other)
+        or (other == key and new_key != key and result.0.get(other) is none)
+        or (other == new_key and tree.get(other) is none and result.0.get(other) == tree.get(key))
+    }
+  }
+
+  spec before = tree.device().words
+  var is_finished = true
+  _ = tree.raise(key, new_key) catch _ { is_finished = false }
+  var device = tree.close()
+  proof if device.has_power() { device.keeps_everything() }
+  device.restart(seed)
+  prove is_raise_outcome(before, device.words, key, new_key)
+  (Tree.open(device), is_finished)
+}
+
+pub type Change = one(u64, u64?) | batch(List<Entry>) | range(u64, u64) | raise(u64, u64)
 
 pub spec fn Change.gives(self, key: u64, value: u64) -> Bool {
   match self {
     :one(changed, given) => changed == key and given == value
     :batch(entries) => listed_value(entries, key) == value
-    :range(_, _) => false
+    :range(_, _) | :raise(_, _) => false
   }
 }
 
 // A change, with a cut at one of its stores if it makes that many, and a restart.
 pub data Step { change: Change, stores: Size, seed: Int } where stores >= 1
+
+// One of the steps before `end` gave this value to the key, or to one that was later raised to it.
+pub spec fn was_given(steps: [Step], end: Int, key: u64, value: u64) -> Bool {
+  require 0 <= end <= steps.size
+  decreases end
+
+  if end == 0 { return false }
+  latest = steps[end - 1].change
+  latest.gives(key, value)
+    or was_given(steps, end - 1, key, value)
+    or (latest is :raise(from, to) and to == key and was_given(steps, end - 1, from, value))
+}
 
 // Starts with a new device, and returns the tree after any number of changes and cuts.
 pub fn tree_after(lines: Size, steps: [Step]) -> Tree {
@@ -142,9 +187,7 @@ pub fn tree_after(lines: Size, steps: [Step]) -> Tree {
   // A lookup never gives another key's value, or one that nobody stored.
   claim if succeeds {
     every key: u64 {
-      if result.get(key) is some(value) {
-        any step in steps { step.change.gives(key, value) }
-      }
+      if result.get(key) is some(value) { was_given(steps, steps.size, key, value) }
     }
   }
 
@@ -152,12 +195,17 @@ pub fn tree_after(lines: Size, steps: [Step]) -> Tree {
   proof zeros_are_an_empty_tree(device.words)
   proof zeros_are_dense(device.words)
   var tree = Tree.open(device)
-  for step in steps {
+  for done, step in steps {
+    invariant every key: u64 {
+      if lookup(tree.device().words, key) is some(value) { was_given(steps, done, key, value) }
+    }
+
     tree.cut_power_after(step.stores)
     (tree, _) = match step.change {
       :one(key, value) => change_and_restart(tree, key, value, step.seed)
       :batch(entries) => batch_and_restart(tree, entries, step.seed)
       :range(first, last) => range_and_restart(tree, first, last, step.seed)
+      :raise(key, new_key) => raise_and_restart(tree, key, new_key, step.seed)
     }
   }
 

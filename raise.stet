@@ -5,13 +5,36 @@ part of logless
 // Returns the leaf for `key`, once its range also has `new_key`. The tree has no key above the
 // first of those, up to and including the second.
 fn leaf_for_both(edit writer: Writer, edit directory: Directory, key: u64, new_key: u64) -> Leaf {
+  spec words = old writer.device.words
+  proved require is_at_rest(writer, directory)
+  proved require key < new_key < vacant and has_no_keys(words, key + 1, new_key)
+  claim terminates
+  claim fails == not writer.device.has_power()
+  claim writer.follows(old writer) and keeps_entries(words, writer.device)
+  claim if succeeds {
+    is_at_rest(writer, directory) and has_same_entries(words, writer.device.words)
+  }
+
+  claim if succeeds {
+    is_leaf_for(writer.device.words, result, key) and new_key < result.high
+  }
+
+  proof nothing_is_changed(words, writer.device)
   var home = directory.leaf_for(key)
   while home.high <= new_key {
-    right = directory.leaf_for(home.high)
+    invariant is_at_rest(writer, directory) and writer.follows(old writer)
+    invariant is_leaf_for(writer.device.words, home, key)
+    invariant keeps_entries(words, writer.device) and has_same_entries(words, writer.device.words)
+    decreases vacant - home.high
+
+    right = directory.next(home) else never
+    proof first_key_is_the_least(writer.device.words, right)
     home = if right.first_key(writer.device.words) is some(first) {
+      proof empty_range_loses_nothing(words, writer.device.words, home.high, first - 1)
       move_boundary(edit writer, edit directory, home, right, first)
     } else {
       // No call leaves an empty leaf here, but `open` accepts one that was written by hand.
+      proof empty_range_loses_nothing(words, writer.device.words, home.high, right.high - 1)
       drop_leaf(edit writer, edit directory, home, right)
     }
   }
@@ -29,9 +52,25 @@ fn move_boundary(
   right: Leaf,
   first: u64,
 ) -> Leaf {
+  spec words = old writer.device.words
+  proved require is_at_rest(writer, directory) and are_neighbors(words, left, right)
+  proved require left.high < first < right.high and first == key_at(words, right.start, 0)
+  claim fails == not writer.device.has_power()
+  claim writer.follows(old writer) and only_removes(words, writer.device, left.high, first - 1)
+  claim if succeeds {
+    is_at_rest(writer, directory)
+      and is_leaf(writer.device.words, result)
+      and low_at(writer.device.words, result.start) == low_at(words, left.start)
+      and result.high == first
+  }
+
   wider = Leaf { start: left.start, high: first }
   used = left.used_slots(writer.device.words)
+  proof clearing_vacant_slots_is_safe(words, left, wider, used)
   wider.stage(edit writer, used, [])
+
+  spec staged = writer.device.words
+  proof boundary_is_committed(words, staged, wider, left, right, used)
   right.set_low(edit writer, first)
   directory.widen(left, first)
   writer.finish()

@@ -60,6 +60,7 @@ fn drop_leaf(edit writer: Writer, edit directory: Directory, left: Leaf, right: 
   claim if succeeds {
     is_at_rest(writer, directory)
       and is_leaf(writer.device.words, result)
+      and low_at(writer.device.words, result.start) == low_at(words, left.start)
       and result.high == right.high
       and directory.free_leaves() == (old directory).free_leaves() + 1
       and key_count(writer.device.words) == key_count(words) - right.entry_count(words)

@@ -125,6 +125,20 @@ proof fn hidden_key_is_gone(leaf: Leaf, words: [u64], slot: Int) {
   claim value_in(after, leaf.start, key) is none
 }
 
+proof fn raised_key_is_seen(leaf: Leaf, words: [u64], slot: Int, new_key: u64) {
+  spec key = key_at(words, leaf.start, slot)
+
+  require leaf.is_sound(words) and 0 <= slot < slots and key < new_key < leaf.high
+  require every other in 0..slots {
+    other == slot or not key <= key_at(words, leaf.start, other) <= new_key
+  }
+
+  spec after = with_key(words, leaf.start, slot, new_key)
+  claim leaf.is_raised(words, after, key, new_key)
+
+  gap_is_the_first(leaf, after, leaf.gap(words))
+}
+
 // How the stores of a change add up.
 
 proof fn one_store_is_a_change(leaf: Leaf, a: Writer, b: Writer, key: u64, value: u64?) {

@@ -197,6 +197,32 @@ pub spec fn Leaf.only_shifted(self, earlier: Writer, now: Writer) -> Bool {
   @only_set(earlier, now, vacant, none)
 }
 
+// The leaf is sound in `after`, and reads as it did in `before`, except that the value of `key` has
+// moved to `new_key`.
+pub spec fn Leaf.is_raised(self, before: [u64], after: [u64], key: u64, new_key: u64) -> Bool {
+  opaque
+  is_same_outside(before, after, @start)
+    and @is_sound(after)
+    and value_in(after, @start, key) is none
+    and value_in(after, @start, new_key) == value_in(before, @start, key)
+    and every other: u64 {
+      if other < @high and other != key and other != new_key {
+        value_in(after, @start, other) == value_in(before, @start, other)
+      }
+    }
+}
+
+// Whatever a cut could leave since `earlier` either is like that, or reads as it did.
+pub spec fn Leaf.only_raised(self, earlier: Writer, now: Writer, key: u64, new_key: u64) -> Bool {
+  opaque
+  every image: List<u64> {
+    if now.device.could_leave(image) and not earlier.device.could_leave(image) {
+      @differs_at_most(earlier.device.words, image, vacant, none)
+        or @is_raised(earlier.device.words, image, key, new_key)
+    }
+  }
+}
+
 pub spec fn Leaf.has_no_duplicate(self, words: [u64]) -> Bool {
   @is_sound(words) and (@gap(words) == slots or key_at(words, @start, @gap(words)) >= @high)
 }

@@ -115,6 +115,59 @@ pub spec fn only_removes(before: [u64], memory: Device, first: u64, last: u64) -
   }
 }
 
+pub spec fn has_no_keys(words: [u64], first: Int, last: Int) -> Bool {
+  every key: u64 {
+    if first <= key <= last { lookup(words, key) is none }
+  }
+}
+
+// The key is there, and the new one is below it, reaches the next one or is the largest.
+pub spec fn is_bad_raise(words: [u64], key: u64, new_key: u64) -> Bool {
+  lookup(words, key) is not none
+    and new_key != key
+    and (new_key < key or new_key == largest.key or not has_no_keys(words, key + 1, new_key))
+}
+
+// The value of `key`, if it had one, has moved to `new_key`. No other key has changed.
+pub spec fn is_raised(before: [u64], after: [u64], key: u64, new_key: u64) -> Bool {
+  opaque
+  every other: u64 {
+    lookup(after, other) == value_once_raised(before, key, new_key, other)
+  }
+}
+
+spec fn value_once_raised(words: [u64], key: u64, new_key: u64, other: u64) -> u64? {
+  if other == new_key { return lookup(words, key) else lookup(words, other) }
+  if other == key { none } else { lookup(words, other) }
+}
+
+// No key has changed, though the leaves may have.
+pub spec fn has_same_entries(before: [u64], after: [u64]) -> Bool {
+  is_later_tree(before, after) and every key: u64 { lookup(after, key) == lookup(before, key) }
+}
+
+// That's true of all that a cut could leave on the device.
+spec fn keeps_entries(before: [u64], memory: Device) -> Bool {
+  opaque
+  every image: List<u64> {
+    if memory.could_leave(image) { has_same_entries(before, image) }
+  }
+}
+
+// The raise has happened wholly or not at all.
+pub spec fn is_raise_outcome(before: [u64], after: [u64], key: u64, new_key: u64) -> Bool {
+  has_same_entries(before, after)
+    or (is_later_tree(before, after) and is_raised(before, after, key, new_key))
+}
+
+// That's true of all that a cut could leave on the device.
+pub spec fn only_raises(before: [u64], memory: Device, key: u64, new_key: u64) -> Bool {
+  opaque
+  every image: List<u64> {
+    if memory.could_leave(image) { is_raise_outcome(before, image, key, new_key) }
+  }
+}
+
 pub spec fn has_no_free_leaf(words: [u64]) -> Bool {
   every start: Size {
     if is_start(words, start) { is_in_use(words, start) }
