@@ -333,6 +333,7 @@ pub fn Leaf.raise(self, edit writer: Writer, key: u64, new_key: u64) {
   claim fails == not writer.device.has_power()
   claim writer.follows(old writer) and @only_raised(old writer, writer, key, new_key)
   claim if succeeds { @is_raised(words, writer.device.words, key, new_key) }
+  claim if succeeds { writer.total_due() <= (old writer).total_due() + 3 }
 
   var slot = @find(writer.device.words, key) else never
   prove every later in slot + 1..slots { key_at(words, @start, later) > new_key } by {
@@ -423,6 +424,10 @@ fn Leaf.move_gap_right(self, edit writer: Writer, from: Int, to: Int) {
   proved require to <= from or (to < slots and key_at(words, @start, to) < @high)
   claim fails == not writer.device.has_power()
   claim if succeeds { writer.can_sweep_on(old writer, @line_of(max(from, to)), 1) }
+  claim if succeeds {
+    writer.total_due() <= (old writer).total_due() + 2 * max(to - from, 0)
+  }
+
   claim @only_shifted(old writer, writer)
   claim if succeeds {
     @has_moved_gap_right(words, writer.device.words, from, max(from, to))
@@ -432,6 +437,7 @@ fn Leaf.move_gap_right(self, edit writer: Writer, from: Int, to: Int) {
     // As above, no cut so far could have shown the gap to a reader.
     invariant @only_shifted(old writer, writer)
     invariant writer.can_sweep_on(old writer, @line_of(slot), 1)
+    invariant writer.total_due() <= (old writer).total_due() + 2 * (slot - from)
     invariant @has_moved_gap_right(words, writer.device.words, from, slot)
 
     value = @value(writer.device.words, slot + 1)
@@ -465,6 +471,7 @@ pub fn Leaf.stage(self, edit writer: Writer, first: Int, entries: [Entry]) {
   claim fails == not writer.device.has_power()
   claim writer.follows(old writer) and writer.leaves_old_or_new(words)
   claim is_staging(words, writer.device.words, @start, first, entries)
+  claim if succeeds { writer.total_due() <= (old writer).total_due() + 4 }
   claim if succeeds {
     every slot in first..slots { @is_staged(writer.device.words, slot, first, entries) }
   }
@@ -477,6 +484,9 @@ pub fn Leaf.stage(self, edit writer: Writer, first: Int, entries: [Entry]) {
 
     invariant is_staging(words, writer.device.words, @start, first, entries)
     invariant every done in slot..slots { @is_staged(writer.device.words, done, first, entries) }
+    invariant writer.total_due() == (old writer).total_due()
+      or writer.total_due() - (old writer).total_due()
+        <= @line_of(slots - 1) - @line_of(slot) + Int(writer.is_on(@line_of(slot)))
 
     if entries.get(slot - first) is some(entry) {
       writer.store_hidden(@value_address(slot), entry.value)

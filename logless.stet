@@ -513,6 +513,7 @@ pub fn Tree.raise(edit self, key: u64, new_key: u64) -> RaiseReceipt fails Canno
 
   claim if succeeds { result.value == lookup(earlier_device.words, key) }
   claim if succeeds { result.cost == @device().cost.since(earlier_device.cost) }
+  claim if succeeds and is_dense(earlier_device.words) { result.cost.flushes <= 10 }
   claim if succeeds and (result.value is none or new_key == key) { identical(self, old self) }
   claim (fails PowerCut(_)) == not @device().has_power()
   claim if earlier_device.has_steady_power() { @device().has_steady_power() }

@@ -19,12 +19,18 @@ fn leaf_for_both(edit writer: Writer, edit directory: Directory, key: u64, new_k
     is_leaf_for(writer.device.words, result, key) and new_key < result.high
   }
 
+  claim if succeeds and is_dense(words) { writer.total_due() <= (old writer).total_due() + 5 }
+
   proof nothing_is_changed(words, writer.device)
   var home = directory.leaf_for(key)
   while home.high <= new_key {
     invariant is_at_rest(writer, directory) and writer.follows(old writer)
     invariant is_leaf_for(writer.device.words, home, key)
     invariant keeps_entries(words, writer.device) and has_same_entries(words, writer.device.words)
+    invariant if is_dense(words) {
+      writer.total_due() <= (old writer).total_due() + if new_key < home.high { 5 } else { 0 }
+    }
+
     decreases vacant - home.high
 
     right = directory.next(home) else never
@@ -57,6 +63,7 @@ fn move_boundary(
   proved require left.high < first < right.high and first == key_at(words, right.start, 0)
   claim fails == not writer.device.has_power()
   claim writer.follows(old writer) and only_removes(words, writer.device, left.high, first - 1)
+  claim if succeeds { writer.total_due() <= (old writer).total_due() + 5 }
   claim if succeeds {
     is_at_rest(writer, directory)
       and is_leaf(writer.device.words, result)

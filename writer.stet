@@ -55,6 +55,7 @@ pub fn Writer.store_hidden(edit self, address: Size, word: u64) {
   proved require address < @device.words.size and @device.has_power()
   claim @follows(old self) and fails == not @device.has_power()
   claim @device.words == (old @device.words).with_item_at(address, word)
+  claim @has_only_entered(old self, address / words_per_line)
   claim every base: List<u64> {
     if (old self).leaves_old_or_new(base) and base[address] == (old @device.words)[address] {
       @leaves_old_or_new(base)
@@ -75,6 +76,7 @@ pub fn Writer.finish(edit self) {
   claim @only_saved_since(old self)
   claim if (old self).is_idle() { identical(self, old self) }
   claim every line: Size { @device.flushes_of(line) == (old self).flushes_due(line) }
+  claim @device.cost.flushes == (old self).total_due()
 
   @flush()
   @fence()
@@ -93,6 +95,7 @@ fn Writer.flush(edit self) {
   proved require @device.has_power()
   claim succeeds and @only_saved_since(old self) and @dirty_line is none
   claim every line: Size { @flushes_due(line) == (old self).flushes_due(line) }
+  claim @total_due() == (old self).total_due()
 
   line = @dirty_line.take() else return
   @device.flush(line)
@@ -104,6 +107,7 @@ fn Writer.fence(edit self) {
   claim succeeds and @only_saved_since(old self)
   claim @dirty_line == old @dirty_line and not @is_fence_due
   claim every line: Size { @flushes_due(line) == (old self).flushes_due(line) }
+  claim @total_due() == (old self).total_due()
 
   if not @is_fence_due { return }
 

@@ -36,10 +36,11 @@ proof fn first_key_is_the_least(words: [u64], leaf: Leaf) {
   claim if first < leaf.high {
     lookup(words, first) is not none
   } else {
-    leaf.entry_count(words) == 0
+    keys_in(words, leaf) == leaf.entry_count(words) == 0
   }
 
   leaf_has_its_range(words, leaf)
+  entries_count_keys(words, leaf)
   count_finds_divide(words, leaf.start, leaf.high, slots)
 }
 

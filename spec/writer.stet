@@ -25,9 +25,15 @@ pub spec fn Writer.flushes_due(self, line: Size) -> Int {
   @device.flushes_of(line) + Int(@dirty_line == line)
 }
 
+// The same, for all the lines together.
+pub spec fn Writer.total_due(self) -> Int { @device.cost.flushes + Int(@dirty_line is not none) }
+
+pub spec fn Writer.is_on(self, line: Int) -> Bool { @dirty_line is some(dirty) and dirty == line }
+
 // Since `earlier`, the writer has stayed where it was, or has gone straight to this line.
 pub spec fn Writer.has_only_entered(self, earlier: Writer, line: Int) -> Bool {
-  (@dirty_line == earlier.dirty_line or (@dirty_line is some(dirty) and dirty == line))
+  (@dirty_line == earlier.dirty_line or @is_on(line))
+    and @total_due() == earlier.total_due() + Int(@dirty_line != earlier.dirty_line)
     and every other: Size {
       @flushes_due(other)
         == earlier.flushes_due(other) + Int(@dirty_line == other and earlier.dirty_line != other)
