@@ -489,7 +489,6 @@ pub fn Tree.remove_range(edit self, first: u64 = 0, last: u64 = largest.key) -> 
     }
 
     spec words = @words()
-    proof words_are_a_range_outcome(earlier_device.words, @writer.device, first, last)
     proof removals_add_up(earlier_device.words, words, first, last)
     _ = @remove(entry.key)
     proof one_key_is_counted(words, @words(), entry.key, none)
@@ -528,7 +527,6 @@ pub fn Tree.raise(edit self, key: u64, new_key: u64) -> RaiseReceipt fails Canno
   value = @get(key)
   spec words = @words()
   proof nothing_is_changed(words, @writer.device)
-  proof unchanged_is_not_raised(words, key, new_key)
   if value is none or new_key == key { return RaiseReceipt { value, cost: Cost {} } }
   if not key < new_key < largest.key { fail CannotRaise {} }
 

@@ -39,7 +39,6 @@ proof fn change_in_leaf_is_an_insertion(before: [u64], leaf: Leaf, key: u64, val
     }
   } by {
     same_headers_find_the_same(before, after)
-    leaf_has_its_range(before, leaf)
     prove is_parted_at(before, after, key, leaf.high)
   }
 }

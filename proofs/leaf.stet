@@ -135,8 +135,6 @@ proof fn raised_key_is_seen(leaf: Leaf, words: [u64], slot: Int, new_key: u64) {
 
   spec after = with_key(words, leaf.start, slot, new_key)
   claim leaf.is_raised(words, after, key, new_key)
-
-  gap_is_the_first(leaf, after, leaf.gap(words))
 }
 
 // How the stores of a change add up.

@@ -9,12 +9,6 @@ proof fn nothing_is_changed(before: [u64], memory: Device) {
   memory.keeps_everything()
 }
 
-proof fn unchanged_is_not_raised(before: [u64], key: u64, new_key: u64) {
-  claim every memory: Device {
-    if keeps_entries(before, memory) { only_raises(before, memory, key, new_key) }
-  }
-}
-
 // Whatever only removes keys from a range that has none changes nothing.
 proof fn empty_range_loses_nothing(before: [u64], words: [u64], first: u64, last: u64) {
   require has_same_entries(before, words) and has_no_keys(words, first, last)
@@ -22,8 +16,6 @@ proof fn empty_range_loses_nothing(before: [u64], words: [u64], first: u64, last
     if only_removes(words, memory, first, last) {
       keeps_entries(before, memory) and has_same_entries(before, memory.words)
     }
-  } by {
-    words_are_a_range_outcome(words, memory, first, last)
   }
 }
 
@@ -38,10 +30,6 @@ proof fn first_key_is_the_least(words: [u64], leaf: Leaf) {
   } else {
     keys_in(words, leaf) == leaf.entry_count(words) == 0
   }
-
-  leaf_has_its_range(words, leaf)
-  entries_count_keys(words, leaf)
-  count_finds_divide(words, leaf.start, leaf.high, slots)
 }
 
 // The right leaf's `low` has gone up to `first`, and no other header differs.
@@ -94,7 +82,6 @@ proof fn boundary_widens_one_leaf(
 
   leaf_has_its_range(before, left)
   leaf_has_its_range(before, right)
-  prove has_one_leaf_per_key(after)
   prove every key: u64 {
     high_of(after, key)
       == if low_at(before, left.start) <= key < first { first } else { high_of(before, key) }
@@ -107,7 +94,6 @@ proof fn boundary_stays_dense(before: [u64], after: [u64], left: Leaf, right: Le
   require has_no_keys(before, left.high, first - 1)
   require every key: u64 { lookup(after, key) == lookup(before, key) }
   claim if is_dense(before) { is_dense(after) } by {
-    counts_differ_by_one_key(before, after, largest.key)
     keys_below_rises(before, left.high, first)
     prove every a: Leaf {
       every b: Leaf {
@@ -116,7 +102,6 @@ proof fn boundary_stays_dense(before: [u64], after: [u64], left: Leaf, right: Le
     } by {
       was_a = if a.high == first { left } else { a }
       was_b = if b.high == first { left } else { b }
-      leaves_are_apart(before, was_b, right)
       prove are_neighbors(before, was_a, was_b) and is_dense_pair(before, was_a, was_b)
     }
   }
@@ -144,9 +129,6 @@ proof fn boundary_is_committed(
   only_one_leaf_differs(words, staged, left.start)
   only_the_header_differs(staged, right.start, wider.high)
   boundary_widens_one_leaf(words, after, left, right, wider.high)
-  prove every start in 0..words.size {
-    if is_start(words, start) and start != left.start { has_same_slots(words, after, start) }
-  }
 
   vacant_slots_are_unseen(words, staged, left, used, [])
   merged_leaf_is_sound(staged, wider, left, used, [])
@@ -173,8 +155,6 @@ proof fn low_can_reach_first_key(before: [u64], after: [u64], leaf: Leaf) {
   require has_same_slots(before, after, leaf.start)
   require low_at(after, leaf.start) == key_at(before, leaf.start, 0) < leaf.high
   claim leaf.is_sound(after)
-
-  gap_is_the_first(leaf, after, leaf.gap(before))
 }
 
 proof fn raised_key_is_counted(before: [u64], after: [u64], key: u64, new_key: u64, end: Int) {
@@ -201,7 +181,7 @@ proof fn leaf_is_raised_as_tree_is(
     prove every other: Leaf {
       if is_leaf(before, other) { keys_in(after, other) == keys_in(before, other) }
     } by {
-      leaves_are_apart(before, other, leaf)
+      // Both keys are in one leaf, so no leaf starts or ends between them.
       raised_key_is_counted(before, after, key, new_key, low_at(before, other.start))
       raised_key_is_counted(before, after, key, new_key, other.high)
     }
@@ -209,9 +189,7 @@ proof fn leaf_is_raised_as_tree_is(
 
   only_one_leaf_differs(before, after, leaf.start)
   other_leaves_read_the_same(before, after, leaf.start)
-  leaf_has_its_range(before, leaf)
   leaf_has_its_range(after, leaf)
-  prove is_raised(before, after, key, new_key)
 }
 
 // This is cited before the raise, so that it also covers one that's cut.

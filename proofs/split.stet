@@ -119,9 +119,6 @@ proof fn free_leaf_takes_over(
   }
 
   split_parts_one_leaf(words, after, full, left, right)
-  prove every start in 0..words.size {
-    if is_start(words, start) and start != right.start { has_same_slots(words, after, start) }
-  }
 
   prove every slot in 0..slots { right.is_staged(after, slot, 0, moved) }
   gap_is_the_first(right, after, moved.size)
