@@ -28,6 +28,9 @@ fn main() {
   Console.print("{loaded.added} new keys, {loaded.cost.flushes} flushes")  // 900 and 241
   expired = tree.remove_range(100, 699)
   Console.print("{expired.removed} removed, {expired.cost.flushes} flushes")  // 600 and 65
+
+  // A key can go up in place, so long as it stays below the next one.
+  Console.print("{tree.raise(20, 29).cost}")  // 1 store, 1 flush, 1 fence
 }
 ```
 
@@ -39,6 +42,7 @@ fn main() {
 | `remove(key)` | Removes a key, and merges thin leaves. |
 | `insert_batch(entries)` | Adds or replaces many keys, listed in any order. Only a key's last entry counts. If they don't all fit, it fails with `Full` and changes nothing. |
 | `remove_range(first, last)` | Removes every key in a range, and frees its leaves. Both ends are included, and each is optional. |
+| `raise(key, new_key)` | Gives an entry a greater key, and keeps its value. It needs no room. It fails with `CannotRaise`, and changes nothing, if the new key is below the old one, reaches or passes the tree's next key, or is the largest `u64`. |
 | `get(key)`, `scan(first, last, limit)` | Read, with no flush or fence. A range includes both ends, and each argument of `scan` is optional. |
 | `cut_power_after(stores)` | Makes that store, and every later read or change, fail with `PowerCut`. |
 | `device.restart(seed)`, `device.possible_restarts()` | Bring the power back with one of the things that a cut could leave, or list all of them, each as a whole copy. |
@@ -47,11 +51,12 @@ fn main() {
 `insert` and `remove` return a `Receipt`, which has the key's `previous` value, the `cost` in stores,
 flushes and fences, and `did_split` and `did_merge`. A `BatchReceipt` has the `cost`, and how many
 keys were `added` and how many were `existing`. A `RangeReceipt` has the `cost`, and how many keys
-were `removed`.
+were `removed`. A `RaiseReceipt` has the `cost` and the entry's `value`, which is none if the old key
+isn't there. Raising such a key, or raising a key to itself, costs nothing and is never refused.
 
-A cut leaves a change to one key wholly done or not at all. It leaves a batch done up to some key, so
-a loader can carry on from there. It may leave any of a range's keys, and repeating the call removes
-the rest.
+A cut leaves a change to one key, or a raise, wholly done or not at all. It leaves a batch done up to
+some key, so a loader can carry on from there. It may leave any of a range's keys, and repeating the
+call removes the rest.
 
 ## How it works
 `stet build demo/main.stet -o tmp/demo && tmp/demo` cuts one insertion at each of its stores:
@@ -83,6 +88,8 @@ store  the leaf's slots                     what a scan shows
 - **A range removal** frees each leaf inside the range with one store to its header. The keys at the
   ends go one at a time, and so do those of a few leaves that keep a cut from leaving two thin ones
   side by side (range.stet).
+- **A raise** overwrites the key in its slot. If the new key is in the next leaf's range, one store to
+  that leaf's header first moves the boundary up to that leaf's first key (raise.stet).
 - **The levels above the leaves** are in ordinary memory, and cost no flushes. The price is that
   `open` reads every leaf, which takes 10 to 50 ms for a million keys (directory.stet).
 
@@ -119,6 +126,16 @@ go in first, and each one shifts its greater neighbors again. These limits hold 
 - A range removal uses at most two flushes for each leaf that holds its keys, plus 250.
 - A call that changes nothing costs nothing.
 
+It also raises each of a million keys, which start 100 apart in full leaves.
+
+| Raise | Flushes, fences for each key | Removing and inserting |
+|-|-|-|
+| By 50, smallest first | 1.00, 1.00 | 4.80, 4.80 |
+| By 100, largest first, which moves every boundary between leaves | 1.07, 1.07 | 5.00, 5.00 |
+
+A raise takes one store, one flush and one fence, unless it takes a leaf's last key into the next
+leaf's range, or a cut left a duplicate of its key. Those take at most ten flushes.
+
 ## What's proved, and what's tested
 Proved, for a cut at any store and any way in which the device could then be left:
 - What's left can be opened. A change to one key happened wholly or not at all, and no other key
@@ -127,18 +144,22 @@ Proved, for a cut at any store and any way in which the device could then be lef
   only ever gets the value of its last entry, and one that isn't listed isn't touched.
 - A range removal touches no key outside its range. Each key inside is gone or has its old value, and
   once the call finishes they're all gone.
+- A raise leaves its value under just one of its two keys, and no other entry is lost or overwritten.
+  It's refused just in the three cases above, and then changes nothing. It takes at most ten flushes
+  in a tree that the calls built, and costs nothing if the key isn't there or stays the same.
 - An operation that finished survives.
 - A scan has each key in its range once, in order, with the value that a lookup gives it. It leaves
   out only the keys past its limit, and reads no leaf after the one where its range or limit ends.
 - An `insert` that finishes without a split flushes no line more than once, even after a cut.
 - A device that starts new at `lines_for(n)` refuses a key or a batch only if it would then have more
-  than n keys, whatever keys, batches, ranges and cuts came before. `lines_for(n)` is at most n + 5.
+  than n keys, whatever keys, batches, ranges, raises and cuts came before. `lines_for(n)` is at most
+  n + 5.
 - A batch is refused just when inserting its keys one at a time, in ascending order, would be.
-- `Full` changes nothing, on the device or in the levels above the leaves. Apart from that, a lookup,
-  a scan or a change fails only if the power does.
+- `Full` changes nothing, on the device or in the levels above the leaves. Apart from that and
+  `CannotRaise`, a lookup, a scan or a change fails only if the power does.
 - A `Receipt` has the key's previous value, and says whether a leaf was split or merged. A batch's and
-  a range's counts of keys are right. Each receipt costs what the device's counters went up by. Those
-  count each store, flush and fence once, and nothing else changes them.
+  a range's counts of keys are right, and so is a raise's value. Each receipt costs what the device's
+  counters went up by. Those count each store, flush and fence once, and nothing else changes them.
 - The device saves a store for sure only once its line has been flushed after it, and then fenced.
 - The device loses power at just the store that `cut_power_after` names, unless it's restarted or
   given another cut first.
@@ -154,7 +175,8 @@ Where the proofs stop:
 - They rely on the claims of std and of Stet's `sorted` and `random` packages.
 - There are no checksums, so `open` can miss a value, a key or a header that something else has
   overwritten. It also accepts thin leaves that were written by hand, and neither `lines_for` nor
-  the limits on flushes for a range, or for a batch above every key, promise anything for those.
+  the limits on flushes for a range, a raise or a batch above every key promise anything for those.
+  A raise frees each empty leaf in its way, at a flush apiece.
 
 Only tested:
 - That `possible_restarts` leaves nothing out, and that seeds reach all of those restarts.
@@ -162,16 +184,17 @@ Only tested:
 - That an `insert` flushes no line that it didn't change, and the exact cost of chosen operations.
   No claim limits the flushes of a split or a removal, or the fences of anything.
 - All five limits on what a batch or a range removal costs, under "What it costs".
+- That an ordinary raise takes just one store, one flush and one fence.
 - That a short scan, a small batch and a small range are quick in a million keys, and that a store, a
   flush or a fence is, however much of the device is unsaved.
 
-The tests also check the proved rules against a Map. They cut every insertion and removal in every
-shape of leaf at each of its stores, do the same for chosen splits, merges, batches and ranges, and
-make long random runs with cut after cut. Those check each batch against single insertions too.
-Generated runs of the device's own calls are checked against a model.
+The tests also check the proved rules against a Map. They cut every insertion, removal and raise in
+every shape of leaf at each of its stores, do the same for chosen splits, merges, batches, ranges and
+raises that move a boundary, and make long random runs with cut after cut. Those check each batch
+against single insertions too. Generated runs of the device's own calls are checked against a model.
 
 Every index and sum in the package is proved safe, except that the device's three counters are
 checked for overflow at run time. The directory's SortedMap would panic at 2^48 leaves. Those are
-the three guards and the one `panic` that `stet add` reports. It also reports the loop in range.stet,
-which `stet prove` shows to end. Arguments are checked at run time too, such as an address that's
-given to `Device.store`.
+the three guards and the one `panic` that `stet add` reports. It also reports the loops in range.stet
+and raise.stet, which `stet prove` shows to end. Arguments are checked at run time too, such as an
+address that's given to `Device.store`.
