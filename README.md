@@ -145,8 +145,9 @@ Proved, for a cut at any store and any way in which the device could then be lef
 - A range removal touches no key outside its range. Each key inside is gone or has its old value, and
   once the call finishes they're all gone.
 - A raise leaves its value under just one of its two keys, and no other entry is lost or overwritten.
-  It's refused just in the three cases above, and then changes nothing. It takes at most ten flushes
-  in a tree that the calls built, and costs nothing if the key isn't there or stays the same.
+  It takes at most ten flushes, and costs nothing if the key isn't there or stays the same.
+- A raise that would change a key is refused just when the new key is lower, reaches or passes the
+  tree's next key, or is the largest `u64`.
 - An operation that finished survives.
 - A scan has each key in its range once, in order, with the value that a lookup gives it. It leaves
   out only the keys past its limit, and reads no leaf after the one where its range or limit ends.
@@ -155,11 +156,12 @@ Proved, for a cut at any store and any way in which the device could then be lef
   than n keys, whatever keys, batches, ranges, raises and cuts came before. `lines_for(n)` is at most
   n + 5.
 - A batch is refused just when inserting its keys one at a time, in ascending order, would be.
-- `Full` changes nothing, on the device or in the levels above the leaves. Apart from that and
-  `CannotRaise`, a lookup, a scan or a change fails only if the power does.
-- A `Receipt` has the key's previous value, and says whether a leaf was split or merged. A batch's and
-  a range's counts of keys are right, and so is a raise's value. Each receipt costs what the device's
-  counters went up by. Those count each store, flush and fence once, and nothing else changes them.
+- A call that's refused, with `Full` or `CannotRaise`, changes nothing. Otherwise a lookup, a scan or
+  a change fails only if the power does.
+- Receipts are right about a key's previous value, a raise's value, the counts of keys, and whether an
+  `insert` split a leaf or a `remove` merged two.
+- A receipt's cost is what the device's counters went up by. They count each store, flush and fence
+  once, and nothing else changes them.
 - The device saves a store for sure only once its line has been flushed after it, and then fenced.
 - The device loses power at just the store that `cut_power_after` names, unless it's restarted or
   given another cut first.
@@ -171,30 +173,33 @@ from a new device on. spec/ defines their terms, and proofs/ has the lemmas.
 
 Where the proofs stop:
 - They're about the simulated device. spec/device.stet says what a cut can keep, and the simulator's
-  restarts are proved to keep to that. Hardware that saves one line's words out of order wouldn't.
+  restarts are proved to keep to that. On hardware that saves one line's words out of order, a cut
+  could give a key another key's value.
 - They rely on the claims of std and of Stet's `sorted` and `random` packages.
-- There are no checksums, so `open` can miss a value, a key or a header that something else has
-  overwritten. It also accepts thin leaves that were written by hand, and neither `lines_for` nor
-  the limits on flushes for a range, a raise or a batch above every key promise anything for those.
-  A raise frees each empty leaf in its way, at a flush apiece.
+- There are no checksums. A device that something else has overwritten, or a copy that was cut short,
+  may still open. Keys can then be missing, have wrong values, or be back after they were removed.
+- `open` also accepts empty or nearly empty leaves that were written by hand. With those, room can run
+  out before `lines_for` says. A raise, a range removal or a batch above every key can also go over
+  its limit on flushes, and removing a range with no keys may not be free.
 
 Only tested:
 - That `possible_restarts` leaves nothing out, and that seeds reach all of those restarts.
 - The trace, what `raw_leaves` shows, and which error `open` gives.
 - That an `insert` flushes no line that it didn't change, and the exact cost of chosen operations.
   No claim limits the flushes of a split or a removal, or the fences of anything.
-- All five limits on what a batch or a range removal costs, under "What it costs".
+- All five limits on what a batch or a range removal costs, under "What it costs". Also that it costs
+  nothing to `insert` a value that's already there, or to `remove` a key that isn't.
 - That an ordinary raise takes just one store, one flush and one fence.
-- That a short scan, a small batch and a small range are quick in a million keys, and that a store, a
-  flush or a fence is, however much of the device is unsaved.
+- That a short scan, a small batch and a small range are quick in a million keys.
+- That a store, a flush or a fence is quick, however much of the device is unsaved.
 
 The tests also check the proved rules against a Map. They cut every insertion, removal and raise in
 every shape of leaf at each of its stores, do the same for chosen splits, merges, batches, ranges and
 raises that move a boundary, and make long random runs with cut after cut. Those check each batch
 against single insertions too. Generated runs of the device's own calls are checked against a model.
 
-Every index and sum in the package is proved safe, except that the device's three counters are
-checked for overflow at run time. The directory's SortedMap would panic at 2^48 leaves. Those are
-the three guards and the one `panic` that `stet add` reports. It also reports the loops in range.stet
-and raise.stet, which `stet prove` shows to end. Arguments are checked at run time too, such as an
-address that's given to `Device.store`.
+A bad argument panics, such as an address past the end of the device. Every index and sum in the
+package is proved safe, apart from the device's three counters. `stet add` reports:
+- Three guards, which check those counters for overflow at run time.
+- One `panic`, which the directory's SortedMap would reach at 2^48 leaves.
+- Two loops that may not end, in range.stet and raise.stet. `stet prove` shows that they do end.
