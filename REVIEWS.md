@@ -38,3 +38,43 @@ These are gaps that README.md or NOTES.md already names. Each could hurt a user,
    NOTES.md. With 20 of them, starting at 100, 200, ..., 2000, raising 1 to 5000 took 21 flushes, and
    removing the range 50 to 5000 took 19 though it had no keys. With four of them, a device of
    `lines_for(16)` refused the last of the keys 0 to 15.
+
+## 2027-01-07, second review, at 2fb3342
+**No bug found.** This one looked where the review above didn't, also from outside the package:
+- **Older versions.** 600,000 calls with cuts gave the same answers, costs, traces and words as at
+  e272e3d (before raises), and 600,000 single-key calls did as at fe9a417 (before batches). Devices
+  went between e272e3d and this version 20,000 times, with cut raises, and always read the same.
+- **Cuts, judged without the simulator.** A separate model worked out from the trace what a cut could
+  leave at each store, flush and fence of 9,239 calls. `possible_restarts` listed just those at every
+  store. All 2.9 million images opened and kept the rules. Repeating the call always finished it and
+  was never refused, even in the 598 calls that needed the last free leaf.
+- **Trees built to cost the most,** with thin, full and growing leaves, duplicates, and old keys in
+  every vacant slot. In three million tries, the worst range took 78 flushes beyond two a leaf (250
+  allowed), the worst batch above every key 8.1 beyond 0.3 a key (10 allowed), and the worst raise 6.
+  No batch took more than its single insertions. The worst insertion took 7, and the worst removal 11.
+- **Ways to use it.** Paging through a million keys, reading the cost or the trace around each call,
+  and keeping the tree in a Map were all quick, even in a `--dev` build. Four tasks could each change
+  a copy, or share one tree through a port. The package and a caller both pass `stet release`.
+
+### For the owner to decide
+The five gaps above still stand. These are three more that README.md or NOTES.md names, worst first,
+and a measure of the first one above.
+
+6. **Past the keys that `lines_for` allowed for, what was just removed may not fit back in.** A device
+   of `lines_for(16)` takes the 75 keys 0 to 74, and nothing says that it's past its promise. Remove
+   the range 5 to 54, and a batch of those same entries is refused as `Full`. One at a time, the 29th
+   is refused, with 53 keys in the tree. Undoing a raise can fail too: with the keys 0, 10, ..., 740,
+   raise 150 to 159 and 140 to 158, and remove 159. Inserting 150 is then refused, so the entry is
+   out of the tree. Should README.md warn that a key that once fit may not fit again?
+7. **A trace can't be turned off, and outlives a restart and `open`.** After one `start_trace`, a
+   million insertions and a million removals among 1,000 keys took 242 MB, against 13 MB without it.
+   Only NOTES.md says so. Should there be a way to stop it?
+8. **A cut range removal can leave its smallest keys and take later ones.** Insert 0 to 59 in order,
+   and cut the removal of 0 to 49 at its first store. One restart has 0 to 14 and 30 to 59. README.md
+   allows that, but a caller who expires old keys, and takes the smallest one left as its progress,
+   would think that 15 to 29 were still there. A cut batch does go in order.
+
+On gap 1: each of the 104,960 bits of a device with 200 random keys was flipped in turn. `open`
+refused 3,183 of those, and 25,783 opened with wrong entries. None panicked, and each that opened
+could be emptied and loaded again. A device that was never a tree can open too: with just a magic
+number in word 0 and 3 in word 1, a scan gives the largest key with the value 3.
