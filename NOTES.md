@@ -1,9 +1,7 @@
 # Notes
 
 ## Open questions
-- **Does a raise's limit of ten flushes cover empty leaves that were written by hand?** We take it
-  not to, like the limits on batches and ranges. No call or cut leaves such a leaf. A raise frees each
-  one that its key has to enter or cross, at a flush apiece, and keeps all of its other rules.
+None.
 
 ## Rules that always hold
 1. After a cut at any store, a lookup never gives me another key's value.
@@ -38,6 +36,7 @@
 - Only the leaves are persistent. `open` rebuilds the levels above them, and writes nothing.
 - `open` needn't notice damage that no cut could do. It accepts thin or empty leaves that were
   written by hand. Rules 7, 14, 16 and 19 don't cover those, and freeing an empty one costs a flush.
+  A raise frees each empty one that its key has to enter or cross.
 - `possible_restarts` is for small devices only. On a large one, use `restart(seed)`.
 - Using a device after `Tree.open` took it is no error. Only `close` gives the changes back.
 - Every `u64` can be a key or a value, and values may repeat.
