@@ -1,4 +1,4 @@
-// What the tests of batches, range removals and raises share.
+// What the tests in this folder share.
 
 import logless { CannotRaise, Cost, Device, Entry, Full, PowerCut, Tree }
 
@@ -17,6 +17,18 @@ pub fn tree_of(lines: Size, keys: [Int]) -> Tree {
   var tree = Tree.open(Device(lines))
   for entry in entries_for(keys) { _ = tree.insert(entry.key, entry.value) }
   tree
+}
+
+// Returns a new device with these words stored and saved, each at its address.
+pub fn written_by_hand(lines: Size, stores: [(Size, u64)]) -> Device {
+  var device = Device(lines)
+  for (address, word) in stores {
+    device.store(address, word)
+    device.flush(address / 8)
+  }
+
+  device.fence()
+  device
 }
 
 // Returns the tree with a duplicate in the leaf for `key`, which must have a greater key and a
