@@ -7,6 +7,7 @@
 
 import sorted { SortedMap }
 import ./device { words_per_line }
+import ./first_line
 import ./largest
 import ./leaf {
   Entry, Leaf, is_ascending, key_at, low_at, low_of, vacant, value_in, words_per_leaf,

@@ -16,6 +16,7 @@ pub spec fn value_in(words: [u64]) -> u64? {
 pub spec fn differs_at_most(before: [u64], after: [u64], value: u64?) -> Bool {
   after.size == before.size
     and (every address in 2..before.size { after[address] == before[address] })
+    and (after.get(0) == before.get(0) or after.get(0) == u64(value is not none))
     and (value_in(after) == value_in(before) or value_in(after) == value)
 }
 

@@ -137,6 +137,7 @@ proof fn listed_leaf_is_a_leaf(words: [u64], used: [(u64, Size)], i: Int) {
 
 proof fn sound_leaves_are_a_tree(words: [u64], used: [(u64, Size)]) {
   require lists_used(words, used, 0) and is_sorted_by_low(used)
+  require first_line.is_sound(words)
   require is_start(words, first_leaf) and low_at(words, first_leaf) == 0
   require words.size <= Size.max_items()
   require every i in 0..used.size { is_checked(words, used, i) }

@@ -38,7 +38,7 @@ proof fn same_headers_find_the_same(before: [u64], after: [u64]) {
 
 // No header differs, and no slot does but those of the leaf at `start`, which is sound or unused.
 proof fn other_leaves_read_the_same(before: [u64], after: [u64], start: Int) {
-  require is_tree(before) and has_same_headers(before, after)
+  require is_tree(before) and has_same_headers(before, after) and first_line.is_sound(after)
   require every other in 0..before.size {
     if is_start(before, other) and other != start { has_same_slots(before, after, other) }
   }

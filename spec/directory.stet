@@ -68,10 +68,10 @@ pub spec fn is_leaf_for(words: [u64], leaf: Leaf, key: u64) -> Bool {
   is_leaf(words, leaf) and low_at(words, leaf.start) <= key < leaf.high
 }
 
-// Every key belongs to just one leaf, and each leaf keeps its rules.
+// Every key belongs to just one leaf, and the first line and each leaf keep their rules.
 pub spec fn is_tree(words: [u64]) -> Bool {
   opaque
-  has_one_leaf_per_key(words) and every leaf: Leaf {
+  first_line.is_sound(words) and has_one_leaf_per_key(words) and every leaf: Leaf {
     if is_leaf(words, leaf) { leaf.is_sound(words) }
   }
 }
