@@ -30,13 +30,15 @@ None.
 18. A raise that's refused changes nothing. It's never refused for lack of room.
 19. A raise takes one store, one flush and one fence, unless its key is the last in its leaf or a cut
     left a duplicate of that key. No raise takes more than ten flushes.
+20. `open` refuses a device as damaged if its first line holds anything that no call or cut could
+    have left there.
 
 ## Other rules
 - One line's stores are saved in order, so a cut keeps the first few of them and loses the rest.
 - Only the leaves are persistent. `open` rebuilds the levels above them, and writes nothing.
-- `open` needn't notice damage that no cut could do. It accepts thin or empty leaves that were
-  written by hand. Rules 7, 14, 16 and 19 don't cover those, and freeing an empty one costs a flush.
-  A raise frees each empty one that its key has to enter or cross.
+- `open` needn't notice other damage, such as a flipped bit or a zeroed header.
+- `open` accepts thin or empty leaves that were written by hand. Rules 7, 14, 16 and 19 don't cover
+  those. Freeing an empty one costs a flush, and a raise frees each that its key enters or crosses.
 - `possible_restarts` is for small devices only. On a large one, use `restart(seed)`.
 - Using a device after `Tree.open` took it is no error. Only `close` gives the changes back.
 - Every `u64` can be a key or a value, and values may repeat.

@@ -34,7 +34,7 @@ pub fn Directory.read(words: [u64]) -> Directory? {
   claim (result is not none) == is_tree(words)
   claim if result is some(directory) { directory.describes(words) }
 
-  if low_of(words, first_leaf) != 0 { return none }
+  if not first_line.is_well_formed(words) or low_of(words, first_leaf) != 0 { return none }
 
   (used, free) = read_headers(words)
   var directory = Directory { starts: SortedMap.new(), free }

@@ -32,6 +32,12 @@ pub spec fn only_set(earlier: Writer, now: Writer, value: u64?) -> Bool {
     }
 }
 
+pub fn is_well_formed(words: [u64]) -> Bool {
+  proved require words.size > value_address
+
+  words[presence_address] <= 1
+}
+
 pub fn get(words: [u64]) -> u64? {
   proved require words.size > value_address
   claim result == value_in(words)
