@@ -31,6 +31,12 @@ pub fn written_by_hand(lines: Size, stores: [(Size, u64)]) -> Device {
   device
 }
 
+// Returns a new device of this size, with the original's words as far as they fit.
+pub fn copy_of(original: Device, lines: Size) -> Device {
+  words = original.words.first_items(8 * lines)
+  written_by_hand(lines, List.filled_by(words.size, address => (address, words[address])))
+}
+
 // Returns the tree with a duplicate in the leaf for `key`, which must have a greater key and a
 // vacant slot. The first two stores of a shift copy a leaf's last entry.
 pub fn with_duplicate(take tree: Tree, key: u64) -> Tree {

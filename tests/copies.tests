@@ -1,0 +1,74 @@
+// Opens copies of a device that are shorter or longer than it is.
+
+import logless { Device, Entry, OpenError, Tree }
+import ./helpers { copy_of, largest, span, trees_after_cuts, written_by_hand }
+
+fn with_value(keys: [Int], value: u64) -> List<Entry> {
+  keys.map(key => Entry { key: u64(key), value })
+}
+
+// Opens a device, and inserts these keys one at a time, with the value 1.
+fn opened_with(take device: Device, keys: [Int]) -> Tree {
+  var tree = Tree.open(device)
+  for key in keys { _ = tree.insert(u64(key), 1) }
+  tree
+}
+
+fn expect_damaged_copy(tree: Tree, lines: Size) {
+  expect Tree.open(copy_of(tree.device(), lines)) fails OpenError.damaged
+}
+
+fn expect_damaged_or_same_copy(tree: Tree, lines: Size) {
+  copied = Tree.open(copy_of(tree.device(), lines)) catch OpenError.damaged { return }
+  expect copied.scan() == tree.scan()
+}
+
+test "a copy that would show what a split left behind is refused" {
+  var tree = opened_with(Device(21), span(0, 15).reversed())
+  _ = tree.remove(12)
+  _ = tree.insert(13, 2)
+  expect_damaged_copy(tree, 5)
+  expect Tree.open(copy_of(tree.device(), 4)) fails OpenError.too_small
+
+  whole = Tree.open(copy_of(tree.device(), 21))
+  expect whole.scan().size == 15
+  expect whole.get(9) == 1 and whole.get(13) == 2 and whole.get(12) is none
+}
+
+test "a copy that lacks a leaf is refused, after single keys or a batch" {
+  var tree = opened_with(Device(21), span(0, 44))
+  if each(false, true) {
+    tree = Tree.open(Device(21))
+    _ = tree.insert_batch(with_value(span(0, 44), 1))
+  }
+
+  for lines in 5..=12 { expect_damaged_copy(tree, lines) }
+  for lines in 13..=20 { expect_damaged_or_same_copy(tree, lines) }
+}
+
+test "a short copy is refused once the first split has happened, wherever that was cut" {
+  tree = opened_with(Device(21), span(0, 14))
+  for restarted in trees_after_cuts(tree, (edit cut) => cut.insert(15, 1).cost) {
+    has_split = restarted.get(15) is not none
+    expect restarted.scan() == with_value(span(0, 14 + Int(has_split)), 1)
+    expect_damaged_copy(opened_with(restarted.device(), if has_split { [] } else { [15] }), 5)
+  }
+}
+
+test "an earlier version's device is protected from its next split, and so is a longer copy" {
+  var stores: List<(Size, u64)> = [(40, 15), (42, largest - 15), (43, 7)]
+  for i in 0..15 {
+    stores.extend([(10 + 2 * i, largest - u64(i)), (11 + 2 * i, 7)])
+  }
+
+  existing = written_by_hand(13, stores)
+  var tree = Tree.open(existing)
+  expect tree.scan() == with_value(span(0, 15), 7) and tree.device().cost == existing.cost
+
+  tree = opened_with(existing, span(16, 44))
+  expect_damaged_copy(tree, 9)
+
+  longer = copy_of(tree.device(), 21)
+  expect Tree.open(longer).scan() == with_value(span(0, 15), 7) + with_value(span(16, 44), 1)
+  expect_damaged_copy(opened_with(longer, span(45, 59)), 13)
+}
