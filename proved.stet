@@ -291,3 +291,25 @@ pub fn tree_that_refuses_batch(keys: Size, steps: [Step], entries: [Entry]) -> T
   tree = tree_after(lines_for(keys), steps)
   if refusals(tree, entries).0 { tree } else { none }
 }
+
+// `copied` has the original's words as far as they fit, and any others are zero.
+pub spec fn is_copy(original: [u64], copied: [u64]) -> Bool {
+  every address in 0..copied.size { copied[address] == (original.get(address) else 0) }
+}
+
+// Returns the tree after any number of changes and cuts, and the one on another device if it opens.
+pub fn tree_and_copy_after(lines: Size, steps: [Step], take copied: Device) -> (Tree, Tree?) {
+  require 5 <= lines <= 1 << 53
+  claim succeeds
+
+  // A copy of any size never opens with an entry missing, stale or back from removal.
+  claim if succeeds
+      and result.1 is some(opened)
+      and is_copy(result.0.device().words, copied.words) {
+    every key: u64 { opened.get(key) == result.0.get(key) }
+  }
+
+  tree = tree_after(lines, steps)
+  opened = Tree.open(copied) catch _ { return (tree, none) }
+  (tree, opened)
+}

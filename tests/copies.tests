@@ -1,7 +1,9 @@
 // Opens copies of a device that are shorter or longer than it is.
 
-import logless { Device, Entry, OpenError, Tree }
+import logless { CannotRaise, Cost, Device, Entry, Full, OpenError, Tree }
+import random
 import ./helpers { copy_of, largest, span, trees_after_cuts, written_by_hand }
+import ./mixed_runs { cut_somewhere }
 
 fn with_value(keys: [Int], value: u64) -> List<Entry> {
   keys.map(key => Entry { key: u64(key), value })
@@ -71,4 +73,41 @@ test "an earlier version's device is protected from its next split, and so is a 
   longer = copy_of(tree.device(), 21)
   expect Tree.open(longer).scan() == with_value(span(0, 15), 7) + with_value(span(16, 44), 1)
   expect_damaged_copy(opened_with(longer, span(45, 59)), 13)
+}
+
+type Call = insert | remove | batch | range | raise
+
+fn make_call(edit tree: Tree, call: Call, key: Int, width: Int) -> Cost {
+  match call {
+    :insert => tree.insert(u64(key), u64(width)).cost
+    :remove => tree.remove(u64(key)).cost
+    :batch => tree.insert_batch(with_value(span(key, key + width), u64(width))).cost
+    :range => tree.remove_range(u64(key), u64(key + 2 * width)).cost
+    :raise => tree.raise(u64(key), u64(key + 1)).cost
+  }
+}
+
+test "no short copy opens with other entries, after any calls, cuts and lengthening" (seed: Int) {
+  set_time_limit(120s)
+  var rng = random.new(seed), tree = Tree.open(Device(5 + rng.below(17)))
+  for _ in 0..100 {
+    call = Call.all[rng.below(Call.all.size)]
+    key = rng.below(150)
+    width = rng.below(25)
+    {
+      if rng.chance(0.5) {
+        cut_somewhere(edit rng, edit tree, (edit cut) => make_call(edit cut, call, key, width))
+      } else {
+        _ = make_call(edit tree, call, key, width)
+      }
+    } catch Full(_) | CannotRaise(_) {}
+
+    if rng.chance(0.05) {
+      longer = Tree.open(copy_of(tree.device(), tree.device().lines() + rng.below(10)))
+      expect longer.scan() == tree.scan()
+      tree = longer
+    }
+
+    for lines in 5..tree.device().lines() { expect_damaged_or_same_copy(tree, lines) }
+  }
 }

@@ -28,7 +28,7 @@ fn random_batch(edit rng: random.Rng, tree: Tree) -> List<Entry> {
 }
 
 // Cuts a change at any one of its stores, and restarts in any way.
-fn cut_somewhere(
+pub fn cut_somewhere(
   edit rng: random.Rng,
   edit tree: Tree,
   change: fn(edit Tree) -> Cost fails CannotRaise | Full | PowerCut,
