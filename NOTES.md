@@ -32,11 +32,21 @@ None.
     left a duplicate of that key. No raise takes more than ten flushes.
 20. `open` refuses a device as damaged if its first line holds anything that no call or cut could
     have left there.
+21. A short copy of a device never opens with entries missing, stale or back from removal, whatever
+    calls and cuts came before. A device from an earlier version gets this at its next split.
+22. A whole device always opens after a cut. So does a copy with zeroed lines added, which can use
+    that room, and so does a device from an earlier version.
+23. Rule 21 costs one store, one flush and one fence, in the first split on a new, earlier or
+    lengthened device, and nothing after that. The limits above include it.
 
 ## Other rules
 - One line's stores are saved in order, so a cut keeps the first few of them and loses the rest.
 - Only the leaves are persistent. `open` rebuilds the levels above them, and writes nothing.
 - `open` needn't notice other damage, such as a flipped bit or a zeroed header.
+- A copy that has lost only free leaves is refused too, unless they were added since the latest split
+  or there hasn't been one. Losing spare lines after the last whole leaf doesn't matter.
+- A device that an earlier version has split since it was lengthened counts as that version's. It
+  opens, though it may use leaves past its recorded size.
 - `open` accepts thin or empty leaves that were written by hand. Rules 7, 14, 16 and 19 don't cover
   those. Freeing an empty one costs a flush, and a raise frees each that its key enters or crosses.
 - `possible_restarts` is for small devices only. On a large one, use `restart(seed)`.

@@ -94,7 +94,7 @@ fn append_leaf(edit writer: Writer, edit directory: Directory, full: Leaf, run: 
   left = Leaf { start: full.start, high: run[0].key }
   right = Leaf { start: directory.allocate() else never, high: vacant }
   proof staging_a_run_is_safe(words, right.start, run)
-  right.stage(edit writer, 0, run)
+  stage_free_leaf(edit writer, right, run)
 
   spec staged = writer.device.words
   proof append_is_committed(words, staged, full, left, right, run)

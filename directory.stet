@@ -15,7 +15,7 @@ import ./leaf {
 
 part spec/directory, proofs/directory
 
-// The line before the first leaf is for the largest key.
+// The line before the first leaf is for the largest key and the device's size.
 pub const first_leaf = words_per_line
 
 pub type Directory {
@@ -61,7 +61,7 @@ fn read_headers(words: [u64]) -> (List<(u64, Size)>, List<Size>) {
   claim lists_free(words, result.1, 0)
 
   var used = List<(u64, Size)>(), free = List<Size>()
-  for number in reverse 0..(words.size - first_leaf) / words_per_leaf {
+  for number in reverse 0..first_line.size_in_leaves(words) {
     start = first_leaf + number * words_per_leaf
     low = low_of(words, start)
     if low == 0 and start != first_leaf { free.push(start) } else { used.push((low, start)) }

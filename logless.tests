@@ -64,7 +64,7 @@ test "nothing works from a cut until the device is restarted" {
 // The cut comes at the store that commits a split, so the levels above the leaves are out of date.
 test "the leaves aren't shown after a cut" {
   var tree = tree_of(9, List.filled_by(15, i => u64(i)))
-  tree.cut_power_after(3)
+  tree.cut_power_after(4)
   expect tree.insert(99, 1) fails PowerCut {}
   expect tree.device().words[40] == 99
   expect tree.raw_leaves() fails PowerCut {}
@@ -79,7 +79,7 @@ test "a device that's too small or has unsaved stores isn't opened" {
 }
 
 test "a split flushes two lines of the new leaf, and the old leaf only for the new key" {
-  var tree = tree_of(9, List.filled_by(15, i => u64(10 * i + 10)))
+  var tree = tree_of(13, List.filled_by(16, i => u64(10 * i + 10)))  // This has split once.
   var other = copy tree
   expect tree.insert(145, 1)
     == Receipt { previous: none, cost: Cost { stores: 15, flushes: 2, fences: 2 }, did_split: true }
@@ -90,7 +90,11 @@ test "a split flushes two lines of the new leaf, and the old leaf only for the n
 
 test "keys that arrive in order take one flush each, and fill their leaves" {
   var tree = tree_of(41, [])
-  for key in 0..150 { expect tree.insert(u64(key), 1).cost.flushes == 1 }
+  for key in 0..150 {
+    is_first_split = key == 15
+    expect tree.insert(u64(key), 1).cost.flushes == 1 + Int(is_first_split)
+  }
+
   expect tree.insert(150, 1) fails Full {}
 }
 

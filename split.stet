@@ -38,7 +38,7 @@ fn split(edit writer: Writer, edit directory: Directory, full: Leaf, entry: Entr
   left = Leaf { start: full.start, high: moved[0].key }
 
   proof staging_in_free_leaf_is_safe(words, right.start, moved, entry.key, entry.value)
-  right.stage(edit writer, 0, moved)
+  stage_free_leaf(edit writer, right, moved)
 
   spec staged = writer.device.words
   spec committed = with_low(staged, right.start, left.high)
@@ -55,6 +55,16 @@ fn split(edit writer: Writer, edit directory: Directory, full: Leaf, entry: Entr
   }
 
   proof words_are_one_outcome(words, writer.device, entry.key, entry.value)
+}
+
+// Does all that has to come before a free leaf is given its `low`. The size goes first, so that the
+// header can still share a flush with the first entries.
+fn stage_free_leaf(edit writer: Writer, free: Leaf, entries: [Entry]) {
+  proved require writer.device.has_power() and is_start(writer.device.words, free.start)
+  proved require entries.size <= slots
+
+  first_line.record_size(edit writer)
+  free.stage(edit writer, 0, entries)
 }
 
 // Returns the last few of a full leaf's entries, counting the new one.

@@ -42,7 +42,7 @@ fn main() {
   var shuffled = copy entries
   rng.shuffle(edit shuffled)
 
-  check(tree.insert_batch(shuffled).cost.flushes == 4 * leaves, "each line is flushed once")
+  check(tree.insert_batch(shuffled).cost.flushes == 1 + 4 * leaves, "each line is flushed once")
   check_small_calls(edit tree)
   check(tree.scan() == entries, "the tree has the batch")
 

@@ -3,7 +3,7 @@
 import logless { BatchReceipt, Cost, Device, Entry, Full, PowerCut, Tree, lines_for }
 import random
 import ./helpers {
-  entries_for, expect_finished, largest, span, tree_of, trees_after_cuts, with_duplicate,
+  copy_of, entries_for, expect_finished, largest, span, tree_of, trees_after_cuts, with_duplicate,
 }
 
 fn pairs(listed: [(u64, u64)]) -> List<Entry> { listed.map(((key, value)) => Entry { key, value }) }
@@ -135,6 +135,16 @@ test "a batch past the last key survives every cut, in leaves that had other key
   _ = tree.remove_range(130)
   if each(false, true) { tree = with_duplicate(tree, 5) }
   cut_batch_everywhere(tree, entries_for(span(301, 321)) + pairs([(largest, 1)]))
+}
+
+// The duplicate crosses the whole of the last leaf, and each line of the free one has old keys.
+test "the costliest batch past the last key keeps its limit, even with a device's first split" {
+  var tree = tree_of(9, span(1, 30))
+  _ = tree.remove_range(15)
+  tree.cut_power_after(28)
+  expect tree.insert(0, 1) fails PowerCut {}
+  tree = Tree.open(copy_of(tree.device(), 13))
+  expect finish_batch(edit tree, pairs([(40, 1), (41, 1), (largest, 1)])).cost.flushes == 10
 }
 
 test "a batch that doesn't fit is refused whole" {

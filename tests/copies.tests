@@ -25,6 +25,19 @@ fn expect_damaged_or_same_copy(tree: Tree, lines: Size) {
   expect copied.scan() == tree.scan()
 }
 
+type Call = insert | remove | batch | range | raise
+
+// `width` says how many keys a batch or a range takes, and is also the value that's inserted.
+fn make_call(edit tree: Tree, call: Call, key: Int, width: Int) -> Cost {
+  match call {
+    :insert => tree.insert(u64(key), u64(width)).cost
+    :remove => tree.remove(u64(key)).cost
+    :batch => tree.insert_batch(with_value(span(key, key + width - 1), u64(width))).cost
+    :range => tree.remove_range(u64(key), u64(key + width - 1)).cost
+    :raise => tree.raise(u64(key), u64(key + 1)).cost
+  }
+}
+
 test "a copy that would show what a split left behind is refused" {
   var tree = opened_with(Device(21), span(0, 15).reversed())
   _ = tree.remove(12)
@@ -50,7 +63,8 @@ test "a copy that lacks a leaf is refused, after single keys or a batch" {
 
 test "a short copy is refused once the first split has happened, wherever that was cut" {
   tree = opened_with(Device(21), span(0, 14))
-  for restarted in trees_after_cuts(tree, (edit cut) => cut.insert(15, 1).cost) {
+  call = each(Call.insert, :batch)
+  for restarted in trees_after_cuts(tree, (edit cut) => make_call(edit cut, call, 15, 1)) {
     has_split = restarted.get(15) is not none
     expect restarted.scan() == with_value(span(0, 14 + Int(has_split)), 1)
     expect_damaged_copy(opened_with(restarted.device(), if has_split { [] } else { [15] }), 5)
@@ -75,16 +89,19 @@ test "an earlier version's device is protected from its next split, and so is a 
   expect_damaged_copy(opened_with(longer, span(45, 59)), 13)
 }
 
-type Call = insert | remove | batch | range | raise
+test "only the first split on a new or lengthened device costs one more of each" {
+  first_split = Cost { stores: 4, flushes: 2, fences: 2 }
+  later_split = Cost { stores: 3, flushes: 1, fences: 1 }
+  var tree = opened_with(Device(21), span(0, 13))
+  expect tree.insert(14, 1).cost == Cost { stores: 2, flushes: 1, fences: 1 }
+  expect tree.insert(15, 1).cost == first_split
 
-fn make_call(edit tree: Tree, call: Call, key: Int, width: Int) -> Cost {
-  match call {
-    :insert => tree.insert(u64(key), u64(width)).cost
-    :remove => tree.remove(u64(key)).cost
-    :batch => tree.insert_batch(with_value(span(key, key + width), u64(width))).cost
-    :range => tree.remove_range(u64(key), u64(key + 2 * width)).cost
-    :raise => tree.raise(u64(key), u64(key + 1)).cost
-  }
+  tree = opened_with(tree.close(), span(16, 29))
+  expect tree.insert(30, 1).cost == later_split
+  tree = opened_with(copy_of(tree.device(), 25), span(31, 44))
+  expect tree.insert(45, 1).cost == first_split
+  tree = opened_with(tree.close(), span(46, 59))
+  expect tree.insert(60, 1).cost == later_split
 }
 
 test "no short copy opens with other entries, after any calls, cuts and lengthening" (seed: Int) {
@@ -93,7 +110,7 @@ test "no short copy opens with other entries, after any calls, cuts and lengthen
   for _ in 0..100 {
     call = Call.all[rng.below(Call.all.size)]
     key = rng.below(150)
-    width = rng.below(25)
+    width = 1 + rng.below(40)
     {
       if rng.chance(0.5) {
         cut_somewhere(edit rng, edit tree, (edit cut) => make_call(edit cut, call, key, width))
