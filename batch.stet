@@ -93,7 +93,7 @@ fn append_leaf(edit writer: Writer, edit directory: Directory, full: Leaf, run: 
   writer.finish()
   left = Leaf { start: full.start, high: run[0].key }
   right = Leaf { start: directory.allocate() else never, high: vacant }
-  proof staging_a_run_is_safe(words, right.start, run)
+  proof kept_entries_are_in_order(words, run)
   stage_free_leaf(edit writer, right, run)
 
   spec staged = writer.device.words

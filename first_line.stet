@@ -24,6 +24,16 @@ pub spec fn is_sound(words: [u64]) -> Bool {
     and every address in 3..words_per_line { words[address] == 0 }
 }
 
+// The words once the device's own size has been recorded.
+pub spec fn with_size(words: [u64]) -> [u64] {
+  opaque
+
+  require words_per_line <= words.size <= Size.max_items()
+  claim result.size == words.size
+
+  words.with_item_at(2, u64((words.size - words_per_line) / words_per_leaf))
+}
+
 pub fn is_well_formed(words: [u64]) -> Bool {
   proved require words.size >= words_per_line
   claim result == is_sound(words)
@@ -37,6 +47,10 @@ pub fn is_well_formed(words: [u64]) -> Bool {
 // Saves the device's size. That costs nothing if it's recorded already.
 pub fn record_size(edit writer: Writer) {
   proved require writer.device.has_power() and writer.device.words.size >= words_per_line
+  claim fails == not writer.device.has_power()
+  claim writer.has_stored_in_order(old writer) and writer.follows(old writer)
+  claim writer.device.words == with_size(old writer.device.words)
+  claim if succeeds { not writer.device.has_unsaved_stores() }
 
   writer.store(size_address, u64(size_in_leaves(writer.device.words)))
   writer.finish()

@@ -25,10 +25,12 @@ part merge
 part raise
 part range
 part split
+part spec/copies
 part spec/forecast
 part spec/insertion
 part spec/logless
 part proofs/batch
+part proofs/copies
 part proofs/forecast
 part proofs/insertion
 part proofs/logless

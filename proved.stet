@@ -3,10 +3,11 @@
 
 import ./directory { lookup, zeros_are_an_empty_tree }
 import ./logless {
-  Device, Entry, Full, Tree, foresees, is_all_or_nothing, is_batch_outcome, is_dense, is_for_leaves,
-  is_later_tree, is_outcome, is_raise_outcome, is_range_outcome, key_count, latest_entries,
-  leaf_entries, lines_for, listed_value, next_key_is_foreseen, one_key_is_counted, outlook_after,
-  reached, room_for, splits_for, splits_only_rise, words_are_one_outcome, zeros_are_dense,
+  Device, Entry, Full, Tree, copy_reads_the_same, foresees, has_no_stray_header, is_all_or_nothing,
+  is_batch_outcome, is_copy, is_dense, is_for_leaves, is_later_tree, is_outcome, is_protected,
+  is_raise_outcome, is_range_outcome, key_count, latest_entries, leaf_entries, lines_for,
+  listed_value, next_key_is_foreseen, one_key_is_counted, outlook_after, reached, room_for,
+  splits_for, splits_only_rise, words_are_one_outcome, zeros_are_dense,
 }
 
 // Makes a change, which any cut that was arranged may stop at any store. Then it restarts the
@@ -183,6 +184,9 @@ pub fn tree_after(lines: Size, steps: [Step]) -> Tree {
   require 5 <= lines <= 1 << 53
   claim succeeds and result.device().lines() == lines and is_dense(result.device().words)
   claim if succeeds { result.device().has_steady_power() }
+  claim if succeeds {
+    is_protected(result.device().words) and has_no_stray_header(result.device().words)
+  }
 
   // A lookup never gives another key's value, or one that nobody stored.
   claim if succeeds {
@@ -292,9 +296,29 @@ pub fn tree_that_refuses_batch(keys: Size, steps: [Step], entries: [Entry]) -> T
   if refusals(tree, entries).0 { tree } else { none }
 }
 
-// `copied` has the original's words as far as they fit, and any others are zero.
-pub spec fn is_copy(original: [u64], copied: [u64]) -> Bool {
-  every address in 0..copied.size { copied[address] == (original.get(address) else 0) }
+// Opens another device, which may be a copy of the tree's, of any size.
+pub fn open_copy(tree: Tree, take copied: Device) -> Tree? {
+  spec words = tree.device().words
+  spec is_copied = is_copy(words, old copied.words)
+  spec is_whole = is_copied and (old copied).words.size >= words.size
+  proved require tree.device().has_power() and has_no_stray_header(words)
+
+  // A copy with zeroed lines added always opens, even if an earlier version made the original.
+  claim if is_whole and copied.has_power() and not copied.has_unsaved_stores() {
+    result is not none
+  }
+
+  // It has just the original's entries, as does any copy of a protected device that opens. The same
+  // then goes for copies of the copy.
+  claim if result is some(opened) and (is_whole or (is_copied and is_protected(words))) {
+    (every key: u64 { opened.get(key) == tree.get(key) })
+      and opened.device().has_power()
+      and is_protected(opened.device().words) == is_protected(words)
+      and has_no_stray_header(opened.device().words)
+  }
+
+  proof if is_copied { copy_reads_the_same(words, copied.words) }
+  Tree.open(copied) catch _ { return none }
 }
 
 // Returns the tree after any number of changes and cuts, and the one on another device if it opens.
@@ -310,6 +334,6 @@ pub fn tree_and_copy_after(lines: Size, steps: [Step], take copied: Device) -> (
   }
 
   tree = tree_after(lines, steps)
-  opened = Tree.open(copied) catch _ { return (tree, none) }
+  opened = open_copy(tree, copied)
   (tree, opened)
 }

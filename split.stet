@@ -37,7 +37,7 @@ fn split(edit writer: Writer, edit directory: Directory, full: Leaf, entry: Entr
   moved = entries_to_move(writer.device.words, full, entry)
   left = Leaf { start: full.start, high: moved[0].key }
 
-  proof staging_in_free_leaf_is_safe(words, right.start, moved, entry.key, entry.value)
+  proof kept_entries_are_an_outcome(words, entry.key, entry.value)
   stage_free_leaf(edit writer, right, moved)
 
   spec staged = writer.device.words
@@ -60,10 +60,21 @@ fn split(edit writer: Writer, edit directory: Directory, full: Leaf, entry: Entr
 // Does all that has to come before a free leaf is given its `low`. The size goes first, so that the
 // header can still share a flush with the first entries.
 fn stage_free_leaf(edit writer: Writer, free: Leaf, entries: [Entry]) {
-  proved require writer.device.has_power() and is_start(writer.device.words, free.start)
+  spec words = old writer.device.words
+  proved require writer.device.has_power() and not writer.device.has_unsaved_stores()
+  proved require is_tree(words) and is_start(words, free.start) and not is_in_use(words, free.start)
   proved require entries.size <= slots
+  claim fails == not writer.device.has_power()
+  claim writer.follows(old writer) and keeps_entries(words, writer.device)
+  claim if succeeds {
+    is_same_outside(first_line.with_size(words), writer.device.words, free.start)
+      and every slot in 0..slots { free.is_staged(writer.device.words, slot, 0, entries) }
+  }
 
+  proof writer.device.keeps_everything()
+  proof recorded_size_is_unseen(words)
   first_line.record_size(edit writer)
+  proof staging_in_free_leaf_is_safe(words, writer.device.words, free.start, entries)
   free.stage(edit writer, 0, entries)
 }
 

@@ -104,19 +104,9 @@ spec fn is_overrun(words: [u64], leaf: Leaf, key: u64) -> Bool {
   leaf.high == vacant and leaf.gap(words) == slots and key_at(words, leaf.start, slots - 1) < key
 }
 
-proof fn staging_a_run_is_safe(words: [u64], start: Int, run: [Entry]) {
-  require is_tree(words) and is_start(words, start) and not is_in_use(words, start)
-  claim every now: Writer {
-    if now.leaves_old_or_new(words) and is_staging(words, now.device.words, start, 0, run) {
-      inserts_in_order(words, now.device, run)
-    }
-  } by {
-    prove every image: List<u64> {
-      if now.device.could_leave(image) { is_done_below(words, image, run, 0) }
-    } by {
-      free_leaf_is_unseen(words, image, start)
-      same_keys_stay_dense(words, image)
-    }
+proof fn kept_entries_are_in_order(words: [u64], run: [Entry]) {
+  claim every memory: Device {
+    if keeps_entries(words, memory) { inserts_in_order(words, memory, run) }
   }
 }
 
@@ -170,7 +160,7 @@ proof fn append_is_committed(
     and is_overrun(words, full, left.high)
   require is_start(words, right.start) and not is_in_use(words, right.start)
   require left.start == full.start and right.high == full.high
-  require is_same_outside(words, staged, right.start)
+  require is_same_outside(first_line.with_size(words), staged, right.start)
   require every slot in 0..slots { right.is_staged(staged, slot, 0, run) }
 
   spec after = with_low(staged, right.start, left.high)

@@ -10,18 +10,20 @@ spec fn has_same_slots(before: [u64], after: [u64], start: Int) -> Bool {
   }
 }
 
-// A directory that describes one describes the other.
+// A directory that describes one describes the other, and `after` is as safe to copy.
 spec fn has_same_leaves(before: [u64], after: [u64]) -> Bool {
   has_same_headers(before, after)
     and is_tree(after)
+    and stays_safe_to_copy(before, after)
     and every leaf: Leaf { is_leaf(after, leaf) == is_leaf(before, leaf) }
 }
 
 proof fn same_slots_read_the_same(before: [u64], after: [u64], start: Int) {
-  require after.size == before.size and has_same_slots(before, after, start)
+  require has_same_slots(before, after, start)
   claim every key: u64 { value_in(after, start, key) == value_in(before, start, key) }
   claim every leaf: Leaf {
     if leaf.start == start
+        and leaf.fits(after)
         and low_at(after, start) == low_at(before, start)
         and leaf.is_sound(before) {
       leaf.is_sound(after) and leaf.gap(after) == leaf.gap(before)
@@ -39,6 +41,8 @@ proof fn same_headers_find_the_same(before: [u64], after: [u64]) {
 // No header differs, and no slot does but those of the leaf at `start`, which is sound or unused.
 proof fn other_leaves_read_the_same(before: [u64], after: [u64], start: Int) {
   require is_tree(before) and has_same_headers(before, after) and first_line.is_sound(after)
+  require first_line.recorded_size(after) >= first_line.recorded_size(before)
+  require has_no_stray_header(after) == has_no_stray_header(before)
   require every other in 0..before.size {
     if is_start(before, other) and other != start { has_same_slots(before, after, other) }
   }

@@ -96,6 +96,7 @@ proof fn freed_leaf_is_replaced(
 
   spec after = with_low(staged, right.start, 0)
   claim is_tree(after) and is_split(after, words, merged, left, right)
+  claim stays_safe_to_copy(words, after)
   claim every leaf: Leaf {
     is_leaf(after, leaf)
       == (leaf == merged
@@ -155,6 +156,7 @@ proof fn merge_is_committed(
 
   spec after = with_low(staged, right.start, 0)
   claim differs_at_most(words, after, key, none) and is_tree(after)
+  claim stays_safe_to_copy(words, after)
   claim is_split(after, words, merged, left, right)
   claim every leaf: Leaf {
     is_leaf(after, leaf)

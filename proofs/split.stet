@@ -17,25 +17,35 @@ proof fn free_leaf_is_unseen(before: [u64], after: [u64], start: Int) {
   other_leaves_read_the_same(before, after, start)
 }
 
-proof fn staging_in_free_leaf_is_safe(
-  words: [u64],
-  start: Int,
-  moved: [Entry],
-  key: u64,
-  value: u64?,
-) {
-  require is_tree(words) and is_start(words, start) and not is_in_use(words, start)
+proof fn recorded_size_is_unseen(words: [u64]) {
+  require is_tree(words) and first_leaf + 2 * words_per_leaf <= words.size <= Size.max_items()
+
+  spec after = first_line.with_size(words)
+  claim has_same_leaves(words, after) and has_same_entries(words, after)
+
+  other_leaves_read_the_same(words, after, 0)
+  same_keys_stay_dense(words, after)
+}
+
+proof fn staging_in_free_leaf_is_safe(before: [u64], words: [u64], start: Int, entries: [Entry]) {
+  require has_same_entries(before, words) and is_start(words, start) and not is_in_use(words, start)
   claim every now: Writer {
-    if now.leaves_old_or_new(words) and is_staging(words, now.device.words, start, 0, moved) {
-      is_all_or_nothing(words, now.device, key, value)
+    if now.leaves_old_or_new(words) and is_staging(words, now.device.words, start, 0, entries) {
+      keeps_entries(before, now.device)
     }
   } by {
     prove every image: List<u64> {
-      if now.device.could_leave(image) { is_outcome(words, image, key, value) }
+      if now.device.could_leave(image) { has_same_entries(before, image) }
     } by {
       free_leaf_is_unseen(words, image, start)
       same_keys_stay_dense(words, image)
     }
+  }
+}
+
+proof fn kept_entries_are_an_outcome(words: [u64], key: u64, value: u64) {
+  claim every memory: Device {
+    if keeps_entries(words, memory) { is_all_or_nothing(words, memory, key, value) }
   }
 }
 
@@ -94,13 +104,14 @@ proof fn free_leaf_takes_over(
   require left.start == full.start and right.high == full.high
   require 1 <= moved.size <= slots and low_at(words, full.start) < left.high == moved[0].key
   require is_ascending(moved) and every entry in moved { left.high <= entry.key < right.high }
-  require is_same_outside(words, staged, right.start)
+  require words.size <= Size.max_items()
+  require is_same_outside(first_line.with_size(words), staged, right.start)
   require every slot in 0..slots { right.is_staged(staged, slot, 0, moved) }
 
   spec after = with_low(staged, right.start, left.high)
   claim has_split_leaves(words, after, full, left, right) and right.has_gap_at(after, moved.size)
   claim every slot in 0..slots { right.is_staged(after, slot, 0, moved) }
-  claim has_same_slots(words, after, full.start)
+  claim has_same_slots(words, after, full.start) and stays_safe_to_copy(words, after)
   claim every leaf: Leaf {
     if is_leaf(words, leaf) and leaf != full { leaf.high != left.high and leaf.high != right.high }
   }
@@ -144,11 +155,13 @@ proof fn split_is_committed(
   require left.start == full.start and right.high == full.high
   require 1 <= moved.size <= slots and low_at(words, full.start) < left.high == moved[0].key
   require lists_range(words, full, left.high, entry.key, entry.value, moved)
-  require is_same_outside(words, staged, right.start)
+  require words.size <= Size.max_items()
+  require is_same_outside(first_line.with_size(words), staged, right.start)
   require every slot in 0..slots { right.is_staged(staged, slot, 0, moved) }
 
   spec after = with_low(staged, right.start, left.high)
   claim differs_at_most(words, after, entry.key, entry.value) and is_tree(after)
+  claim stays_safe_to_copy(words, after)
   claim is_split(words, after, full, left, right) and right.has_gap_at(after, moved.size)
   claim key_at(after, right.start, 0) == left.high
   claim moved.size == slots or key_at(after, right.start, moved.size) >= right.high

@@ -12,9 +12,9 @@ pub spec fn differs_at_most(before: [u64], after: [u64], key: u64, value: u64?) 
   }
 }
 
-// That's so, and it's still dense if it was.
+// That's so, and it's still dense and safe to copy if it was.
 pub spec fn is_outcome(before: [u64], after: [u64], key: u64, value: u64?) -> Bool {
-  differs_at_most(before, after, key, value) and (is_dense(after) or not is_dense(before))
+  differs_at_most(before, after, key, value) and is_later_tree(before, after)
 }
 
 // That's true of all that a cut could leave on the device.
@@ -61,9 +61,12 @@ pub spec fn value_after(words: [u64], entries: [Entry], key: u64) -> u64? {
   listed_value(entries, key) else lookup(words, key)
 }
 
-// `after` is a tree of the same size, which is still dense if `before` was.
+// `after` is a tree of the same size, which is still dense and safe to copy if `before` was.
 pub spec fn is_later_tree(before: [u64], after: [u64]) -> Bool {
-  after.size == before.size and is_tree(after) and (is_dense(after) or not is_dense(before))
+  after.size == before.size
+    and is_tree(after)
+    and (is_dense(after) or not is_dense(before))
+    and stays_safe_to_copy(before, after)
 }
 
 // No key has changed, unless it and all the smaller keys are as the batch leaves them.
