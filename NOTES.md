@@ -38,6 +38,9 @@ None.
     that room, and so does a device from an earlier version.
 23. Rule 21 costs one store, one flush and one fence, in the first split on a new, earlier or
     lengthened device, and nothing after that. The limits above include it.
+24. Going through the restarts one at a time gives just what the list gives, in its order. It takes
+    the memory of a few devices, however many restarts there are, and doesn't change the cut device.
+25. A stopped trace keeps what it recorded, and gets nothing more until it's started again.
 
 ## Other rules
 - One line's stores are saved in order, so a cut keeps the first few of them and loses the rest.
@@ -49,7 +52,8 @@ None.
   opens, though it may use leaves past its recorded size.
 - `open` accepts thin or empty leaves that were written by hand. Rules 7, 14, 16 and 19 don't cover
   those. Freeing an empty one costs a flush, and a raise frees each that its key enters or crosses.
-- `possible_restarts` is for small devices only. On a large one, use `restart(seed)`.
+- `possible_restarts` is for small devices only. On a large one, use `restarts`.
+- `restarts` goes through those of the device as it was at that call, whatever is done to it later.
 - Using a device after `Tree.open` took it is no error. Only `close` gives the changes back.
 - Every `u64` can be a key or a value, and values may repeat.
 - Splits and merges happen by themselves. There's no call that asks for one.
@@ -66,6 +70,6 @@ None.
 - `lines_for` takes at most 2^52 keys, and `Cost.since` takes no negative counts. Both panic otherwise.
 - `open` also refuses a device that has fewer than five lines, has no power, or has unsaved stores.
 - A restart cancels a cut that was arranged and hasn't come. The counters and the trace carry on.
-- A trace can't be turned off, and grows until `start_trace` empties it.
-- `possible_restarts` lists the same words more than once if different stores would leave them.
+- A trace grows until it's stopped. Stopping needs no power, and does nothing if none is running.
+- The restarts have the same words more than once if different stores would leave them.
 - A tree has one owner, so nothing reads it while it's being changed. A copy has its own device.
