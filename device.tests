@@ -67,6 +67,16 @@ test "a cut keeps the first few stores of a line" {
   expect outcomes(device, 0, 1) == [(0, 0), (0, 1), (2, 1), (2, 3)]
 }
 
+test "the first restart keeps everything, and the last unsaved line loses its stores first" {
+  var device = Device(2)
+  device.store(0, 1)
+  device.store(8, 2)
+  device.flush(1)  // A flushed line comes before the others.
+  device.store(0, 3)
+  expect device.possible_restarts().map(each => (each.words[8], each.words[0]))
+    == [(2, 3), (2, 1), (2, 0), (0, 3), (0, 1), (0, 0)]
+}
+
 test "seeds choose among all of the possible restarts" {
   var device = Device(2), seen = Set<(u64, u64)>()
   device.store(0, 1)
