@@ -9,7 +9,7 @@ pub module
 
 import random
 
-part spec/device, proofs/device
+part restarts, spec/device, proofs/device
 
 pub const words_per_line = 8
 
@@ -257,7 +257,7 @@ pub fn Device.restart(edit self, seed: Int) {
   }
 }
 
-// Returns a restarted copy of the device for each thing that a cut could leave. Their number is
+// Lists all of `restarts` at once. Each is a whole copy of the device, and their number is
 // exponential in the number of lines that have unsaved stores.
 pub fn Device.possible_restarts(self) -> List<Device> {
   claim every restarted in result {
@@ -266,23 +266,7 @@ pub fn Device.possible_restarts(self) -> List<Device> {
       and not restarted.has_unsaved_stores()
   }
 
-  var restarts: List<Device> = [copy self]
-  restarts[0].restart_with_everything()
-  for line, snapshots in @snapshots_by_line() {
-    invariant every restarted in restarts { @could_restart_as(restarted) }
-
-    for kept in replace(edit restarts, []) {
-      restarts.push(kept)
-      for snapshot in reverse snapshots {
-        var undone = copy kept
-        restore(edit undone.words, line, snapshot)
-        prove @could_restart_as(undone)
-        restarts.push(undone)
-      }
-    }
-  }
-
-  restarts
+  @restarts().list()
 }
 
 // Returns a snapshot for each unsaved store, oldest first.

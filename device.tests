@@ -107,3 +107,34 @@ test "nothing works from a cut until a restart" {
   device.restart(0)
   expect device.store(1, 3) succeeds
 }
+
+test "a few restarts can be taken from 2^100" {
+  var device = Device(100)
+  expect device.restarts().count() == 1
+
+  for line in 0..100 { device.store(8 * line, 1) }
+  var taken = List<List<u64>>()
+  for restarted in device.restarts() {
+    taken.push(restarted.words)
+    if taken.size == 3 { break }
+  }
+
+  expect Set.of(taken).size == 3
+}
+
+test "using a restart or the cut device doesn't change the restarts that are still to come" {
+  var device = Device(2), seen = List<(u64, u64)>()
+  device.start_trace()
+  device.store(0, 1)
+  var restarts = device.restarts()
+  while restarts.next() is some(next) {
+    var restarted = next
+    expect restarted.cost == Cost { stores: 1 } and restarted.trace == [:store(0, 1)]
+    seen.push((restarted.words[0], restarted.words[8]))
+    restarted.store(8, 2)
+    device.store(8, 3)
+  }
+
+  expect seen == [(1, 0), (0, 0)]
+  expect restarts.next() is none
+}

@@ -45,6 +45,7 @@ pub type Device = device.Device
 pub type Entry = leaf.Entry
 pub type Event = device.Event
 pub type PowerCut = device.PowerCut
+pub type Restarts = device.Restarts
 
 // Two neighboring leaves are merged before they have fewer entries than this between them.
 const fewest_in_pair = 8

@@ -45,6 +45,9 @@ spec fn Device.could_restart_as(self, restarted: Device) -> Bool {
     and not restarted.has_unsaved_stores()
 }
 
+// The device whose restarts these are, as it was then.
+pub spec fn Restarts.cut_device(self) -> Device { @cut }
+
 spec fn has_snapshot(image: [u64], line: Int, snapshot: Snapshot) -> Bool {
   opaque
   every address in 0..image.size {

@@ -137,6 +137,24 @@ test "a batch past the last key survives every cut, in leaves that had other key
   cut_batch_everywhere(tree, entries_for(span(301, 321)) + pairs([(largest, 1)]))
 }
 
+test "a cut batch's restarts come one at a time as they do in the list" {
+  set_time_limit(120s)
+  var tree = tree_of(21, span(0, 29))
+  tree.cut_power_after(30)
+  expect tree.insert_batch(entries_for(span(100, 114))) fails PowerCut {}
+  cut = tree.close()
+  listed = cut.possible_restarts()
+  var count = 0
+  for restarted in cut.restarts() {
+    expect restarted.words == listed[count].words
+    expect Tree.open(restarted).scan() == entries_for(span(0, 29))
+    count += 1
+  }
+
+  expect count == listed.size == 5_103
+  expect cut.check_power() fails PowerCut {}
+}
+
 // The duplicate crosses the whole of the last leaf, and each line of the free one has old keys.
 test "the costliest batch past the last key keeps its limit, even with a device's first split" {
   var tree = tree_of(9, span(1, 30))
