@@ -63,7 +63,7 @@ pub type Device {
   pub readonly words: List<u64>,
   // All the work since the device was made.
   pub readonly cost: Cost = Cost {},
-  // What has happened since the latest call of `start_trace`, if there was one.
+  // What happened from the latest call of `start_trace`, if there was one, until it was stopped.
   pub readonly trace: List<Event> = [],
   is_tracing: Bool = false,
   power: Power = :on,
@@ -222,6 +222,9 @@ pub fn Device.start_trace(edit self) {
   @trace.clear()
   @is_tracing = true
 }
+
+// Adds nothing more to `trace`, which keeps what it has. This needs no power.
+pub fn Device.stop_trace(edit self) { @is_tracing = false }
 
 fn Device.record(edit self, event: Event) {
   if @is_tracing { @trace.push(event) }

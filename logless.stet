@@ -155,6 +155,15 @@ pub fn Tree.start_trace(edit self) {
   @writer.start_trace()
 }
 
+// Has the device add nothing more to its `trace`, which keeps what it has. This needs no power.
+pub fn Tree.stop_trace(edit self) {
+  claim @device().words == (old self).device().words
+  claim @device().stores_to_cut() == (old self).device().stores_to_cut()
+  claim @device().trace == (old self).device().trace
+
+  @writer.stop_trace()
+}
+
 // Returns each leaf's slots as they are on the device, with any duplicate that a cut has left. This
 // is for seeing how the tree works. To read its entries, use `scan`.
 pub fn Tree.raw_leaves(self) -> List<List<Entry>> fails PowerCut {

@@ -40,6 +40,37 @@ test "an insertion reports its stores, flushes and fences" {
   expect tree.insert(5, 2).cost == Cost {}
 }
 
+test "a stopped trace keeps what it has, even through a restart, until it's started again" {
+  var tree = tree_of(5, [10, 20, 30])
+  tree.start_trace()
+  _ = tree.insert(40, 1)
+  for _ in 0..2 { tree.stop_trace() }
+  recorded: List<Event> = [:store(17, 1), :store(16, ~40), :flush(2), :fence]
+  expect tree.device().trace == recorded
+
+  expect tree.insert(50, 1).cost == Cost { stores: 2, flushes: 1, fences: 1 }
+  tree = reopened(tree)
+  _ = tree.insert(60, 1)
+  expect tree.device().trace == recorded
+
+  tree.start_trace()
+  expect tree.device().trace.is_empty()
+  _ = tree.insert(10, 2)
+  expect tree.device().trace == [:store(11, 2), :flush(1), :fence]
+}
+
+test "a trace can be stopped without power" {
+  var tree = tree_of(5, [10])
+  tree.start_trace()
+  tree.cut_power_after(1)
+  expect tree.insert(10, 2) fails PowerCut {}
+  tree.stop_trace()
+
+  tree = reopened(tree)
+  _ = tree.insert(20, 1)
+  expect tree.device().trace == [:store(11, 2)]
+}
+
 test "a full device refuses a new key and stays as it was" {
   var tree = tree_of(5, List.filled_by(15, i => u64(2 * i)))
   tree.start_trace()

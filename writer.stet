@@ -29,6 +29,8 @@ pub fn Writer.close(take self) -> Device { take @device }
 
 pub fn Writer.start_trace(edit self) { @device.start_trace() }
 
+pub fn Writer.stop_trace(edit self) { @device.stop_trace() }
+
 pub fn Writer.cut_power_after(edit self, stores: Size) {
   require stores >= 1
 

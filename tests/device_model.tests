@@ -5,16 +5,25 @@ import logless { Cost, Device, Event, PowerCut }
 
 const lines = 3
 
-type Call = store(u8, u8) | flush(u8) | fence | cut_power_after(u8) | start_trace | restart(Int)
+type Call =
+  | store(u8, u8)
+  | flush(u8)
+  | fence
+  | cut_power_after(u8)
+  | start_trace
+  | stop_trace
+  | restart(Int)
+
 type Calls = List<Call> where it.size <= 14
 
 type Model {
   // What the latest restart left, and what has happened since.
   start: List<u64> = List.filled(8 * lines, u64(0)),
   events: List<Event> = [],
-  // These two go on through a restart.
+  // These three go on through a restart.
   all_events: List<Event> = [],
   traced_from: Int? = none,
+  traced_to: Int? = none,
   stores_left: Int? = none,
 }
 
@@ -82,6 +91,11 @@ fn make_call(edit device: Device, edit model: Model, call: Call) {
     :start_trace => {
       device.start_trace()
       model.traced_from = model.all_events.size
+      model.traced_to = none
+    }
+    :stop_trace => {
+      device.stop_trace()
+      model.traced_to = model.traced_to else model.all_events.size
     }
     :restart(seed) => {
       device.restart(seed)
@@ -98,7 +112,8 @@ test "any run of calls leaves just what the model does" (calls: Calls) {
     expect Set.of(device.possible_restarts().map(restarted => restarted.words)) == model.images()
 
     events = model.all_events
-    expect device.trace == events[model.traced_from else events.size..]
+    end = model.traced_to else events.size
+    expect device.trace == events[model.traced_from else end..end]
     expect device.cost == Cost {
       stores: events.count(event => event is :store(_, _)),
       flushes: events.count(event => event is :flush(_)),
