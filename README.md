@@ -25,7 +25,7 @@ fn main() {
 
   // Many keys in one call take far fewer flushes.
   loaded = tree.insert_batch(List.filled_by(900, i => Entry { key: u64(100 + i), value: 1 }))
-  Console.print("{loaded.added} new keys, {loaded.cost.flushes} flushes")  // 900 and 241
+  Console.print("{loaded.added} new keys, {loaded.cost.flushes} flushes")  // 900 and 242
   expired = tree.remove_range(100, 699)
   Console.print("{expired.removed} removed, {expired.cost.flushes} flushes")  // 600 and 65
 
@@ -36,8 +36,8 @@ fn main() {
 
 | Call | What it does |
 |-|-|
-| `Device(lines)` | Makes a zeroed device of 64-byte lines. `lines_for(keys)` is always enough for that many keys. |
-| `Tree.open(device)`, `close()` | Take the device and give it back. Only the one that `close` returns has the changes. A new device has an empty tree. |
+| `Device(lines)` | Makes a zeroed device of 64-byte lines. `lines_for(keys)` is always enough for that many keys. Past that number, an insertion can be refused even though the device has held more (see "Sizing a device"). |
+| `Tree.open(device)`, `close()` | Take the device and give it back. Only the one that `close` returns has the changes. A new device has an empty tree. See "What opening notices". |
 | `insert(key, value)` | Adds a key or replaces its value, and splits a full leaf. It fails with `Full` if there's no room. |
 | `remove(key)` | Removes a key, and merges thin leaves. |
 | `insert_batch(entries)` | Adds or replaces many keys, listed in any order. Only a key's last entry counts. If they don't all fit, it fails with `Full` and changes nothing. |
@@ -45,8 +45,11 @@ fn main() {
 | `raise(key, new_key)` | Gives an entry a greater key, and keeps its value. It needs no room. It fails with `CannotRaise`, and changes nothing, if the new key is below the old one, reaches or passes the tree's next key, or is the largest `u64`. |
 | `get(key)`, `scan(first, last, limit)` | Read, with no flush or fence. A range includes both ends, and each argument of `scan` is optional. |
 | `cut_power_after(stores)` | Makes that store, and every later read or change, fail with `PowerCut`. |
-| `device.restart(seed)`, `device.possible_restarts()` | Bring the power back with one of the things that a cut could leave, or list all of them, each as a whole copy. |
-| `start_trace()`, `device().trace`, `raw_leaves()` | Show each store, flush and fence, and the slots as they are on the device. To see the slots after a cut, restart and open it first. |
+| `device.restart(seed)` | Brings the power back with one of the things that a cut could leave. |
+| `device.restarts()` | Gives each of those things as a restarted copy, one at a time: `for restarted in device.restarts() { … }`. You can stop whenever you like. It takes the memory of a few devices, and leaves the cut one as it is. |
+| `device.possible_restarts()` | Lists the same copies at once, in the same order. A cut batch can have thousands, so this is for very small devices. |
+| `start_trace()`, `stop_trace()`, `device().trace` | Record each store, flush and fence. A trace grows until it's stopped, even through a restart, and can still be read afterward. Starting it empties it. Both calls work on a tree or a device, with or without power. |
+| `raw_leaves()` | Shows the slots as they are on the device. To see them after a cut, restart and open it first. |
 
 `insert` and `remove` return a `Receipt`, which has the key's `previous` value, the `cost` in stores,
 flushes and fences, and `did_split` and `did_merge`. A `BatchReceipt` has the `cost`, and how many
@@ -57,6 +60,30 @@ isn't there. Raising such a key, or raising a key to itself, costs nothing and i
 A cut leaves a change to one key, or a raise, wholly done or not at all. It leaves a batch done up to
 some key, so a loader can carry on from there. It may leave any of a range's keys, and repeating the
 call removes the rest.
+
+## Sizing a device
+A device that starts new at `lines_for(n)` has room for any n keys, whatever came before. It often
+takes more, but **past n keys, an insertion can be refused even though the device has held more.**
+A device of `lines_for(16)` takes the 75 keys 0 to 74 in order. Remove 5 to 54, and putting them back
+fails with `Full`, because splits among other keys leave leaves half full. So size a device for
+the most keys that it will ever have.
+
+A device never grows, but you can store its words at the same addresses of a longer new one, flush
+and fence them, and open that. The tree can then use the added room.
+
+## What opening notices
+`open` writes nothing. It fails with `PowerCut` if the device has no power, `too_small` if it has
+fewer than five lines, and `unsaved_stores` if it has any. It fails with `damaged` for:
+- **A copy that was cut short.** One only opens if it has just the entries of the whole device, and
+  may be refused even then. A device from an earlier version of this package still opens, but its
+  short copies aren't noticed until its next split.
+- **A first line that no call or cut could have left,** such as another format's mark.
+- **Leaves that break their rules,** such as keys out of order, or two leaves for the same keys.
+
+There are no checksums, so **other damage may not be noticed.** That includes a flipped bit, a zeroed
+header, and a short copy that was padded with zeros again. Keys can then be missing, have wrong
+values, or be back after they were removed. A device that was never a tree still opens if it happens
+to look like one, as a zeroed device does, and the next change writes over it.
 
 ## How it works
 `stet build demo/main.stet -o tmp/demo && tmp/demo` cuts one insertion at each of its stores:
@@ -82,6 +109,8 @@ store  the leaf's slots                     what a scan shows
   (writer.stet).
 - **A split or a merge** copies entries to where no reader looks, and commits with one store to a
   leaf's header (split.stet and merge.stet).
+- **The first line** has the largest key's entry, and the device's size. A split saves that size
+  before it uses another leaf, which is how `open` knows a short copy (first_line.stet).
 - **A batch** first counts the leaves that it will need (forecast.stet). Then it inserts its keys in
   ascending order, and keys in the same line share a flush. Past the tree's last key, it fills a whole
   leaf at a time (batch.stet).
@@ -105,6 +134,9 @@ store  the leaf's slots                     what a scan shows
 With random keys, a lookup took about 0.6 µs, an insertion 1.3 µs and a removal 2.1 µs. Those are the
 simulator's times, and it adds no delay for a flush. It keeps 64 bytes for each store until that's
 saved.
+
+The first split on a device takes one more store, flush and fence, to record its size. So does the
+first after it's lengthened, or after it comes from an earlier version. The limits below include that.
 
 It also measures batches and ranges of a million keys, beside the same keys one at a time in
 ascending order. All but the first row start with a million keys in full leaves.
@@ -166,7 +198,11 @@ Proved, for a cut at any store and any way in which the device could then be lef
 - The device loses power at just the store that `cut_power_after` names, unless it's restarted or
   given another cut first.
 - `open` changes nothing. It accepts a device just when that has power, has no unsaved stores, and
-  holds a tree whose leaves keep their rules.
+  holds a tree whose first line and leaves keep their rules.
+- If a device started new, a copy that was cut short either doesn't open or has just the whole
+  device's entries, whatever calls, cuts and lengthening came before. An earlier version's device is
+  the same once a split has given it another leaf.
+- A copy with zeroed lines added opens, with the same entries.
 
 The claims are on the calls in logless.stet and device.stet, and proved.stet puts those calls together
 from a new device on. spec/ defines their terms, and proofs/ has the lemmas.
@@ -176,15 +212,18 @@ Where the proofs stop:
   restarts are proved to keep to that. On hardware that saves one line's words out of order, a cut
   could give a key another key's value.
 - They rely on the claims of std and of Stet's `sorted` and `random` packages.
-- There are no checksums. A device that something else has overwritten, or a copy that was cut short,
-  may still open. Keys can then be missing, have wrong values, or be back after they were removed.
+- Those about copies need each word that was copied to be right. They also leave out a device that
+  something else gave a header in the spare lines after its last whole leaf.
 - `open` also accepts empty or nearly empty leaves that were written by hand. With those, room can run
   out before `lines_for` says. A raise, a range removal or a batch above every key can also go over
   its limit on flushes, and removing a range with no keys may not be free.
 
 Only tested:
-- That `possible_restarts` leaves nothing out, and that seeds reach all of those restarts.
-- The trace, what `raw_leaves` shows, and which error `open` gives.
+- That `restarts` leaves nothing out and comes to an end, its order and its memory, and that seeds
+  reach all of those restarts. `possible_restarts` just collects what `restarts` gives.
+- The trace and stopping it, what `raw_leaves` shows, and which error `open` gives.
+- That the rules for the first line allow nothing that calls and cuts couldn't leave there.
+- That an earlier version's device opens, and that only a first split costs more.
 - That an `insert` flushes no line that it didn't change, and the exact cost of chosen operations.
   No claim limits the flushes of a split or a removal, or the fences of anything.
 - All five limits on what a batch or a range removal costs, under "What it costs". Also that it costs
@@ -196,10 +235,12 @@ Only tested:
 The tests also check the proved rules against a Map. They cut every insertion, removal and raise in
 every shape of leaf at each of its stores, do the same for chosen splits, merges, batches, ranges and
 raises that move a boundary, and make long random runs with cut after cut. Those check each batch
-against single insertions too. Generated runs of the device's own calls are checked against a model.
+against single insertions too, and others try every short copy after each call. Generated runs of the
+device's own calls are checked against a model.
 
 A bad argument panics, such as an address past the end of the device. Every index and sum in the
 package is proved safe, apart from the device's three counters. `stet add` reports:
 - Three guards, which check those counters for overflow at run time.
 - One `panic`, which the directory's SortedMap would reach at 2^48 leaves.
-- Two loops that may not end, in range.stet and raise.stet. `stet prove` shows that they do end.
+- Three loops that may not end. `stet prove` shows that those in range.stet and raise.stet do end.
+  The other collects the restarts for `possible_restarts`.

@@ -78,3 +78,8 @@ On gap 1: each of the 104,960 bits of a device with 200 random keys was flipped 
 refused 3,183 of those, and 25,783 opened with wrong entries. None panicked, and each that opened
 could be emptied and loaded again. A device that was never a tree can open too: with just a magic
 number in word 0 and 3 in word 1, a scan gives the largest key with the value 3.
+
+## What the owner decided
+`open` now refuses short copies and foreign first lines (part of gap 1). Restarts can be taken one at
+a time (3), README.md warns about room (6), and a trace can be stopped (7). The rest stay as
+README.md and NOTES.md describe them.

@@ -161,6 +161,13 @@ test "a device of lines_for takes keys that fall towards a full leaf" {
   for i in 0..85 { expect tree.insert(u64(1000 - i), 1) succeeds }
 }
 
+test "past the keys that lines_for allowed for, what was removed may not fit again" {
+  var tree = tree_of(lines_for(16), List.filled_by(75, i => u64(i)))
+  removed = tree.scan(5, 54)
+  _ = tree.remove_range(5, 54)
+  expect tree.insert_batch(removed) fails Full {}
+}
+
 test "a queue runs for ever on a small device" {
   var tree = tree_of(lines_for(20), [])
   for key in 0..2000 {
