@@ -34,8 +34,10 @@ fn insert_ascending(edit writer: Writer, edit directory: Directory, batch: [Entr
   while done < batch.size {
     invariant directory.describes(writer.device.words) and 0 <= added <= done <= batch.size
 
-    // Just the first entries have happened, and a cut could only have left fewer of them.
+    // Just the first entries have happened.
     invariant is_done_below(words, writer.device.words, batch, reached(batch, done))
+
+    // A cut could only have left fewer of them.
     invariant inserts_in_order(words, writer.device, batch)
 
     // The forecast has been right so far, so the leaves that are still free are enough.
@@ -93,7 +95,6 @@ fn append_leaf(edit writer: Writer, edit directory: Directory, full: Leaf, run: 
   writer.finish()
   left = Leaf { start: full.start, high: run[0].key }
   right = Leaf { start: directory.allocate() else never, high: vacant }
-  proof kept_entries_are_in_order(words, run)
   stage_free_leaf(edit writer, right, run)
 
   spec staged = writer.device.words

@@ -197,7 +197,7 @@ pub fn tree_after(lines: Size, steps: [Step]) -> Tree {
 
   device = Device(lines)
   proof zeros_are_an_empty_tree(device.words)
-  proof zeros_are_dense(device.words)
+  proof zeros_are_dense(device.words)  // Each step then keeps it so.
   var tree = Tree.open(device)
   for done, step in steps {
     invariant every key: u64 {

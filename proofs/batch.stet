@@ -48,8 +48,6 @@ proof fn batch_goes_on(before: [u64], writer: Writer, entries: [Entry], from: In
       is_done_below(before, now.device.words, entries, next.key + 1)
         and key_count(now.device.words) == key_count(words) + Int(lookup(words, next.key) is none)
     }
-  } by {
-    one_key_is_counted(words, now.device.words, next.key, next.value)
   }
 }
 
@@ -102,12 +100,6 @@ proof fn largest_key_is_last(batch: [Entry], count: Int) {
 // The last leaf is full, and the key is above all that it has.
 spec fn is_overrun(words: [u64], leaf: Leaf, key: u64) -> Bool {
   leaf.high == vacant and leaf.gap(words) == slots and key_at(words, leaf.start, slots - 1) < key
-}
-
-proof fn kept_entries_are_in_order(words: [u64], run: [Entry]) {
-  claim every memory: Device {
-    if keeps_entries(words, memory) { inserts_in_order(words, memory, run) }
-  }
 }
 
 proof fn append_stays_dense(whole: [u64], parted: [u64], full: Leaf, left: Leaf, right: Leaf) {

@@ -51,15 +51,8 @@ proof fn first_above_is_home(directory: Directory, words: [u64], key: u64) {
   claim every entry in entries {
     if key < entry.key <= home.high { entry.key == home.high and entry.value == home.start }
   } by {
-    key_has_a_leaf(words, key)
     entries_are_leaves(directory)
-    leaf = Leaf { start: entry.value, high: entry.key }
-    leaf_has_its_range(words, leaf)
-    leaves_are_apart(words, home, leaf)
   }
-
-  key_has_a_leaf(words, key)
-  prove directory.has(home)
 }
 
 // These are the directory's entries whose `high` is above a key, in order.

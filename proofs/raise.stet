@@ -216,7 +216,6 @@ proof fn leaf_raise_is_safe(before: [u64], writer: Writer, leaf: Leaf, key: u64,
     prove every image: List<u64> {
       if leaf.differs_at_most(words, image, vacant, none) { has_same_entries(before, image) }
     } by {
-      only_one_leaf_differs(words, image, leaf.start)
       leaf_differs_as_tree_does(words, image, leaf, vacant, none)
       same_keys_stay_dense(words, image)
     }

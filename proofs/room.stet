@@ -325,8 +325,6 @@ proof fn full_tree_has_many_keys(words: [u64], full: Leaf) {
 
     every_leaf_is_counted(words, words.size)
     entries_count_keys(words, full)
-    key_has_a_leaf(words, 0)
     pairs_have_enough_keys(words, Leaf { start: home_of(words, 0), high: high_of(words, 0) }, full)
-    keys_below_rises(words, vacant, vacant + 1)
   }
 }
