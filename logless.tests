@@ -1,16 +1,8 @@
+// Checks single insertions, removals and reads by example. tests/ has the rest.
+
+import ./tests/helpers { pairs, reopened, span, tens, tree_of, tree_on, written_by_hand }
+
 fn keys(entries: [Entry]) -> List<u64> { entries.map(entry => entry.key) }
-
-fn tree_of(lines: Size, contents: [u64]) -> Tree {
-  var tree = Tree.open(Device(lines))
-  for key in contents { _ = tree.insert(key, ~key) }
-  tree
-}
-
-fn reopened(take tree: Tree, seed: Int = 0) -> Tree {
-  var memory = tree.close()
-  memory.restart(seed)
-  Tree.open(memory)
-}
 
 test "a value can be inserted, replaced and found after a restart" {
   var tree = tree_of(5, [])
@@ -72,7 +64,7 @@ test "a trace can be stopped without power" {
 }
 
 test "a full device refuses a new key and stays as it was" {
-  var tree = tree_of(5, List.filled_by(15, i => u64(2 * i)))
+  var tree = tree_of(5, span(0, 14).map(key => 2 * key))
   tree.start_trace()
   expect tree.insert(3, 1) fails Full {}
   expect tree.insert(99, 1) fails Full {}
@@ -84,7 +76,7 @@ test "nothing works from a cut until the device is restarted" {
   var tree = tree_of(5, [10])
   tree.cut_power_after(1)
   expect tree.insert(5, 1) fails PowerCut {}
-  expect tree.insert(10, ~10) fails PowerCut {}
+  expect tree.insert(10, 10) fails PowerCut {}
   expect tree.remove(99) fails PowerCut {}
   expect tree.get(10) fails PowerCut {}
   expect tree.scan() fails PowerCut {}
@@ -94,7 +86,7 @@ test "nothing works from a cut until the device is restarted" {
 
 // The cut comes at the store that commits a split, so the levels above the leaves are out of date.
 test "the leaves aren't shown after a cut" {
-  var tree = tree_of(9, List.filled_by(15, i => u64(i)))
+  var tree = tree_of(9, span(0, 14))
   tree.cut_power_after(4)
   expect tree.insert(99, 1) fails PowerCut {}
   expect tree.device().words[40] == 99
@@ -110,7 +102,7 @@ test "a device that's too small or has unsaved stores isn't opened" {
 }
 
 test "a split flushes two lines of the new leaf, and the old leaf only for the new key" {
-  var tree = tree_of(13, List.filled_by(16, i => u64(10 * i + 10)))  // This has split once.
+  var tree = tree_of(13, tens(16))  // This has split once.
   var other = copy tree
   expect tree.insert(145, 1)
     == Receipt { previous: none, cost: Cost { stores: 15, flushes: 2, fences: 2 }, did_split: true }
@@ -130,7 +122,7 @@ test "keys that arrive in order take one flush each, and fill their leaves" {
 }
 
 test "a removal reports the value and its cost, and frees a slot" {
-  var tree = tree_of(5, List.filled_by(15, i => u64(i)))
+  var tree = tree_on(Device(5), List.filled_by(15, i => Entry { key: u64(i), value: ~u64(i) }))
   expect tree.remove(99) == Receipt { previous: none, cost: Cost {} }
   expect tree.remove(14)
     == Receipt { previous: ~14, cost: Cost { stores: 1, flushes: 1, fences: 1 } }
@@ -140,7 +132,7 @@ test "a removal reports the value and its cost, and frees a slot" {
 }
 
 test "keys that a split left behind don't come back when their range does" {
-  var tree = tree_of(9, List.filled_by(15, i => u64(i + 1)) + [0])
+  var tree = tree_of(9, span(1, 15) + [0])
   for key in 9..15 { expect not tree.remove(u64(key)).did_merge }
   expect tree.remove(15).did_merge
   expect keys(tree.scan(7)) == [7, 8]
@@ -157,12 +149,12 @@ test lines_for {
 
 // Each key goes just past the end of the same full leaf, which mustn't get a new leaf every time.
 test "a device of lines_for takes keys that fall towards a full leaf" {
-  var tree = tree_of(lines_for(100), List.filled_by(15, i => u64(i + 1)))
+  var tree = tree_of(lines_for(100), span(1, 15))
   for i in 0..85 { expect tree.insert(u64(1000 - i), 1) succeeds }
 }
 
 test "past the keys that lines_for allowed for, what was removed may not fit again" {
-  var tree = tree_of(lines_for(16), List.filled_by(75, i => u64(i)))
+  var tree = tree_of(lines_for(16), span(0, 74))
   removed = tree.scan(5, 54)
   _ = tree.remove_range(5, 54)
   expect tree.insert_batch(removed) fails Full {}
@@ -177,7 +169,7 @@ test "a queue runs for ever on a small device" {
 }
 
 test "leaves that are thinned out make room for other keys" {
-  var tree = tree_of(lines_for(300), List.filled_by(300, i => u64(i)))
+  var tree = tree_of(lines_for(300), span(0, 299))
   is_ascending = each(true, false)
   for round in 0..10 {
     present = keys(tree.scan())
@@ -193,7 +185,7 @@ test "leaves that are thinned out make room for other keys" {
 
 test "the largest key is a key like any other" {
   top = u64.max_value()
-  var tree = reopened(tree_of(5, [top, top - 1, 0]))
+  var tree = reopened(tree_on(Device(5), pairs([(top, 0), (top - 1, 1), (0, top)])))
   expect tree.get(top) == 0 and tree.get(top - 1) == 1
   expect keys(tree.scan()) == [0, top - 1, top]
   expect keys(tree.scan(top)) == [top]
@@ -203,21 +195,12 @@ test "the largest key is a key like any other" {
   expect reopened(tree).get(top) is none
 }
 
-// Returns a device with leaves for the keys 10 to 150 and 160 to 300, and a free one, after these
-// stores. The leaves start at 8, 40 and 72.
-fn overwritten(stores: [(Size, u64)]) -> Device {
-  var memory = tree_of(13, List.filled_by(30, i => u64(10 * i + 10))).close()
-  for (address, word) in stores {
-    memory.store(address, word)
-    memory.flush(line_of(address))
-  }
-
-  memory.fence()
-  memory
-}
+// Returns a device with leaves for the keys 10 to 150 and 160 to 300, and a free one. They start at
+// the addresses 8, 40 and 72.
+fn two_full_leaves() -> Device { tree_of(13, tens(30)).close() }
 
 test "a device that no cut could have left is refused" {
-  expect Tree.open(overwritten([(10, ~20)])) succeeds  // One duplicate
+  expect Tree.open(written_by_hand(two_full_leaves(), [(10, ~20)])) succeeds  // One duplicate
 
   damage: List<List<(Size, u64)>> = [
     [(10, ~20), (14, ~40)],  // Two duplicates
@@ -230,15 +213,14 @@ test "a device that no cut could have left is refused" {
   ]
 
   for stores in damage {
-    expect Tree.open(overwritten(stores)) fails OpenError.damaged
+    expect Tree.open(written_by_hand(two_full_leaves(), stores)) fails OpenError.damaged
   }
 }
 
 test "a damaged device is refused, or else works as an index" (address: u8, word: u16, key: u16) {
   stored = if each(false, true) { ~u64(word % 400) } else { u64(word % 400) }
-  var tree = Tree.open(overwritten([(Int(address) % 104, stored)])) catch OpenError.damaged {
-    return
-  }
+  device = written_by_hand(two_full_leaves(), [(Int(address) % 104, stored)])
+  var tree = Tree.open(device) catch OpenError.damaged { return }
 
   _ = tree.insert(u64(key), 1) catch Full(_) {}
   for entry in tree.scan() { expect tree.remove(entry.key).previous == entry.value }

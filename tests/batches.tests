@@ -3,10 +3,9 @@
 import logless { BatchReceipt, Cost, Device, Entry, Full, PowerCut, Tree, lines_for }
 import random
 import ./helpers {
-  copy_of, entries_for, expect_finished, largest, span, tree_of, trees_after_cuts, with_duplicate,
+  copy_of, entries_for, expect_finished, largest, pairs, span, tens, tree_of, trees_after_cuts,
+  with_duplicate,
 }
-
-fn pairs(listed: [(u64, u64)]) -> List<Entry> { listed.map(((key, value)) => Entry { key, value }) }
 
 // Returns the entries that count, in order of key.
 fn latest(entries: [Entry]) -> List<Entry> {
@@ -131,7 +130,7 @@ test "sorted keys take four flushes for each leaf, on a new device or a used one
 
 test "a batch past the last key survives every cut, in leaves that had other keys" {
   set_time_limit(120s)
-  var tree = tree_of(13, span(1, 45).map(key => 10 * key))
+  var tree = tree_of(13, tens(45))
   _ = tree.remove_range(130)
   if each(false, true) { tree = with_duplicate(tree, 5) }
   cut_batch_everywhere(tree, entries_for(span(301, 321)) + pairs([(largest, 1)]))

@@ -1,20 +1,9 @@
 // Opens copies of a device that are shorter or longer than it is.
 
-import logless { CannotRaise, Cost, Device, Entry, Full, OpenError, Tree }
+import logless { CannotRaise, Cost, Device, Full, OpenError, Tree }
 import random
-import ./helpers { copy_of, largest, span, trees_after_cuts, written_by_hand }
+import ./helpers { copy_of, largest, span, tree_on, trees_after_cuts, with_value, written_by_hand }
 import ./mixed_runs { cut_somewhere }
-
-fn with_value(keys: [Int], value: u64) -> List<Entry> {
-  keys.map(key => Entry { key: u64(key), value })
-}
-
-// Opens a device, and inserts these keys one at a time, with the value 1.
-fn opened_with(take device: Device, keys: [Int]) -> Tree {
-  var tree = Tree.open(device)
-  for key in keys { _ = tree.insert(u64(key), 1) }
-  tree
-}
 
 fn expect_damaged_copy(tree: Tree, lines: Size) {
   expect Tree.open(copy_of(tree.device(), lines)) fails OpenError.damaged
@@ -39,7 +28,7 @@ fn make_call(edit tree: Tree, call: Call, key: Int, width: Int) -> Cost {
 }
 
 test "a copy that would show what a split left behind is refused" {
-  var tree = opened_with(Device(21), span(0, 15).reversed())
+  var tree = tree_on(Device(21), with_value(span(0, 15).reversed(), 1))
   _ = tree.remove(12)
   _ = tree.insert(13, 2)
   expect_damaged_copy(tree, 5)
@@ -51,7 +40,7 @@ test "a copy that would show what a split left behind is refused" {
 }
 
 test "a copy that lacks a leaf is refused, after single keys or a batch" {
-  var tree = opened_with(Device(21), span(0, 44))
+  var tree = tree_on(Device(21), with_value(span(0, 44), 1))
   if each(false, true) {
     tree = Tree.open(Device(21))
     _ = tree.insert_batch(with_value(span(0, 44), 1))
@@ -62,12 +51,13 @@ test "a copy that lacks a leaf is refused, after single keys or a batch" {
 }
 
 test "a short copy is refused once the first split has happened, wherever that was cut" {
-  tree = opened_with(Device(21), span(0, 14))
+  tree = tree_on(Device(21), with_value(span(0, 14), 1))
   call = each(Call.insert, :batch)
   for restarted in trees_after_cuts(tree, (edit cut) => make_call(edit cut, call, 15, 1)) {
     has_split = restarted.get(15) is not none
     expect restarted.scan() == with_value(span(0, 14 + Int(has_split)), 1)
-    expect_damaged_copy(opened_with(restarted.device(), if has_split { [] } else { [15] }), 5)
+    missing = with_value(if has_split { [] } else { [15] }, 1)
+    expect_damaged_copy(tree_on(restarted.device(), missing), 5)
   }
 }
 
@@ -77,30 +67,30 @@ test "an earlier version's device is protected from its next split, and so is a 
     stores.extend([(10 + 2 * i, largest - u64(i)), (11 + 2 * i, 7)])
   }
 
-  existing = written_by_hand(13, stores)
+  existing = written_by_hand(Device(13), stores)
   var tree = Tree.open(existing)
   expect tree.scan() == with_value(span(0, 15), 7) and tree.device().cost == existing.cost
 
-  tree = opened_with(existing, span(16, 44))
+  tree = tree_on(existing, with_value(span(16, 44), 1))
   expect_damaged_copy(tree, 9)
 
   longer = copy_of(tree.device(), 21)
   expect Tree.open(longer).scan() == with_value(span(0, 15), 7) + with_value(span(16, 44), 1)
-  expect_damaged_copy(opened_with(longer, span(45, 59)), 13)
+  expect_damaged_copy(tree_on(longer, with_value(span(45, 59), 1)), 13)
 }
 
 test "only the first split on a new or lengthened device costs one more of each" {
   first_split = Cost { stores: 4, flushes: 2, fences: 2 }
   later_split = Cost { stores: 3, flushes: 1, fences: 1 }
-  var tree = opened_with(Device(21), span(0, 13))
+  var tree = tree_on(Device(21), with_value(span(0, 13), 1))
   expect tree.insert(14, 1).cost == Cost { stores: 2, flushes: 1, fences: 1 }
   expect tree.insert(15, 1).cost == first_split
 
-  tree = opened_with(tree.close(), span(16, 29))
+  tree = tree_on(tree.close(), with_value(span(16, 29), 1))
   expect tree.insert(30, 1).cost == later_split
-  tree = opened_with(copy_of(tree.device(), 25), span(31, 44))
+  tree = tree_on(copy_of(tree.device(), 25), with_value(span(31, 44), 1))
   expect tree.insert(45, 1).cost == first_split
-  tree = opened_with(tree.close(), span(46, 59))
+  tree = tree_on(tree.close(), with_value(span(46, 59), 1))
   expect tree.insert(60, 1).cost == later_split
 }
 

@@ -1,4 +1,4 @@
-// What the tests in this folder share.
+// What the tests of the tree share.
 
 import logless { CannotRaise, Cost, Device, Entry, Full, PowerCut, Tree }
 
@@ -7,21 +7,40 @@ pub const largest: u64 = 0xffff_ffff_ffff_ffff
 // The keys from `first` to `last`, including both.
 pub fn span(first: Int, last: Int) -> List<Int> { List.filled_by(last - first + 1, i => first + i) }
 
+// The keys 10, 20, 30 and so on.
+pub fn tens(count: Int) -> List<Int> { span(1, count).map(key => 10 * key) }
+
 // Each key's value is the key itself.
 pub fn entries_for(keys: [Int]) -> List<Entry> {
   keys.map(key => Entry { key: u64(key), value: u64(key) })
 }
 
-// Inserts the keys one at a time, on a new device.
-pub fn tree_of(lines: Size, keys: [Int]) -> Tree {
-  var tree = Tree.open(Device(lines))
-  for entry in entries_for(keys) { _ = tree.insert(entry.key, entry.value) }
+pub fn with_value(keys: [Int], value: u64) -> List<Entry> {
+  keys.map(key => Entry { key: u64(key), value })
+}
+
+pub fn pairs(listed: [(u64, u64)]) -> List<Entry> {
+  listed.map(((key, value)) => Entry { key, value })
+}
+
+// Opens a device, and inserts the entries one at a time.
+pub fn tree_on(take device: Device, entries: [Entry]) -> Tree {
+  var tree = Tree.open(device)
+  for entry in entries { _ = tree.insert(entry.key, entry.value) }
   tree
 }
 
-// Returns a new device with these words stored and saved, each at its address.
-pub fn written_by_hand(lines: Size, stores: [(Size, u64)]) -> Device {
-  var device = Device(lines)
+// The same, on a new device and with each key as its own value.
+pub fn tree_of(lines: Size, keys: [Int]) -> Tree { tree_on(Device(lines), entries_for(keys)) }
+
+pub fn reopened(take tree: Tree, seed: Int = 0) -> Tree {
+  var device = tree.close()
+  device.restart(seed)
+  Tree.open(device)
+}
+
+// Returns the device with these words stored and saved, each at its address.
+pub fn written_by_hand(take device: Device, stores: [(Size, u64)]) -> Device {
   for (address, word) in stores {
     device.store(address, word)
     device.flush(address / 8)
@@ -34,7 +53,7 @@ pub fn written_by_hand(lines: Size, stores: [(Size, u64)]) -> Device {
 // Returns a new device of this size, with the original's words as far as they fit.
 pub fn copy_of(original: Device, lines: Size) -> Device {
   words = original.words.first_items(8 * lines)
-  written_by_hand(lines, List.filled_by(words.size, address => (address, words[address])))
+  written_by_hand(Device(lines), List.filled_by(words.size, address => (address, words[address])))
 }
 
 // Returns the tree with a duplicate in the leaf for `key`, which must have a greater key and a
@@ -44,9 +63,9 @@ pub fn with_duplicate(take tree: Tree, key: u64) -> Tree {
   expect tree.insert(key, 1) fails PowerCut {}
   restarts = tree.device().possible_restarts()
   device = restarts.first_where(each => each.words == tree.device().words) else panic("none kept")
-  reopened = Tree.open(device)
-  expect reopened.raw_leaves().sum(slots => slots.size) > reopened.scan().size
-  reopened
+  tree = Tree.open(device)
+  expect tree.raw_leaves().sum(slots => slots.size) > tree.scan().size
+  tree
 }
 
 // Cuts a change at each of its stores, and returns every tree that could be left.

@@ -2,6 +2,7 @@
 
 import logless { Cost, Device, Entry, PowerCut, Receipt, Tree, lines_for }
 import random
+import ./helpers { tens }
 
 type Model = Map<u64, u64>
 type Change = insert(u64, u64) | remove(u64)
@@ -101,7 +102,7 @@ fn cut_everywhere(tree: Tree, model: Model, change: Change) {
 }
 
 // Returns a tree with these keys, whose device has room for this many leaves.
-fn tree_with(keys: [Int], leaves: Int) -> (Tree, Model) {
+fn tree_and_model(keys: [Int], leaves: Int) -> (Tree, Model) {
   var tree = Tree.open(Device(1 + 4 * leaves)), model = Model()
   for key in keys {
     _ = finish(edit tree, edit model, :insert(u64(key), u64(9000 + key)))
@@ -110,17 +111,15 @@ fn tree_with(keys: [Int], leaves: Int) -> (Tree, Model) {
   (tree, model)
 }
 
-fn tens(count: Int) -> List<Int> { List.filled_by(count, i => 10 * i + 10) }
-
 test "a split survives every cut, in each of three leaves and wherever the new key goes" {
   set_time_limit(120s)
-  (tree, model) = tree_with(tens(45), 4)
+  (tree, model) = tree_and_model(tens(45), 4)
   key = 10 * each(0..=45) + 5
   cut_everywhere(tree, model, :insert(u64(key), 1))
 }
 
 test "a split leaves enough keys beside a leaf that has just one" {
-  (tree, model) = tree_with(tens(16), 3)
+  (tree, model) = tree_and_model(tens(16), 3)
   key = 10 * each(0..=15) + 5
   cut_everywhere(tree, model, :insert(u64(key), 1))
 }
@@ -137,7 +136,7 @@ fn cut_at(edit tree: Tree, edit model: Model, change: Change, stores: Size) {
 test "a merge survives every cut, whichever leaf has the key, or a leftover duplicate" {
   set_time_limit(120s)
   left_size = each(0..8)
-  var (tree, model) = tree_with(tens(40), 3)
+  var (tree, model) = tree_and_model(tens(40), 3)
   for key in tens(15)[left_size..] + tens(30)[23 - left_size..] {
     expect not finish(edit tree, edit model, :remove(u64(key))).did_merge
   }
@@ -155,7 +154,7 @@ test "a merge survives every cut, whichever leaf has the key, or a leftover dupl
 
 test "a leaf that was freed can be split into, whatever it had" {
   set_time_limit(120s)
-  var (tree, model) = tree_with(tens(30), 2)
+  var (tree, model) = tree_and_model(tens(30), 2)
   for key in tens(30)[15..] {
     cut_everywhere(tree, model, :remove(u64(key)))
     _ = finish(edit tree, edit model, :remove(u64(key)))
@@ -167,7 +166,7 @@ test "a leaf that was freed can be split into, whatever it had" {
 }
 
 test "a change to the largest key survives every cut" {
-  var (tree, model) = tree_with(tens(3), 1)
+  var (tree, model) = tree_and_model(tens(3), 1)
   top = u64.max_value()
   for change in [Change.insert(top, 1), :insert(top, 2), :remove(top), :insert(top, 3)] {
     cut_everywhere(tree, model, change)
@@ -191,7 +190,7 @@ fn random_change(edit rng: random.Rng, model: Model, is_growing: Bool) -> Change
 test "a long run with cut after cut agrees with a Map" (seed: Int) {
   set_time_limit(120s)
   var rng = random.new(seed)
-  var (tree, model) = tree_with([], 31)
+  var (tree, model) = tree_and_model([], 31)
   for step in 0..500 {
     change = random_change(edit rng, model, is_growing: step % 250 < 150)
     var trial = copy tree

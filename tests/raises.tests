@@ -1,7 +1,10 @@
 // Checks raises from outside the package, against a scan with one key changed.
 
 import logless { CannotRaise, Cost, Device, Entry, Full, PowerCut, RaiseReceipt, Tree, lines_for }
-import ./helpers { expect_finished, largest, span, tree_of, trees_after_cuts, with_duplicate }
+import ./helpers {
+  entries_for, expect_finished, largest, pairs, reopened, span, tens, tree_of, tree_on,
+  trees_after_cuts, with_duplicate, written_by_hand,
+}
 
 const one_of_each = Cost { stores: 1, flushes: 1, fences: 1 }
 
@@ -51,13 +54,9 @@ fn cut_raise_everywhere(tree: Tree, key: u64, new_key: u64) {
   }
 }
 
-fn tree_with(pairs: [(u64, u64)]) -> Tree {
-  var tree = Tree.open(Device(lines_for(100)))
-  for (key, value) in pairs { _ = tree.insert(key, value) }
-  tree
+fn three_entries() -> Tree {
+  tree_on(Device(lines_for(100)), pairs([(10, 1), (20, 2), (30, 3)]))
 }
-
-fn pairs_of(entries: [Entry]) -> List<(u64, u64)> { entries.map(entry => (entry.key, entry.value)) }
 
 // The keys 0, 10 and so on up to 440. The leaves start at 0, 150 and 300.
 fn three_full_leaves() -> Tree {
@@ -67,19 +66,19 @@ fn three_full_leaves() -> Tree {
 }
 
 test "a raise keeps its value, and takes one store, one flush and one fence" {
-  var tree = tree_with([(10, 1), (20, 2), (30, 3)])
+  var tree = three_entries()
   expect finish_raise(edit tree, 20, 29) == RaiseReceipt { value: 2, cost: one_of_each }
-  expect pairs_of(tree.scan()) == [(10, 1), (29, 2), (30, 3)]
+  expect tree.scan() == pairs([(10, 1), (29, 2), (30, 3)])
   for device in tree.device().possible_restarts() { expect Tree.open(device).scan() == tree.scan() }
 }
 
 test "a key can't be lowered, or reach or pass the next one" {
-  var tree = tree_with([(10, 1), (20, 2), (30, 3)])
+  var tree = three_entries()
   expect_refused(edit tree, 20, each(u64(30), 35, 19))
 }
 
 test "raising a key that isn't there, or a key to itself, costs nothing" {
-  var tree = tree_with([(10, 1), (20, 2), (30, 3)])
+  var tree = three_entries()
   for new_key in [u64(16), 30, 5, 15, largest] {
     expect finish_raise(edit tree, 15, new_key) == RaiseReceipt { value: none, cost: Cost {} }
   }
@@ -88,23 +87,23 @@ test "raising a key that isn't there, or a key to itself, costs nothing" {
 }
 
 test "only the largest key can be raised to the largest key" {
-  var tree = tree_with([(0, 7), (5, 8)])
+  var tree = tree_on(Device(lines_for(100)), pairs([(0, 7), (5, 8)]))
   expect finish_raise(edit tree, 0, 4).value == 7
   expect_refused(edit tree, 5, largest)
   expect finish_raise(edit tree, 5, largest - 1).value == 8
   _ = tree.insert(largest, 9)
   expect finish_raise(edit tree, largest, largest) == RaiseReceipt { value: 9, cost: Cost {} }
   expect_refused(edit tree, largest, 6)
-  expect pairs_of(tree.scan()) == [(4, 7), (largest - 1, 8), (largest, 9)]
+  expect tree.scan() == pairs([(4, 7), (largest - 1, 8), (largest, 9)])
 }
 
 test "a raise needs no room" {
-  var tree = tree_of(5, span(1, 15).map(key => 10 * key))
+  var tree = tree_of(5, tens(15))
   expect tree.insert(85, 85) fails Full {}
   expect finish_raise(edit tree, 80, 85) == RaiseReceipt { value: 80, cost: one_of_each }
   expect finish_raise(edit tree, 150, 1000).value == 150
-  pairs = pairs_of(tree.scan())
-  expect pairs.size == 15 and pairs.has((85, 80)) and pairs.has((1000, 150))
+  expect tree.scan().size == 15
+  for entry in pairs([(85, 80), (1000, 150)]) { expect tree.scan().has(entry) }
 }
 
 test "a leaf's last key can be raised into the next leaf's range" {
@@ -114,10 +113,8 @@ test "a leaf's last key can be raised into the next leaf's range" {
   expect finish_raise(edit tree, 140, 158).value == 140
   expect tree.insert(150, 1).previous is none
 
-  var device = copy tree.device()
-  device.restart(1)
-  expect pairs_of(each(tree, Tree.open(device)).scan(130, 160))
-    == [(130, 130), (150, 1), (158, 140), (159, 150), (160, 160)]
+  expect each(tree, reopened(tree, seed: 1)).scan(130, 160)
+    == pairs([(130, 130), (150, 1), (158, 140), (159, 150), (160, 160)])
 }
 
 test "a raise into the next leaf's range survives every cut, and none works without power" {
@@ -156,21 +153,10 @@ test "a raise doesn't bring back the keys that a split left in vacant slots" {
   cut_raise_everywhere(tree, 70, each(80, next - 1))
 }
 
-// Writes leaves by hand, which start at 0, 100, 200 and so on.
-fn tree_of_empty_leaves(count: Size) -> Tree {
-  var device = Device(1 + 4 * count)
-  for number in 1..count {
-    device.store(8 + 32 * number, u64(100 * number))
-    device.flush(1 + 4 * number)
-  }
-
-  device.fence()
-  Tree.open(device)
-}
-
 test "a raise frees the empty leaves in its way, at a flush each" {
-  var tree = tree_of_empty_leaves(4)
-  for key in u64(1)..=8 { _ = tree.insert(key, key) }
+  // These headers start leaves at the keys 100, 200 and 300.
+  empty_leaves = written_by_hand(Device(17), [(40, 100), (72, 200), (104, 300)])
+  var tree = tree_on(empty_leaves, entries_for(span(1, 8)))
   if each(false, true) {
     _ = tree.insert(360, 1)
     expect_refused(edit tree, 8, 360)
