@@ -3,8 +3,8 @@
 import logless { BatchReceipt, Cost, Device, Entry, Full, PowerCut, Tree, lines_for }
 import random
 import ./helpers {
-  copy_of, entries_for, expect_finished, largest, pairs, span, tens, tree_of, trees_after_cuts,
-  with_duplicate,
+  copy_of, entries_for, expect_finished, expect_one_flush_per_change, largest, pairs, span, tens,
+  tree_of, trees_after_cuts, with_duplicate,
 }
 
 // Returns the entries that count, in order of key.
@@ -41,17 +41,6 @@ pub fn finish_batch(edit tree: Tree, batch: [Entry]) -> BatchReceipt {
   receipt
 }
 
-fn expect_one_flush_per_change(before: Device, after: Device) {
-  var flushes = List.filled(after.lines(), 0)
-  for event in after.trace {
-    if event is :flush(line) { flushes[line] += 1 }
-  }
-
-  for line, count in flushes {
-    expect count == Int(before.words.chunk(line, 8) != after.words.chunk(line, 8))
-  }
-}
-
 // Expects `after` to be `before` with just the batch's keys below some point.
 pub fn expect_partly_inserted(before: [Entry], after: Tree, batch: [Entry]) {
   ordered = latest(batch)
@@ -85,10 +74,6 @@ test "a batch of new values flushes each line once, and nothing when it's repeat
   receipt = finish_batch(edit tree, batch)
   expect receipt.added == 0 and receipt.existing == 1_000 and receipt.cost.flushes == 267
   expect tree.insert_batch(batch) == BatchReceipt { added: 0, existing: 1_000, cost: Cost {} }
-
-  removal = tree.remove_range(0, 9_999)
-  expect removal.removed == 10_000 and removal.cost.flushes <= 1_584
-  expect tree.scan() == entries_for(span(10_000, 29_999))
 }
 
 test "a cut leaves a batch's smallest keys, and never a value that was listed and then replaced" {

@@ -2,8 +2,9 @@
 
 import logless { CannotRaise, Cost, Device, Full, OpenError, Tree }
 import random
-import ./helpers { copy_of, largest, span, tree_on, trees_after_cuts, with_value, written_by_hand }
-import ./mixed_runs { cut_somewhere }
+import ./helpers {
+  copy_of, cut_somewhere, largest, span, tree_on, trees_after_cuts, with_value, written_by_hand,
+}
 
 fn expect_damaged_copy(tree: Tree, lines: Size) {
   expect Tree.open(copy_of(tree.device(), lines)) fails OpenError.damaged

@@ -1,6 +1,7 @@
 // What the tests of the tree share.
 
-import logless { CannotRaise, Cost, Device, Entry, Full, PowerCut, Tree }
+import logless { CannotRaise, Cost, Device, Entry, Full, PowerCut, Tree, lines_for }
+import random
 
 pub const largest: u64 = 0xffff_ffff_ffff_ffff
 
@@ -56,15 +57,22 @@ pub fn copy_of(original: Device, lines: Size) -> Device {
   written_by_hand(Device(lines), List.filled_by(words.size, address => (address, words[address])))
 }
 
-// Returns the tree with a duplicate in the leaf for `key`, which must have a greater key and a
-// vacant slot. The first two stores of a shift copy a leaf's last entry.
-pub fn with_duplicate(take tree: Tree, key: u64) -> Tree {
-  tree.cut_power_after(2)
-  expect tree.insert(key, 1) fails PowerCut {}
-  restarts = tree.device().possible_restarts()
-  device = restarts.first_where(each => each.words == tree.device().words) else panic("none kept")
+// Cuts a change at one of its stores, and returns the device, which has no power.
+fn device_after_cut(
+  take tree: Tree,
+  stores: Size,
+  change: fn(edit Tree) -> Cost fails CannotRaise | Full | PowerCut,
+) -> Device {
+  tree.cut_power_after(stores)
+  expect change(edit tree) fails PowerCut {}
+  tree.close()
+}
+
+// Opens what a cut left, which has to cost nothing and give a dense tree.
+fn open_restart(device: Device) -> Tree {
   tree = Tree.open(device)
-  expect tree.raw_leaves().sum(slots => slots.size) > tree.scan().size
+  expect tree.device().cost == device.cost
+  expect_dense(tree)
   tree
 }
 
@@ -75,20 +83,65 @@ pub fn trees_after_cuts(
 ) -> List<Tree> {
   var whole = copy tree, trees = List<Tree>()
   for stores in 1..=change(edit whole).stores {
-    var cut = copy tree
-    cut.cut_power_after(stores)
-    expect change(edit cut) fails PowerCut {}
-    for device in cut.device().possible_restarts() { trees.push(Tree.open(device)) }
+    for device in device_after_cut(tree, stores, change).possible_restarts() {
+      trees.push(open_restart(device))
+    }
   }
 
-  for restarted in trees { expect_dense(restarted) }
   trees
 }
 
-// Expects what `lines_for` relies on: only the first leaf is empty, and neighbors have eight keys.
-pub fn expect_dense(tree: Tree) {
+// Cuts a change at any one of its stores, if it has any, and restarts in any way.
+pub fn cut_somewhere(
+  edit rng: random.Rng,
+  edit tree: Tree,
+  change: fn(edit Tree) -> Cost fails CannotRaise | Full | PowerCut,
+) {
+  var trial = copy tree
+  stores = change(edit trial).stores
+  if stores == 0 { return }
+
+  var device = device_after_cut(tree, 1 + rng.below(stores), change)
+  device.restart(rng.below(1 << 30))
+  tree = open_restart(device)
+}
+
+// Cuts an insertion before it commits, and keeps all that it had stored. No entry may change.
+pub fn with_unfinished_insertion(tree: Tree, key: u64, stores: Size) -> Tree {
+  cut = device_after_cut(tree, stores, (edit changed) => changed.insert(key, 1).cost)
+  restarts = cut.possible_restarts()
+  kept = open_restart(restarts.first_where(each => each.words == cut.words) else panic("none kept"))
+  expect_entries(kept, tree.scan())
+  expect kept.get(key) is none
+  kept
+}
+
+// Returns the tree with a duplicate in the leaf for `key`, which must have a greater key and a
+// vacant slot. The first two stores of a shift copy a leaf's last entry.
+pub fn with_duplicate(tree: Tree, key: u64) -> Tree {
+  kept = with_unfinished_insertion(tree, key, stores: 2)
+  expect kept.raw_leaves().sum(slots => slots.size) > kept.scan().size
+  kept
+}
+
+// Expects just these entries, by scan and by lookup alike.
+pub fn expect_entries(tree: Tree, entries: [Entry]) {
+  expect tree.scan() == entries
+  for entry in entries { expect tree.get(entry.key) == entry.value }
+}
+
+// Reads the leaves' headers, and expects no more of them in use than `lines_for` allows for. It
+// also expects what that relies on, since one thin pair of leaves is hidden by the others' slack:
+// only the first leaf is empty, and neighbors have eight keys.
+fn expect_dense(tree: Tree) {
+  device = tree.device()
+  var leaves = 1
+  for start in 40..device.words.size - 31 by 32 { leaves += Int(device.words[start] != 0) }
+  expect 1 + 4 * leaves <= lines_for(tree.scan().size)
+
   sizes = tree.raw_leaves().map(slots => Set.of(slots.map(entry => entry.key)).size)
-  for i in 1..sizes.size { expect sizes[i] >= 1 and sizes[i - 1] + sizes[i] >= 8 }
+  expect sizes.size == leaves
+  for i in 1..leaves { expect sizes[i] >= 1 and sizes[i - 1] + sizes[i] >= 8 }
 }
 
 // Expects a call to have saved all its work, and to have reported what's in the device's trace.
@@ -100,6 +153,19 @@ pub fn expect_finished(tree: Tree, cost: Cost) {
     fences: trace.count(event => event is :fence),
   }
 
+  expect not tree.device().has_unsaved_stores()
   expect Tree.open(tree.device()).scan() == tree.scan()
   expect_dense(tree)
+}
+
+// Expects the trace to have one flush of each line that differs, and no other.
+pub fn expect_one_flush_per_change(before: Device, after: Device) {
+  var flushes = List.filled(after.lines(), 0)
+  for event in after.trace {
+    if event is :flush(line) { flushes[line] += 1 }
+  }
+
+  for line, count in flushes {
+    expect count == Int(before.words.chunk(line, 8) != after.words.chunk(line, 8))
+  }
 }

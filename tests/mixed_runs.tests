@@ -1,9 +1,9 @@
 // Mixes batches, range removals, raises, single keys and cuts, on a device with no room to spare.
 
-import logless { CannotRaise, Cost, Device, Entry, Full, PowerCut, Tree, lines_for }
+import logless { Device, Entry, Tree, lines_for }
 import random
 import ./batches { expect_partly_inserted, finish_batch }
-import ./helpers { expect_dense, largest }
+import ./helpers { cut_somewhere, largest }
 import ./raises { expect_raised_or_not, expect_refused, finish_raise }
 import ./ranges { expect_partly_removed, finish_removal }
 
@@ -25,24 +25,6 @@ fn random_batch(edit rng: random.Rng, tree: Tree) -> List<Entry> {
     key: if is_scattered { random_key(edit rng) } else { start + u64(rng.below(2 * size)) },
     value: u64(rng.below(3)),
   })
-}
-
-// Cuts a change at any one of its stores, and restarts in any way.
-pub fn cut_somewhere(
-  edit rng: random.Rng,
-  edit tree: Tree,
-  change: fn(edit Tree) -> Cost fails CannotRaise | Full | PowerCut,
-) {
-  var trial = copy tree
-  stores = change(edit trial).stores
-  if stores == 0 { return }
-
-  tree.cut_power_after(1 + rng.below(stores))
-  expect change(edit tree) fails PowerCut {}
-  var device = tree.close()
-  device.restart(rng.below(1 << 30))
-  tree = Tree.open(device)
-  expect_dense(tree)
 }
 
 fn insert_some(edit rng: random.Rng, edit tree: Tree) {

@@ -1,8 +1,11 @@
-// Checks the rules in NOTES.md from outside the package, against a Map.
+// Cuts single insertions and removals, from outside the package, and checks them against a Map.
 
-import logless { Cost, Device, Entry, PowerCut, Receipt, Tree, lines_for }
+import logless { Device, Entry, Receipt, Tree }
 import random
-import ./helpers { tens }
+import ./helpers {
+  cut_somewhere, expect_entries, expect_finished, expect_one_flush_per_change, largest, tens,
+  trees_after_cuts, with_duplicate, with_unfinished_insertion,
+}
 
 type Model = Map<u64, u64>
 type Change = insert(u64, u64) | remove(u64)
@@ -33,71 +36,36 @@ fn entries_of(model: Model) -> List<Entry> {
   model.map((key, value) => Entry { key, value }).sorted_by(entry => entry.key)
 }
 
-// Reads the leaves' headers, and expects no more of them in use than `lines_for` allows for. It
-// also expects what that relies on, since one thin pair of leaves is hidden by the others' slack.
-fn expect_no_waste(tree: Tree, model: Model) {
-  device = tree.device()
-  var leaves = 1
-  for start in 40..device.words.size - 31 by 32 { leaves += Int(device.words[start] != 0) }
-  expect 1 + 4 * leaves <= lines_for(model.size)
-
-  sizes = tree.raw_leaves().map(slots => Set.of(slots.map(entry => entry.key)).size)
-  expect sizes.size == leaves
-  for i in 1..leaves { expect sizes[i] >= 1 and sizes[i - 1] + sizes[i] >= 8 }
-}
-
-// Opens what a cut left, and expects all of `change` or none of it, by scan and by lookup alike.
-fn expect_all_or_nothing(device: Device, before: Model, change: Change) -> (Tree, Model) {
-  tree = Tree.open(device)
-  expect tree.device().cost == device.cost
-
+// Expects a tree that was cut to have all of `change` or none of it, and returns its model.
+fn expect_all_or_nothing(tree: Tree, before: Model, change: Change) -> Model {
   key = key_of(change)
   model = if tree.get(key) == before.get(key) { copy before } else { changed(before, change) }
-  expect tree.scan() == entries_of(model)
+  expect_entries(tree, entries_of(model))
   expect tree.get(key) == model.get(key)
-  for other, value in model { expect tree.get(other) == value }
-  expect_no_waste(tree, model)
-  (tree, model)
+  model
 }
 
-// Makes a change with no cut, and checks its receipt against the device's trace.
-fn finish(edit tree: Tree, edit model: Model, change: Change) -> Receipt {
-  words = copy tree.device().words
+// Makes a change with no cut, and checks the tree, the receipt and the limit on flushes.
+fn finish_change(edit tree: Tree, edit model: Model, change: Change) -> Receipt {
+  before = copy tree.device()
   tree.start_trace()
   receipt = apply(edit tree, change)
   expect receipt.previous == model.get(key_of(change))
   model = changed(model, change)
   expect tree.scan() == entries_of(model)
-  expect not tree.device().has_unsaved_stores()
-  expect_no_waste(tree, model)
-
-  trace = tree.device().trace
-  expect receipt.cost == Cost {
-    stores: trace.count(event => event is :store(_, _)),
-    flushes: trace.count(event => event is :flush(_)),
-    fences: trace.count(event => event is :fence),
-  }
-
+  expect_finished(tree, receipt.cost)
   if change is :insert(_, _) and not receipt.did_split {
-    for line in 0..words.size / 8 {
-      is_changed = words.chunk(line, 8) != tree.device().words.chunk(line, 8)
-      expect trace.count(event => event == :flush(line)) == Int(is_changed)
-    }
+    expect_one_flush_per_change(before, tree.device())
   }
 
   receipt
 }
 
-// Cuts a change at each of its stores, and checks all that the device could be left with.
-fn cut_everywhere(tree: Tree, model: Model, change: Change) {
+fn cut_change_everywhere(tree: Tree, model: Model, change: Change) {
   var whole = copy tree, after = copy model
-  for stores in 1..=finish(edit whole, edit after, change).cost.stores {
-    var cut = copy tree
-    cut.cut_power_after(stores)
-    expect apply(edit cut, change) fails PowerCut {}
-    for device in cut.device().possible_restarts() {
-      _ = expect_all_or_nothing(device, model, change)
-    }
+  _ = finish_change(edit whole, edit after, change)
+  for restarted in trees_after_cuts(tree, (edit cut) => apply(edit cut, change).cost) {
+    _ = expect_all_or_nothing(restarted, model, change)
   }
 }
 
@@ -105,7 +73,7 @@ fn cut_everywhere(tree: Tree, model: Model, change: Change) {
 fn tree_and_model(keys: [Int], leaves: Int) -> (Tree, Model) {
   var tree = Tree.open(Device(1 + 4 * leaves)), model = Model()
   for key in keys {
-    _ = finish(edit tree, edit model, :insert(u64(key), u64(9000 + key)))
+    _ = finish_change(edit tree, edit model, :insert(u64(key), u64(9000 + key)))
   }
 
   (tree, model)
@@ -115,22 +83,13 @@ test "a split survives every cut, in each of three leaves and wherever the new k
   set_time_limit(120s)
   (tree, model) = tree_and_model(tens(45), 4)
   key = 10 * each(0..=45) + 5
-  cut_everywhere(tree, model, :insert(u64(key), 1))
+  cut_change_everywhere(tree, model, :insert(u64(key), 1))
 }
 
 test "a split leaves enough keys beside a leaf that has just one" {
   (tree, model) = tree_and_model(tens(16), 3)
   key = 10 * each(0..=15) + 5
-  cut_everywhere(tree, model, :insert(u64(key), 1))
-}
-
-// Cuts a change at one store, and keeps all that it had stored.
-fn cut_at(edit tree: Tree, edit model: Model, change: Change, stores: Size) {
-  tree.cut_power_after(stores)
-  expect apply(edit tree, change) fails PowerCut {}
-  restarts = tree.device().possible_restarts()
-  device = restarts.first_where(each => each.words == tree.device().words) else panic("none kept")
-  (tree, model) = expect_all_or_nothing(device, model, change)
+  cut_change_everywhere(tree, model, :insert(u64(key), 1))
 }
 
 test "a merge survives every cut, whichever leaf has the key, or a leftover duplicate" {
@@ -138,17 +97,16 @@ test "a merge survives every cut, whichever leaf has the key, or a leftover dupl
   left_size = each(0..8)
   var (tree, model) = tree_and_model(tens(40), 3)
   for key in tens(15)[left_size..] + tens(30)[23 - left_size..] {
-    expect not finish(edit tree, edit model, :remove(u64(key))).did_merge
+    expect not finish_change(edit tree, edit model, :remove(u64(key))).did_merge
   }
 
-  // The first two stores of a shift copy a leaf's last entry.
-  if left_size > 0 and each(false, true) { cut_at(edit tree, edit model, :insert(5, 1), 2) }
-  if left_size < 7 and each(false, true) { cut_at(edit tree, edit model, :insert(165, 1), 2) }
+  if left_size > 0 and each(false, true) { tree = with_duplicate(tree, 5) }
+  if left_size < 7 and each(false, true) { tree = with_duplicate(tree, 165) }
 
   for key in tens(left_size) + tens(23 - left_size)[15..] {
     var trial = copy tree
     expect trial.remove(u64(key)).did_merge
-    cut_everywhere(tree, model, :remove(u64(key)))
+    cut_change_everywhere(tree, model, :remove(u64(key)))
   }
 }
 
@@ -156,21 +114,25 @@ test "a leaf that was freed can be split into, whatever it had" {
   set_time_limit(120s)
   var (tree, model) = tree_and_model(tens(30), 2)
   for key in tens(30)[15..] {
-    cut_everywhere(tree, model, :remove(u64(key)))
-    _ = finish(edit tree, edit model, :remove(u64(key)))
+    cut_change_everywhere(tree, model, :remove(u64(key)))
+    _ = finish_change(edit tree, edit model, :remove(u64(key)))
   }
 
   // A split that's cut just before it commits fills the free leaf with keys again.
-  cut_at(edit tree, edit model, :insert(145, 1), 14)
-  for key in [5, 95, 155] { cut_everywhere(tree, model, :insert(u64(key), 2)) }
+  tree = with_unfinished_insertion(tree, 145, stores: 14)
+  for key in [5, 95, 155] { cut_change_everywhere(tree, model, :insert(u64(key), 2)) }
 }
 
 test "a change to the largest key survives every cut" {
   var (tree, model) = tree_and_model(tens(3), 1)
-  top = u64.max_value()
-  for change in [Change.insert(top, 1), :insert(top, 2), :remove(top), :insert(top, 3)] {
-    cut_everywhere(tree, model, change)
-    _ = finish(edit tree, edit model, change)
+  for change in [
+    Change.insert(largest, 1),
+    :insert(largest, 2),
+    :remove(largest),
+    :insert(largest, 3),
+  ] {
+    cut_change_everywhere(tree, model, change)
+    _ = finish_change(edit tree, edit model, change)
   }
 }
 
@@ -193,16 +155,11 @@ test "a long run with cut after cut agrees with a Map" (seed: Int) {
   var (tree, model) = tree_and_model([], 31)
   for step in 0..500 {
     change = random_change(edit rng, model, is_growing: step % 250 < 150)
-    var trial = copy tree
-    stores = apply(edit trial, change).cost.stores
-    if stores > 0 and rng.chance(0.3) {
-      tree.cut_power_after(1 + rng.below(stores))
-      expect apply(edit tree, change) fails PowerCut {}
-      var device = tree.close()
-      device.restart(rng.below(1 << 30))
-      (tree, model) = expect_all_or_nothing(device, model, change)
+    if changed(model, change) != model and rng.chance(0.3) {
+      cut_somewhere(edit rng, edit tree, (edit cut) => apply(edit cut, change).cost)
+      model = expect_all_or_nothing(tree, model, change)
     } else {
-      _ = finish(edit tree, edit model, change)
+      _ = finish_change(edit tree, edit model, change)
     }
 
     first = random_key(edit rng)
