@@ -1,6 +1,6 @@
 // Checks single insertions, removals and reads by example. tests/ has the rest.
 
-import ./tests/helpers { pairs, reopened, span, tens, tree_of, tree_on, written_by_hand }
+import ./tests/helpers { pairs, reopened, span, tens, tree_of, tree_on }
 
 fn keys(entries: [Entry]) -> List<u64> { entries.map(entry => entry.key) }
 
@@ -91,14 +91,6 @@ test "the leaves aren't shown after a cut" {
   expect tree.insert(99, 1) fails PowerCut {}
   expect tree.device().words[40] == 99
   expect tree.raw_leaves() fails PowerCut {}
-}
-
-test "a device that's too small or has unsaved stores isn't opened" {
-  expect Tree.open(Device(each(0..5))) fails OpenError.too_small
-
-  var memory = Device(5)
-  memory.store(0, 1)
-  expect Tree.open(memory) fails OpenError.unsaved_stores
 }
 
 test "a split flushes two lines of the new leaf, and the old leaf only for the new key" {
@@ -193,36 +185,4 @@ test "the largest key is a key like any other" {
   expect keys(tree.scan(limit: 2)) == [0, top - 1]
   expect tree.remove(top).previous == 0
   expect reopened(tree).get(top) is none
-}
-
-// Returns a device with leaves for the keys 10 to 150 and 160 to 300, and a free one. They start at
-// the addresses 8, 40 and 72.
-fn two_full_leaves() -> Device { tree_of(13, tens(30)).close() }
-
-test "a device that no cut could have left is refused" {
-  expect Tree.open(written_by_hand(two_full_leaves(), [(10, ~20)])) succeeds  // One duplicate
-
-  damage: List<List<(Size, u64)>> = [
-    [(10, ~20), (14, ~40)],  // Two duplicates
-    [(10, ~25)],             // Keys out of order
-    [(12, 0)],               // A vacant slot before a used one
-    [(42, ~155)],            // A key below its leaf's low
-    [(8, 5)],                // No leaf for the smallest keys
-    [(72, 160)],             // Two leaves for the same keys
-    [(72, ~0)],              // A leaf for no keys
-  ]
-
-  for stores in damage {
-    expect Tree.open(written_by_hand(two_full_leaves(), stores)) fails OpenError.damaged
-  }
-}
-
-test "a damaged device is refused, or else works as an index" (address: u8, word: u16, key: u16) {
-  stored = if each(false, true) { ~u64(word % 400) } else { u64(word % 400) }
-  device = written_by_hand(two_full_leaves(), [(Int(address) % 104, stored)])
-  var tree = Tree.open(device) catch OpenError.damaged { return }
-
-  _ = tree.insert(u64(key), 1) catch Full(_) {}
-  for entry in tree.scan() { expect tree.remove(entry.key).previous == entry.value }
-  expect reopened(tree).scan().is_empty()
 }

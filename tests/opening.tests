@@ -1,10 +1,88 @@
-// Opens copies of a device that are shorter or longer than it is.
+// Checks what `open` accepts and refuses, from outside the package.
 
-import logless { CannotRaise, Cost, Device, Full, OpenError, Tree }
+import logless { CannotRaise, Cost, Device, Entry, Full, OpenError, Tree }
 import random
 import ./helpers {
-  copy_of, cut_somewhere, largest, span, tree_on, trees_after_cuts, with_value, written_by_hand,
+  copy_of, cut_somewhere, largest, reopened, span, tens, tree_of, tree_on, trees_after_cuts,
+  with_value, written_by_hand,
 }
+
+test "a device that's too small or has unsaved stores isn't opened" {
+  expect Tree.open(Device(each(0..5))) fails OpenError.too_small
+
+  var memory = Device(5)
+  memory.store(0, 1)
+  expect Tree.open(memory) fails OpenError.unsaved_stores
+}
+
+// Damage to the leaves.
+
+// Returns a device with leaves for the keys 10 to 150 and 160 to 300, and a free one. They start at
+// the addresses 8, 40 and 72.
+fn two_full_leaves() -> Device { tree_of(13, tens(30)).close() }
+
+test "a device that no cut could have left is refused" {
+  expect Tree.open(written_by_hand(two_full_leaves(), [(10, ~20)])) succeeds  // One duplicate
+
+  damage: List<List<(Size, u64)>> = [
+    [(10, ~20), (14, ~40)],  // Two duplicates
+    [(10, ~25)],             // Keys out of order
+    [(12, 0)],               // A vacant slot before a used one
+    [(42, ~155)],            // A key below its leaf's low
+    [(8, 5)],                // No leaf for the smallest keys
+    [(72, 160)],             // Two leaves for the same keys
+    [(72, ~0)],              // A leaf for no keys
+  ]
+
+  for stores in damage {
+    expect Tree.open(written_by_hand(two_full_leaves(), stores)) fails OpenError.damaged
+  }
+}
+
+test "a damaged device is refused, or else works as an index" (address: u8, word: u16, key: u16) {
+  stored = if each(false, true) { ~u64(word % 400) } else { u64(word % 400) }
+  device = written_by_hand(two_full_leaves(), [(Int(address) % 104, stored)])
+  var tree = Tree.open(device) catch OpenError.damaged { return }
+
+  _ = tree.insert(u64(key), 1) catch Full(_) {}
+  for entry in tree.scan() { expect tree.remove(entry.key).previous == entry.value }
+  expect reopened(tree).scan().is_empty()
+}
+
+// Damage to the first line.
+
+// What some other format might begin with.
+const mark: u64 = 5498700876355030352
+
+test "a device that begins with another format's mark is refused" {
+  expect Tree.open(written_by_hand(Device(5), [(0, mark), (1, 3)])) fails OpenError.damaged
+  expect Tree.open(written_by_hand(Device(5), [(each(2..8), mark)])) fails OpenError.damaged
+}
+
+test "the largest key's value opens, with or without the word that reveals it" {
+  expect Tree.open(written_by_hand(Device(5), [(0, 1), (1, 3)])).scan()
+    == [Entry { key: largest, value: 3 }]
+  expect Tree.open(written_by_hand(Device(5), [(1, 3)])).scan().is_empty()
+}
+
+// A device may be a longer copy of any smaller one, and may have split there.
+test "a small number opens only in a word where some tree has it" {
+  lines = each(5..=21)
+  var trees: List<Tree> = [tree_of(lines, [])]
+  for smaller in 9..=lines { trees.push(tree_of(smaller, span(0, 15))) }
+  for address in 2..8 {
+    for word in u64(0)..200 {
+      device = written_by_hand(Device(lines), [(address, word)])
+      if trees.any(tree => tree.device().words[address] == word) {
+        expect Tree.open(device) succeeds
+      } else {
+        expect Tree.open(device) fails OpenError.damaged
+      }
+    }
+  }
+}
+
+// Copies that are shorter or longer than their device.
 
 fn expect_damaged_copy(tree: Tree, lines: Size) {
   expect Tree.open(copy_of(tree.device(), lines)) fails OpenError.damaged
