@@ -77,6 +77,13 @@ test "the first restart keeps everything, and the last unsaved line loses its st
     == [(2, 3), (2, 1), (2, 0), (0, 3), (0, 1), (0, 0)]
 }
 
+test "two restarts may have the same words" {
+  var device = Device(1)
+  device.store(0, 1)
+  device.store(0, 0)
+  expect device.possible_restarts().map(each => each.words[0]) == [0, 1, 0]
+}
+
 test "seeds choose among all of the possible restarts" {
   var device = Device(2), seen = Set<(u64, u64)>()
   device.store(0, 1)

@@ -1,6 +1,6 @@
 // Checks single insertions, removals and reads by example. tests/ has the rest.
 
-import ./tests/helpers { pairs, reopened, span, tens, tree_of, tree_on }
+import ./tests/helpers { pairs, reopened, span, tens, tree_of, tree_on, with_value }
 
 fn keys(entries: [Entry]) -> List<u64> { entries.map(entry => entry.key) }
 
@@ -72,6 +72,11 @@ test "a full device refuses a new key and stays as it was" {
   expect tree.insert(2, 1) succeeds
 }
 
+test "a refusal says why" {
+  expect "{Full {}}" == "the device has no room for another leaf"
+  expect "{CannotRaise {}}" == "a key can't be lowered, or reach the next key or the largest one"
+}
+
 test "nothing works from a cut until the device is restarted" {
   var tree = tree_of(5, [10])
   tree.cut_power_after(1)
@@ -82,6 +87,35 @@ test "nothing works from a cut until the device is restarted" {
   expect tree.scan() fails PowerCut {}
   expect Tree.open(tree.device()) fails PowerCut {}
   expect keys(reopened(tree).scan()) == [10]
+}
+
+test "a cut that was arranged outlasts closing and opening, but not a restart" {
+  var tree = tree_on(Device(5), with_value([10], 1))
+  tree.cut_power_after(3)
+  _ = tree.insert(20, 1)
+  is_restarted = each(false, true)
+  tree = if is_restarted { reopened(tree) } else { Tree.open(tree.close()) }
+  expect tree.insert(20, 1).cost == Cost {} and tree.remove(99).cost == Cost {}
+
+  if is_restarted {
+    expect tree.insert(30, 1) succeeds
+    expect tree.device().cost == Cost { stores: 6, flushes: 3, fences: 3 }
+  } else {
+    expect tree.insert(30, 1) fails PowerCut {}
+    expect tree.device().cost == Cost { stores: 5, flushes: 2, fences: 2 }
+  }
+}
+
+test "a tree and its copy each have their own device, which only close gives back" {
+  given = Device(5)
+  var tree = Tree.open(given)
+  _ = tree.insert(1, 1)
+  var other = copy tree
+  _ = other.insert(2, 1)
+
+  expect Tree.open(given).scan().is_empty()
+  expect keys(Tree.open(tree.close()).scan()) == [1]
+  expect keys(Tree.open(other.close()).scan()) == [1, 2]
 }
 
 // The cut comes at the store that commits a split, so the levels above the leaves are out of date.

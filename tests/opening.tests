@@ -1,6 +1,6 @@
 // Checks what `open` accepts and refuses, from outside the package.
 
-import logless { CannotRaise, Cost, Device, Entry, Full, OpenError, Tree }
+import logless { CannotRaise, Cost, Device, Entry, Full, OpenError, PowerCut, Tree }
 import random
 import ./helpers {
   copy_of, cut_somewhere, largest, reopened, span, tens, tree_of, tree_on, trees_after_cuts,
@@ -13,6 +13,28 @@ test "a device that's too small or has unsaved stores isn't opened" {
   var memory = Device(5)
   memory.store(0, 1)
   expect Tree.open(memory) fails OpenError.unsaved_stores
+}
+
+fn refusal_of(device: Device) -> Text {
+  _ = Tree.open(device) catch e { return "{e}" }
+  "it opened"
+}
+
+test "open reports lost power first, then size, then unsaved stores, and then damage" {
+  var small = Device(4)
+  small.store(0, 2)
+  expect refusal_of(small) == "the device has no room for a tree"
+  small.cut_power_after(1)
+  expect small.store(0, 2) fails PowerCut {}
+  expect refusal_of(small) == "the device has lost power"
+
+  var device = Device(5)
+  device.store(0, 2)
+  expect refusal_of(device) == "the device has stores that aren't saved"
+  device.flush(0)
+  expect refusal_of(device) == "the device has stores that aren't saved"
+  device.fence()
+  expect refusal_of(device) == "the device has something other than a tree"
 }
 
 // Damage to the leaves.
@@ -171,6 +193,31 @@ test "only the first split on a new or lengthened device costs one more of each"
   expect tree.insert(45, 1).cost == first_split
   tree = tree_on(tree.close(), with_value(span(46, 59), 1))
   expect tree.insert(60, 1).cost == later_split
+}
+
+test "a copy may lack spare lines, or leaves that were added since the latest split" {
+  entries = with_value(span(0, 44), 1)
+  original = tree_on(Device(23), entries)
+  for lines in [21, 22] {
+    expect Tree.open(copy_of(original.device(), lines)).scan() == entries
+  }
+
+  expect_damaged_copy(original, 20)
+
+  var longer = Tree.open(copy_of(original.device(), 29))
+  _ = longer.insert(44, 2)
+  expect Tree.open(copy_of(longer.device(), 21)).scan() == longer.scan()
+  expect longer.insert(45, 1).cost == Cost { stores: 4, flushes: 2, fences: 2 }
+  for lines in [21, 28] { expect_damaged_copy(longer, lines) }
+}
+
+test "a device that uses leaves past its recorded size opens, and its next split mends that" {
+  entries = with_value(span(0, 44), 1)
+  var tree = Tree.open(written_by_hand(tree_on(Device(21), entries).close(), [(2, 2)]))
+  expect tree.scan() == entries
+  expect tree.insert(45, 1).cost == Cost { stores: 4, flushes: 2, fences: 2 }
+  expect tree.device().words[2] == 5
+  expect_damaged_copy(tree, 20)
 }
 
 test "no short copy opens with other entries, after any calls, cuts and lengthening" (seed: Int) {

@@ -2,7 +2,8 @@
 
 import logless { Cost, Device, Entry, PowerCut, RangeReceipt, Tree, lines_for }
 import ./helpers {
-  entries_for, expect_finished, largest, span, tree_of, trees_after_cuts, with_duplicate,
+  entries_for, expect_finished, largest, span, tree_of, tree_on, trees_after_cuts, with_duplicate,
+  with_value,
 }
 
 fn is_inside(entry: Entry, first: u64, last: u64) -> Bool { first <= entry.key <= last }
@@ -68,6 +69,20 @@ test "a range removal survives every cut, whichever way its keys arrived" {
   set_time_limit(120s)
   keys = span(0, 99)
   cut_removal_everywhere(tree_of(lines_for(100), each(keys, keys.reversed())), 10, 89)
+}
+
+test "a cut may leave a range's smallest keys and take later ones" {
+  var tree = tree_on(Device(21), with_value(span(0, 59), 1))
+  tree.cut_power_after(1)
+  expect tree.remove_range(0, 49) fails PowerCut {}
+
+  var trees = tree.device().possible_restarts().map(device => Tree.open(device))
+  expect trees.map(restarted => restarted.scan())
+    == [with_value(span(0, 14) + span(30, 59), 1), with_value(span(0, 59), 1)]
+  for number, edit restarted in trees {
+    expect restarted.remove_range(0, 49).removed == [35, 50][number]
+    expect restarted.scan() == with_value(span(50, 59), 1)
+  }
 }
 
 // Returns a tree whose leaves have these numbers of keys. Leaf n starts at the key 150 * n.
