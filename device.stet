@@ -244,68 +244,10 @@ pub fn Device.cut_power_after(edit self, stores: Size) {
   if @power is not :off { @power = :cut_after(stores) }
 }
 
-// Cuts the power if it's still on, and brings it back. The seed chooses which unsaved stores were
-// written back in time.
-pub fn Device.restart(edit self, seed: Int) {
-  claim (old self).could_leave(@words) and @has_steady_power() and not @has_unsaved_stores()
-
-  var rng = random.new(seed)
-  by_line = @snapshots_by_line()
-  @restart_with_everything()
-  for line, snapshots in by_line {
-    invariant (old self).could_leave(@words)
-
-    lost = rng.below(snapshots.size + 1)
-    if lost > 0 { restore(edit @words, line, snapshots[snapshots.size - lost]) }
-  }
-}
-
-// Lists all of `restarts` at once. Each is a whole copy of the device, and their number is
-// exponential in the number of lines that have unsaved stores.
-pub fn Device.possible_restarts(self) -> List<Device> {
-  claim every restarted in result {
-    @could_leave(restarted.words)
-      and restarted.has_steady_power()
-      and not restarted.has_unsaved_stores()
-  }
-
-  @restarts().list()
-}
-
-// Returns a snapshot for each unsaved store, oldest first.
-fn Device.snapshots_by_line(self) -> Map<Size, List<Snapshot>> {
-  claim every line, snapshots in result {
-    line < @lines() and every snapshot in snapshots { @could_go_back(line, snapshot) }
-  }
-
-  var by_line = Map<Size, List<Snapshot>>()
-  for flush in @pending {
-    by_line.get_or_insert(flush.line, []).extend(flush.snapshots)
-  }
-
-  for line, snapshots in @unflushed { by_line.get_or_insert(line, []).extend(snapshots) }
-  by_line
-}
-
-// Restarts as though every store had been written back in time.
-fn Device.restart_with_everything(edit self) {
-  @unflushed = Map()
-  @pending = []
-  @power = :on
-}
-
 fn snapshot_of(words: [u64], line: Size) -> Snapshot {
   proved require line < words.size / words_per_line
 
   var snapshot: Snapshot = [0; words_per_line]
   snapshot.copy_from(words.chunk(line, words_per_line))
   snapshot
-}
-
-fn restore(edit words: List<u64>, line: Size, snapshot: Snapshot) {
-  proved require line < words.size / words_per_line
-  claim words.size == old words.size and has_snapshot(words, line, snapshot)
-  claim every other: Int { other == line or is_same_line(old words, words, other) }
-
-  words.chunk(line, words_per_line).copy_from(snapshot)
 }

@@ -38,8 +38,8 @@ spec fn Device.is_unflushed(self, line: Int, snapshot: Snapshot) -> Bool {
   Size.of(line) is some(key) and @unflushed.get(key) is some(taken) and taken.has(snapshot)
 }
 
-spec fn Device.could_restart_as(self, restarted: Device) -> Bool {
-  opaque
+// `restarted` has words that a cut could leave, with all of them saved and the power back on.
+pub spec fn Device.could_restart_as(self, restarted: Device) -> Bool {
   @could_leave(restarted.words)
     and restarted.has_steady_power()
     and not restarted.has_unsaved_stores()
