@@ -6,17 +6,13 @@
 // from one leaf to another.
 
 import sorted { SortedMap }
-import ./device { words_per_line }
-import ./first_line
+import ./first_line { first_leaf }
 import ./largest
 import ./leaf {
   Entry, Leaf, is_ascending, key_at, low_at, low_of, vacant, value_in, words_per_leaf,
 }
 
 part spec/directory, proofs/directory
-
-// The line before the first leaf is for the largest key and the device's size.
-pub const first_leaf = words_per_line
 
 pub type Directory {
   // Each leaf's start, by its `high`.

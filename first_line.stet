@@ -11,42 +11,26 @@ import ./largest
 import ./leaf { words_per_leaf }
 import ./writer { Writer }
 
+part spec/first_line
+
+// The first leaf's address, which is also this line's length.
+pub const first_leaf = words_per_line
+
 const size_address = 2
 
-pub spec fn recorded_size(words: [u64]) -> Int { words.get(2) else 0 }
-
-// The line is one that calls and cuts could have left, on this device or a shorter one. The value
-// outlasts its key, so it can be anything. A split needs room for two leaves.
-pub spec fn is_sound(words: [u64]) -> Bool {
-  words.size >= words_per_line + recorded_size(words) * words_per_leaf
-    and recorded_size(words) != 1
-    and words[0] <= 1
-    and every address in 3..words_per_line { words[address] == 0 }
-}
-
-// The words once the device's own size has been recorded.
-pub spec fn with_size(words: [u64]) -> [u64] {
-  opaque
-
-  require words_per_line <= words.size <= Size.max_items()
-  claim result.size == words.size
-
-  words.with_item_at(2, u64((words.size - words_per_line) / words_per_leaf))
-}
-
 pub fn is_well_formed(words: [u64]) -> Bool {
-  proved require words.size >= words_per_line
+  proved require words.size >= first_leaf
   claim result == is_sound(words)
 
   recorded = words[size_address]
   largest.is_well_formed(words)
     and (recorded == 0 or 2 <= recorded <= size_in_leaves(words))
-    and words[size_address + 1..words_per_line].all(word => word == 0)
+    and words[size_address + 1..first_leaf].all(word => word == 0)
 }
 
 // Saves the device's size. That costs nothing if it's recorded already.
 pub fn record_size(edit writer: Writer) {
-  proved require writer.device.has_power() and writer.device.words.size >= words_per_line
+  proved require writer.device.has_power() and writer.device.words.size >= first_leaf
   claim fails == not writer.device.has_power()
   claim writer.has_stored_in_order(old writer) and writer.follows(old writer)
   claim writer.device.words == with_size(old writer.device.words)
@@ -58,7 +42,7 @@ pub fn record_size(edit writer: Writer) {
 
 // Returns how many leaves fit after the first line.
 pub fn size_in_leaves(words: [u64]) -> Size {
-  proved require words.size >= words_per_line
+  proved require words.size >= first_leaf
 
-  (words.size - words_per_line) / words_per_leaf
+  (words.size - first_leaf) / words_per_leaf
 }

@@ -8,10 +8,10 @@ must only panic explicitly
 
 import ./device { line_of, words_per_line }
 import ./directory {
-  Directory, first_leaf, has_one_leaf_per_key, high_of, home_of, is_in_use, is_leaf, is_leaf_for,
-  is_scan, is_start, is_tree, key_has_a_leaf, leaf_has_its_range, leaves_are_apart, lookup,
+  Directory, has_one_leaf_per_key, high_of, home_of, is_in_use, is_leaf, is_leaf_for, is_scan,
+  is_start, is_tree, key_has_a_leaf, leaf_has_its_range, leaves_are_apart, lookup,
 }
-import ./first_line
+import ./first_line { first_leaf }
 import ./largest
 import ./leaf {
   Leaf, count_below, count_finds_divide, gap_is_the_first, is_ascending, is_divide, is_same_outside,
