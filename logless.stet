@@ -20,16 +20,19 @@ import ./leaf {
 import ./writer { Writer }
 
 part batch
+part commit
 part forecast
 part merge
 part raise
 part range
 part split
+part spec/commit
 part spec/copies
 part spec/forecast
 part spec/insertion
 part spec/logless
 part proofs/batch
+part proofs/commit
 part proofs/copies
 part proofs/forecast
 part proofs/insertion

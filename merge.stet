@@ -26,9 +26,8 @@ fn pair_to_merge(words: [u64], directory: Directory, home: Leaf) -> (Leaf, Leaf)
   if remaining + right.size(words) < fewest_in_pair { (home, right) } else { none }
 }
 
-// Undoes a split, and removes a key. The right leaf's entries are copied to the left one's vacant
-// slots, where they're out of sight until one store frees the right leaf and raises the left one's
-// `high`. Merging comes before removing, so that a cut can't leave a pair with too few entries.
+// Gives the right leaf's entries to the left one, and removes a key. Merging comes before removing,
+// so that a cut can't leave a pair with too few entries.
 fn merge_without(
   edit writer: Writer,
   edit directory: Directory,
@@ -51,20 +50,9 @@ fn merge_without(
   }
 
   proof leaf_has_its_range(words, left)
-  merged = Leaf { start: left.start, high: right.high }
   moved = entries_without(writer.device.words, right, key)
-  used = left.used_slots(writer.device.words)
-  proof staging_in_vacant_slots_is_safe(words, left, used, moved, key)
-  merged.stage(edit writer, used, moved)
-
-  spec staged = writer.device.words
-  spec committed = with_low(staged, right.start, 0)
-  proof merge_is_committed(words, staged, merged, left, right, used, key, moved)
-  proof split_parts_one_leaf(committed, words, merged, left, right)
-  proof merge_stays_dense(words, committed, merged, left, right, key)
-  right.set_low(edit writer, 0)
-  directory.join(left, right)
-  prove directory.describes(committed)
+  proof merge_removes_at_most_its_key(words, left, right, key, moved)
+  merged = widen_leaf(edit writer, edit directory, left, right, right.high, moved)
 
   if key < left.high {
     proof leaf_change_is_safe(words, writer, merged, key, none)

@@ -35,51 +35,13 @@ fn leaf_for_both(edit writer: Writer, edit directory: Directory, key: u64, new_k
 
     right = directory.next(home) else never
     proof first_key_is_the_least(writer.device.words, right)
-    home = if right.first_key(writer.device.words) is some(first) {
-      proof empty_range_loses_nothing(words, writer.device.words, home.high, first - 1)
-      move_boundary(edit writer, edit directory, home, right, first)
-    } else {
-      // No call leaves an empty leaf here, but `open` accepts one that was written by hand.
-      proof empty_range_loses_nothing(words, writer.device.words, home.high, right.high - 1)
-      drop_leaf(edit writer, edit directory, home, right)
-    }
+
+    // Going all the way to the next key lets later raises up to there take one store. No call
+    // leaves an empty leaf here, but `open` accepts one that was written by hand, and it's freed.
+    high = right.first_key(writer.device.words) else right.high
+    proof empty_range_loses_nothing(words, writer.device.words, home.high, high - 1)
+    home = move_boundary(edit writer, edit directory, home, right, high)
   }
 
   home
-}
-
-// Gives the left leaf all of the right one's range that's below its `first` key, so that later
-// raises up to there take one store. The left leaf's vacant slots may still have keys of that
-// range, so those are cleared first. Returns the left leaf with its new `high`.
-fn move_boundary(
-  edit writer: Writer,
-  edit directory: Directory,
-  left: Leaf,
-  right: Leaf,
-  first: u64,
-) -> Leaf {
-  spec words = old writer.device.words
-  proved require is_at_rest(writer, directory) and are_neighbors(words, left, right)
-  proved require left.high < first < right.high and first == key_at(words, right.start, 0)
-  claim fails == not writer.device.has_power()
-  claim writer.follows(old writer) and only_removes(words, writer.device, left.high, first - 1)
-  claim if succeeds { writer.total_due() <= (old writer).total_due() + 5 }
-  claim if succeeds {
-    is_at_rest(writer, directory)
-      and is_leaf(writer.device.words, result)
-      and low_at(writer.device.words, result.start) == low_at(words, left.start)
-      and result.high == first
-  }
-
-  wider = Leaf { start: left.start, high: first }
-  used = left.used_slots(writer.device.words)
-  proof clearing_vacant_slots_is_safe(words, left, wider, used)
-  wider.stage(edit writer, used, [])
-
-  spec staged = writer.device.words
-  proof boundary_is_committed(words, staged, wider, left, right, used)
-  right.set_low(edit writer, first)
-  directory.widen(left, first)
-  writer.finish()
-  wider
 }

@@ -31,7 +31,7 @@ fn drop_leaves(edit writer: Writer, edit directory: Directory, first: u64, last:
     proof removals_add_up(words, writer.device.words, first, last)
     size = right.size(writer.device.words)
     if can_stand_in(left.size(writer.device.words), size) {
-      left = drop_leaf(edit writer, edit directory, left, right)
+      left = move_boundary(edit writer, edit directory, left, right, right.high)
       removed += size
     } else {
       left = right
@@ -45,36 +45,3 @@ fn drop_leaves(edit writer: Writer, edit directory: Directory, first: u64, last:
 // could stop the removal there, and `lines_for` relies on each pair of neighbors. A leaf that has
 // to stay is larger than the last one that stayed, so only a few do.
 fn can_stand_in(left: Int, right: Int) -> Bool { left >= min(right, fewest_in_pair - 1) }
-
-// A merge that moves no entries. The left leaf's vacant slots may still have keys of the right
-// one's range, so those are cleared first. Returns the left leaf with its new `high`.
-fn drop_leaf(edit writer: Writer, edit directory: Directory, left: Leaf, right: Leaf) -> Leaf {
-  spec words = old writer.device.words
-  proved require is_at_rest(writer, directory)
-    and are_neighbors(words, left, right)
-    and right.high > 0
-  proved require can_stand_in(left.entry_count(words), right.entry_count(words))
-  claim fails == not writer.device.has_power()
-  claim writer.follows(old writer)
-  claim only_removes(words, writer.device, left.high, right.high - 1)
-  claim if succeeds {
-    is_at_rest(writer, directory)
-      and is_leaf(writer.device.words, result)
-      and low_at(writer.device.words, result.start) == low_at(words, left.start)
-      and result.high == right.high
-      and directory.free_leaves() == (old directory).free_leaves() + 1
-      and key_count(writer.device.words) == key_count(words) - right.entry_count(words)
-  }
-
-  merged = Leaf { start: left.start, high: right.high }
-  used = left.used_slots(writer.device.words)
-  proof clearing_vacant_slots_is_safe(words, left, right, used)
-  merged.stage(edit writer, used, [])
-
-  spec staged = writer.device.words
-  proof drop_is_committed(words, staged, merged, left, right, used)
-  right.set_low(edit writer, 0)
-  directory.join(left, right)
-  writer.finish()
-  merged
-}

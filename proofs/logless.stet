@@ -218,6 +218,23 @@ spec fn lists_range(
     }
 }
 
+proof fn range_is_listed(
+  words: [u64],
+  leaf: Leaf,
+  from: u64,
+  key: u64,
+  value: u64?,
+  entries: [Entry],
+) {
+  require lists_range(words, leaf, from, key, value, entries)
+  claim every other: u64 {
+    if from <= other < leaf.high {
+      listed_value(entries, other)
+        == if other == key { value } else { value_in(words, leaf.start, other) }
+    }
+  }
+}
+
 proof fn staged_entries_are_read(
   before: [u64],
   source: Leaf,

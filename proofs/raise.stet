@@ -32,131 +32,6 @@ proof fn first_key_is_the_least(words: [u64], leaf: Leaf) {
   }
 }
 
-// The right leaf's `low` has gone up to `first`, and no other header differs.
-spec fn is_boundary_moved(
-  before: [u64],
-  after: [u64],
-  left: Leaf,
-  right: Leaf,
-  first: u64,
-) -> Bool {
-  is_tree(before)
-    and are_neighbors(before, left, right)
-    and left.high < first < right.high
-    and after.size == before.size
-    and low_at(after, right.start) == first
-    and every start in 0..before.size {
-      if is_start(before, start) and start != right.start {
-        low_at(after, start) == low_at(before, start)
-      }
-    }
-}
-
-// `after` has the leaves of `before`, except that `left` now ends at `first`.
-spec fn has_wider_leaf(before: [u64], after: [u64], left: Leaf, first: u64) -> Bool {
-  every leaf: Leaf {
-    is_leaf(after, leaf)
-      == if leaf.high == first {
-        leaf.start == left.start
-      } else {
-        leaf.high != left.high and is_leaf(before, leaf)
-      }
-  }
-}
-
-proof fn boundary_widens_one_leaf(
-  before: [u64],
-  after: [u64],
-  left: Leaf,
-  right: Leaf,
-  first: u64,
-) {
-  require is_boundary_moved(before, after, left, right, first)
-  claim has_one_leaf_per_key(after) and has_wider_leaf(before, after, left, first)
-  claim every key: u64 {
-    if key < vacant {
-      home_of(after, key)
-        == if left.high <= key < first { left.start } else { home_of(before, key) }
-    }
-  }
-
-  leaf_has_its_range(before, left)
-  leaf_has_its_range(before, right)
-  prove every key: u64 {
-    high_of(after, key)
-      == if low_at(before, left.start) <= key < first { first } else { high_of(before, key) }
-  }
-}
-
-proof fn boundary_stays_dense(before: [u64], after: [u64], left: Leaf, right: Leaf, first: u64) {
-  require is_boundary_moved(before, after, left, right, first)
-  require has_wider_leaf(before, after, left, first)
-  require has_no_keys(before, left.high, first - 1)
-  require every key: u64 { lookup(after, key) == lookup(before, key) }
-  claim if is_dense(before) { is_dense(after) } by {
-    keys_below_rises(before, left.high, first)
-    prove every a: Leaf {
-      every b: Leaf {
-        if are_neighbors(after, a, b) { is_dense_pair(after, a, b) }
-      }
-    } by {
-      was_a = if a.high == first { left } else { a }
-      was_b = if b.high == first { left } else { b }
-      prove are_neighbors(before, was_a, was_b) and is_dense_pair(before, was_a, was_b)
-    }
-  }
-}
-
-proof fn boundary_is_committed(
-  words: [u64],
-  staged: [u64],
-  wider: Leaf,
-  left: Leaf,
-  right: Leaf,
-  used: Int,
-) {
-  require is_tree(words) and are_neighbors(words, left, right) and wider.start == left.start
-  require left.high < wider.high < right.high and wider.high == key_at(words, right.start, 0)
-  require 0 <= used <= slots and is_divide(words, left.start, left.high, used)
-  require is_staging(words, staged, left.start, used, [])
-  require every slot in used..slots { wider.is_staged(staged, slot, used, []) }
-
-  spec after = with_low(staged, right.start, wider.high)
-  claim has_same_entries(words, after)
-  claim is_boundary_moved(words, after, left, right, wider.high)
-  claim has_wider_leaf(words, after, left, wider.high)
-
-  only_one_leaf_differs(words, staged, left.start)
-  only_the_header_differs(staged, right.start, wider.high)
-  boundary_widens_one_leaf(words, after, left, right, wider.high)
-
-  vacant_slots_are_unseen(words, staged, left, used, [])
-  merged_leaf_is_sound(staged, wider, left, used, [])
-  same_slots_read_the_same(staged, after, left.start)
-  first_key_is_the_least(words, right)
-  low_can_reach_first_key(words, after, right)
-  prove every leaf: Leaf {
-    if is_leaf(after, leaf) { leaf.is_sound(after) }
-  } by {
-    if leaf != wider { same_slots_read_the_same(words, after, leaf.start) }
-  }
-
-  prove every key: u64 { lookup(after, key) == lookup(words, key) } by {
-    if key < vacant and home_of(after, key) != left.start {
-      same_slots_read_the_same(words, after, home_of(words, key))
-    }
-  }
-
-  boundary_stays_dense(words, after, left, right, wider.high)
-}
-
-proof fn low_can_reach_first_key(before: [u64], after: [u64], leaf: Leaf) {
-  require leaf.is_sound(before) and after.size == before.size
-  require has_same_slots(before, after, leaf.start)
-  require low_at(after, leaf.start) == key_at(before, leaf.start, 0) < leaf.high
-  claim leaf.is_sound(after)
-}
-
 proof fn raised_key_is_counted(before: [u64], after: [u64], key: u64, new_key: u64, end: Int) {
   require is_raised(before, after, key, new_key) and key < new_key and end >= 0
   require lookup(before, key) is not none and lookup(before, new_key) is none
