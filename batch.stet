@@ -93,13 +93,6 @@ fn append_leaf(edit writer: Writer, edit directory: Directory, full: Leaf, run: 
   }
 
   writer.finish()
-  left = Leaf { start: full.start, high: run[0].key }
-  right = Leaf { start: directory.allocate() else never, high: vacant }
-  stage_free_leaf(edit writer, right, run)
-
-  spec staged = writer.device.words
-  proof append_is_committed(words, staged, full, left, right, run)
-  right.set_low(edit writer, left.high)
-  directory.put(left)
-  directory.put(right)
+  proof append_adds_its_run(words, full, run)
+  _ = split_off_leaf(edit writer, edit directory, full, run)
 }

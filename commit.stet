@@ -7,6 +7,51 @@
 
 part of logless
 
+// Gives a free leaf the end of a full one's range, from the first of the `moved` entries on, with
+// just those in it. That lowers the full leaf's `high`, which vacates its slots for that range
+// without a store. Returns that leaf with its new `high`.
+fn split_off_leaf(
+  edit writer: Writer,
+  edit directory: Directory,
+  full: Leaf,
+  moved: [Entry],
+) -> Leaf {
+  spec words = old writer.device.words
+  proved require writer.device.has_power() and not writer.device.has_unsaved_stores()
+  proved require directory.describes(words) and directory.free_leaves() > 0
+  proved require can_split_off(words, full, moved)
+  claim fails == not writer.device.has_power()
+  claim writer.follows(old writer)
+  claim every image: List<u64> {
+    if writer.device.could_leave(image) {
+      has_same_entries(words, image) or is_split_off(words, image, full, moved)
+    }
+  }
+
+  claim if succeeds {
+    is_split_off(words, writer.device.words, full, moved)
+      and result == Leaf { start: full.start, high: moved[0].key }
+      and directory.describes(writer.device.words)
+      and directory.free_leaves() == (old directory).free_leaves() - 1
+  }
+
+  left = Leaf { start: full.start, high: moved[0].key }
+  right = Leaf { start: directory.allocate() else never, high: full.high }
+
+  // The size goes first, so that the header can still share a flush with the first entries.
+  proof writer.device.keeps_everything()
+  proof recorded_size_is_unseen(words)
+  first_line.record_size(edit writer)
+  proof staging_in_free_leaf_is_safe(words, writer.device.words, right.start, moved)
+  right.stage(edit writer, 0, moved)
+
+  proof splitting_off_is_committed(words, writer.device.words, full, left, right, moved)
+  right.set_low(edit writer, left.high)
+  directory.put(left)
+  directory.put(right)
+  left
+}
+
 // Gives the left leaf the right one's range up to `high`, with just the `moved` entries in it. That
 // is either all of the range, which frees the right leaf, or what's below its first key. Returns
 // the left leaf with its new `high`.

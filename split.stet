@@ -5,8 +5,8 @@ part of logless
 // A split moves this many entries, which with the header fill exactly two cache lines.
 const moved_by_split = 7
 
-// Copies a full leaf's last entries to a free leaf, and commits with one store to that leaf's
-// header. That lowers the old leaf's `high`, which vacates the copied slots without a store.
+// Moves a full leaf's last entries to a free leaf. The new entry goes with those if it's among
+// them, and otherwise into the room that they leave.
 fn split(edit writer: Writer, edit directory: Directory, full: Leaf, entry: Entry) {
   spec words = old writer.device.words
   proved require writer.device.has_power() and not writer.device.has_unsaved_stores()
@@ -33,49 +33,17 @@ fn split(edit writer: Writer, edit directory: Directory, full: Leaf, entry: Entr
 
   proof full_tree_has_many_keys(words, full)
   proof nothing_has_happened(writer.device, entry.key, entry.value)
-  right = Leaf { start: directory.allocate() else fail Full {}, high: full.high }
+  if directory.free_leaves() == 0 { fail Full {} }
+
   moved = entries_to_move(writer.device.words, full, entry)
-  left = Leaf { start: full.start, high: moved[0].key }
-
-  proof kept_entries_are_an_outcome(words, entry.key, entry.value)
-  stage_free_leaf(edit writer, right, moved)
-
-  spec staged = writer.device.words
-  spec committed = with_low(staged, right.start, left.high)
-  proof split_is_committed(words, staged, full, left, right, entry, moved)
-  proof split_stays_dense(words, committed, full, left, right, entry, moved.size)
-  proof split_is_an_insertion(words, committed, full, left, right, entry, moved.size)
-  right.set_low(edit writer, left.high)
-  directory.put(left)
-  directory.put(right)
-
+  proof split_adds_at_most_its_key(words, full, entry, moved)
+  left = split_off_leaf(edit writer, edit directory, full, moved)
   if entry.key < left.high {
     proof leaf_change_is_safe(words, writer, left, entry.key, entry.value)
     left.insert(edit writer, entry)
   }
 
   proof words_are_one_outcome(words, writer.device, entry.key, entry.value)
-}
-
-// Does all that has to come before a free leaf is given its `low`. The size goes first, so that the
-// header can still share a flush with the first entries.
-fn stage_free_leaf(edit writer: Writer, free: Leaf, entries: [Entry]) {
-  spec words = old writer.device.words
-  proved require writer.device.has_power() and not writer.device.has_unsaved_stores()
-  proved require is_tree(words) and is_start(words, free.start) and not is_in_use(words, free.start)
-  proved require entries.size <= slots
-  claim fails == not writer.device.has_power()
-  claim writer.follows(old writer) and keeps_entries(words, writer.device)
-  claim if succeeds {
-    is_same_outside(first_line.with_size(words), writer.device.words, free.start)
-      and every slot in 0..slots { free.is_staged(writer.device.words, slot, 0, entries) }
-  }
-
-  proof writer.device.keeps_everything()
-  proof recorded_size_is_unseen(words)
-  first_line.record_size(edit writer)
-  proof staging_in_free_leaf_is_safe(words, writer.device.words, free.start, entries)
-  free.stage(edit writer, 0, entries)
 }
 
 // Returns the last few of a full leaf's entries, counting the new one.

@@ -137,41 +137,28 @@ proof fn append_stays_dense(whole: [u64], parted: [u64], full: Leaf, left: Leaf,
   prove keys_in(parted, left) == slots
 }
 
-proof fn append_is_committed(
-  words: [u64],
-  staged: [u64],
-  full: Leaf,
-  left: Leaf,
-  right: Leaf,
-  run: [Entry],
-) {
-  require is_for_leaves(run) and 1 <= run.size <= slots and left.high == run[0].key
-  require words.size <= Size.max_items()
+// This is cited before the leaf is added, so that it also covers a cut.
+proof fn append_adds_its_run(words: [u64], full: Leaf, run: [Entry]) {
+  require is_for_leaves(run) and 1 <= run.size <= slots and words.size <= Size.max_items()
   require is_tree(words)
-    and is_leaf_for(words, full, left.high)
-    and is_overrun(words, full, left.high)
-  require is_start(words, right.start) and not is_in_use(words, right.start)
-  require left.start == full.start and right.high == full.high
-  require is_same_outside(first_line.with_size(words), staged, right.start)
-  require every slot in 0..slots { right.is_staged(staged, slot, 0, run) }
+    and is_leaf_for(words, full, run[0].key)
+    and is_overrun(words, full, run[0].key)
+  claim can_split_off(words, full, run)
 
-  spec after = with_low(staged, right.start, left.high)
-  claim is_appended(words, after, run) and key_count(after) == key_count(words) + run.size
-  claim has_split_leaves(words, after, full, left, right)
-  claim every leaf: Leaf {
-    if is_leaf(words, leaf) and leaf != full { leaf.high != left.high and leaf.high != right.high }
+  spec left = Leaf { start: full.start, high: run[0].key }
+  claim every after: List<u64> {
+    every right: Leaf {
+      if has_taken_over(words, after, full, right, run) {
+        is_appended(words, after, run) and key_count(after) == key_count(words) + run.size
+      }
+    }
+  } by {
+    prove every key: u64 { not left.high <= key < vacant or lookup(words, key) is none }
+    entries_count_keys(words, full)
+    entries_count_keys(after, right)
+    append_stays_dense(words, after, full, left, right)
+    split_parts_the_keys(words, after, full, left, right, left.high)
   }
 
   leaf_has_its_range(words, full)
-  free_leaf_takes_over(words, staged, full, left, right, run)
-  prove every key: u64 {
-    if left.high <= key < vacant {
-      lookup(words, key) is none and value_in(after, right.start, key) == listed_value(run, key)
-    }
-  }
-
-  entries_count_keys(words, full)
-  entries_count_keys(after, right)
-  append_stays_dense(words, after, full, left, right)
-  split_parts_the_keys(words, after, full, left, right, left.high)
 }

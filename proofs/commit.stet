@@ -2,6 +2,136 @@
 
 part of logless
 
+proof fn staged_run_is_read(words: [u64], leaf: Leaf, first: Int, from: u64, run: [Entry]) {
+  require is_run_between(run, from, leaf.high) and 0 <= first <= slots - run.size
+  require every slot in 0..first { key_at(words, leaf.start, slot) < from }
+  require every slot in first..slots { leaf.is_staged(words, slot, first, run) }
+  claim every key: u64 {
+    if from <= key < leaf.high { value_in(words, leaf.start, key) == listed_value(run, key) }
+  }
+}
+
+proof fn free_leaf_is_unseen(before: [u64], after: [u64], start: Int) {
+  require is_tree(before) and is_start(before, start) and not is_in_use(before, start)
+  require is_same_outside(before, after, start)
+  claim reads_the_same(before, after)
+
+  other_leaves_read_the_same(before, after, start)
+}
+
+proof fn recorded_size_is_unseen(words: [u64]) {
+  require is_tree(words) and first_leaf + 2 * words_per_leaf <= words.size <= Size.max_items()
+
+  spec after = first_line.with_size(words)
+  claim has_same_leaves(words, after) and has_same_entries(words, after)
+
+  other_leaves_read_the_same(words, after, 0)
+  same_keys_stay_dense(words, after)
+}
+
+proof fn staging_in_free_leaf_is_safe(before: [u64], words: [u64], start: Int, entries: [Entry]) {
+  require has_same_entries(before, words) and is_start(words, start) and not is_in_use(words, start)
+  claim every now: Writer {
+    if now.leaves_old_or_new(words) and is_staging(words, now.device.words, start, 0, entries) {
+      keeps_entries(before, now.device)
+    }
+  } by {
+    prove every image: List<u64> {
+      if now.device.could_leave(image) { has_same_entries(before, image) }
+    } by {
+      free_leaf_is_unseen(words, image, start)
+      same_keys_stay_dense(words, image)
+    }
+  }
+}
+
+// A free leaf has been given a `low` inside `full`'s range, and no other header differs.
+spec fn is_split(whole: [u64], parted: [u64], full: Leaf, left: Leaf, right: Leaf) -> Bool {
+  parted.size == whole.size
+    and left.start == full.start
+    and right.high == full.high
+    and is_start(whole, right.start)
+    and not is_in_use(whole, right.start)
+    and low_at(whole, full.start) < left.high < full.high
+    and low_at(parted, right.start) == left.high
+    and every start in 0..whole.size {
+      if is_start(whole, start) and start != right.start {
+        low_at(parted, start) == low_at(whole, start)
+      }
+    }
+}
+
+// What a split does to the leaves, and to each key's home. A merge undoes the same.
+proof fn split_parts_one_leaf(whole: [u64], parted: [u64], full: Leaf, left: Leaf, right: Leaf) {
+  require is_split(whole, parted, full, left, right)
+  require has_one_leaf_per_key(whole) and is_leaf(whole, full)
+  claim has_one_leaf_per_key(parted)
+  claim every leaf: Leaf {
+    is_leaf(parted, leaf)
+      == (leaf == left or leaf == right or (leaf != full and is_leaf(whole, leaf)))
+  }
+
+  claim every key: u64 {
+    if key < vacant {
+      home_of(parted, key)
+        == if left.high <= key < right.high { right.start } else { home_of(whole, key) }
+    }
+  }
+
+  prove every key: u64 {
+    high_of(parted, key)
+      == if low_at(whole, full.start) <= key < left.high { left.high } else { high_of(whole, key) }
+  }
+
+  prove high_of(whole, left.high) == full.high
+}
+
+proof fn splitting_off_is_committed(
+  words: [u64],
+  staged: [u64],
+  full: Leaf,
+  left: Leaf,
+  right: Leaf,
+  moved: [Entry],
+) {
+  require is_tree(words) and can_split_off(words, full, moved) and words.size <= Size.max_items()
+  require is_start(words, right.start) and not is_in_use(words, right.start)
+  require left.start == full.start and left.high == moved[0].key and right.high == full.high
+  require is_same_outside(first_line.with_size(words), staged, right.start)
+  require every slot in 0..slots { right.is_staged(staged, slot, 0, moved) }
+
+  spec after = with_low(staged, right.start, left.high)
+  claim is_split_off(words, after, full, moved)
+    and has_split_leaves(words, after, full, left, right)
+  claim every leaf: Leaf {
+    if is_leaf(words, leaf) and leaf != full { leaf.high != left.high and leaf.high != right.high }
+  }
+
+  split_parts_one_leaf(words, after, full, left, right)
+
+  prove every slot in 0..slots { right.is_staged(after, slot, 0, moved) }
+  gap_is_the_first(right, after, moved.size)
+  same_slots_read_the_same(words, after, full.start)
+  prove every leaf: Leaf {
+    if is_leaf(words, leaf) { leaf.is_sound(after) }
+  } by {
+    same_slots_read_the_same(words, after, leaf.start)
+  }
+
+  prove has_split_leaves(words, after, full, left, right)
+  staged_run_is_read(after, right, 0, left.high, moved)
+  prove every key: u64 {
+    lookup(after, key)
+      == if left.high <= key < right.high { listed_value(moved, key) } else { lookup(words, key) }
+  } by {
+    if key < vacant and not left.high <= key < right.high {
+      same_slots_read_the_same(words, after, home_of(words, key))
+    }
+  }
+
+  prove has_taken_over(words, after, full, right, moved)
+}
+
 proof fn vacant_slots_are_unseen(
   before: [u64],
   after: [u64],
@@ -69,15 +199,6 @@ proof fn header_widens_one_leaf(before: [u64], after: [u64], left: Leaf, right: 
   prove every key: u64 {
     high_of(after, key)
       == if low_at(before, left.start) <= key < high { high } else { high_of(before, key) }
-  }
-}
-
-proof fn staged_run_is_read(words: [u64], leaf: Leaf, first: Int, from: u64, run: [Entry]) {
-  require is_run_between(run, from, leaf.high) and 0 <= first <= slots - run.size
-  require every slot in 0..first { key_at(words, leaf.start, slot) < from }
-  require every slot in first..slots { leaf.is_staged(words, slot, first, run) }
-  claim every key: u64 {
-    if from <= key < leaf.high { value_in(words, leaf.start, key) == listed_value(run, key) }
   }
 }
 

@@ -235,29 +235,6 @@ proof fn range_is_listed(
   }
 }
 
-proof fn staged_entries_are_read(
-  before: [u64],
-  source: Leaf,
-  after: [u64],
-  target: Leaf,
-  first: Int,
-  from: u64,
-  key: u64,
-  value: u64?,
-  entries: [Entry],
-) {
-  require lists_range(before, source, from, key, value, entries) and target.high == source.high
-  require 0 <= first <= slots - entries.size
-  require every slot in 0..first { key_at(after, target.start, slot) < from }
-  require every slot in first..slots { target.is_staged(after, slot, first, entries) }
-  claim every other: u64 {
-    if from <= other < target.high {
-      value_in(after, target.start, other)
-        == if other == key { value } else { value_in(before, source.start, other) }
-    }
-  }
-}
-
 proof fn only_the_header_differs(words: [u64], start: Int, low: u64) {
   require is_start(words, start)
 

@@ -22,6 +22,38 @@ spec fn has_new_low(before: [u64], after: [u64], start: Int, low: u64) -> Bool {
   }
 }
 
+// The leaf is full, and `moved` could fill a leaf for the end of its range.
+spec fn can_split_off(words: [u64], full: Leaf, moved: [Entry]) -> Bool {
+  is_leaf(words, full)
+    and full.gap(words) == slots
+    and 1 <= moved.size <= slots
+    and low_at(words, full.start) < moved[0].key
+    and is_run_between(moved, moved[0].key, full.high)
+}
+
+// A leaf that was free now has the end of `full`'s range, with just the `moved` entries.
+spec fn is_split_off(before: [u64], after: [u64], full: Leaf, moved: [Entry]) -> Bool {
+  opaque
+  any right: Leaf { has_taken_over(before, after, full, right, moved) }
+}
+
+spec fn has_taken_over(
+  before: [u64],
+  after: [u64],
+  full: Leaf,
+  right: Leaf,
+  moved: [Entry],
+) -> Bool {
+  opaque
+  moved.size > 0
+    and has_split_leaves(before, after, full, Leaf { start: full.start, high: moved[0].key }, right)
+    and stays_safe_to_copy(before, after)
+    and has_same_slots(before, after, full.start)
+    and right.has_gap_at(after, moved.size)
+    and (every slot in 0..slots { right.is_staged(after, slot, 0, moved) })
+    and has_replaced(before, after, moved[0].key, full.high, moved)
+}
+
 // `high` is the end of the right leaf or its first key, and the left one has room for `moved`.
 spec fn can_widen(words: [u64], left: Leaf, right: Leaf, high: u64, moved: [Entry]) -> Bool {
   are_neighbors(words, left, right)
