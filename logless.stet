@@ -22,9 +22,11 @@ import ./writer { Writer }
 part batch
 part commit
 part forecast
+part insertion
 part merge
 part raise
 part range
+part removal
 part split
 part spec/commit
 part spec/copies
@@ -279,75 +281,9 @@ pub fn Tree.insert(edit self, key: u64, value: u64) -> Receipt fails Full | Powe
   @writer.device.check_power()
   proof nothing_has_happened(@writer.device, key, value)
   earlier = @writer.device.cost
-  var previous: u64? = none, did_split = false
-  if key == largest.key {
-    previous = largest.get(@words())
-    proof largest_change_is_safe(@writer, value)
-    largest.put(edit @writer, value)
-  } else {
-    home = @directory.leaf_for(key)
-    (previous, did_split) = insert_at(edit @writer, edit @directory, home, Entry { key, value })
-  }
-
+  (previous, did_split) = insert_key(edit @writer, edit @directory, Entry { key, value })
   @writer.finish()
   Receipt { previous, cost: @writer.device.cost.since(earlier), did_split }
-}
-
-// Gives a key its value, in the leaf that it belongs to or by splitting that. Returns its previous
-// value, and whether the leaf was split.
-fn insert_at(
-  edit writer: Writer,
-  edit directory: Directory,
-  home: Leaf,
-  entry: Entry,
-) -> (u64?, Bool) {
-  spec words = old writer.device.words
-  proved require writer.device.has_power() and directory.describes(words)
-  proved require is_leaf_for(words, home, entry.key)
-  claim (fails PowerCut(_)) == not writer.device.has_power()
-  claim has_only_set(old writer, writer, entry.key, entry.value)
-  claim if succeeds {
-    directory.describes(writer.device.words)
-      and lookup(writer.device.words, entry.key) == entry.value
-      and result.0 == lookup(words, entry.key)
-  }
-
-  claim if succeeds { result.1 == not has_same_headers(words, writer.device.words) }
-  claim if succeeds and not result.1 { writer.flushes_once(old writer) }
-  claim if succeeds {
-    is_insertion(words, writer.device.words, entry.key)
-      and directory.free_leaves()
-        == (old directory).free_leaves() - Int(needs_split(words, entry.key))
-  }
-
-  claim (fails Full(_)) == (needs_split(words, entry.key) and (old directory).free_leaves() == 0)
-  claim if fails Full(_) {
-    lookup(words, entry.key) is none
-      and has_no_free_leaf(words)
-      and (is_past_its_room(words) or not is_dense(words))
-      and identical(directory, old directory)
-      and (identical(writer, old writer) or not (old writer).is_idle())
-  }
-
-  proof leaf_is_seen_from_key(words, home, entry.key)
-  proof change_in_leaf_is_an_insertion(words, home, entry.key, entry.value)
-  proof leaf_insertion_is_safe(writer, home, entry.key, entry.value)
-  proof only_one_key_is_set(writer, entry.key, entry.value)
-  if home.find(writer.device.words, entry.key) is some(slot) {
-    previous = home.value(writer.device.words, slot)
-    home.replace(edit writer, slot, entry.value)
-    return (previous, false)
-  }
-
-  is_full = home.first_gap(writer.device.words) is none
-  if is_full {
-    writer.finish()  // A split starts with all of a batch's earlier stores saved.
-    split(edit writer, edit directory, home, entry)
-  } else {
-    home.insert(edit writer, entry)
-  }
-
-  (none, is_full)
 }
 
 // Adds each key or replaces its value, in any order. If a key is listed more than once, only its
@@ -434,30 +370,8 @@ pub fn Tree.remove(edit self, key: u64) -> Receipt fails PowerCut {
   claim if not earlier_device.has_power() { identical(self, old self) }
 
   @writer.device.check_power()
-  proof nothing_has_happened(@writer.device, key, none)
-  proof only_one_key_is_set(@writer, key, none)
   earlier = @writer.device.cost
-  spec words = @words()
-  var previous: u64? = none, did_merge = false
-  if key == largest.key {
-    previous = largest.get(@words())
-    proof largest_change_is_safe(@writer, none)
-    largest.remove(edit @writer)
-  } else {
-    home = @directory.leaf_for(key)
-    proof leaf_has_its_range(words, home)
-    if home.find(@words(), key) is some(slot) {
-      previous = home.value(@words(), slot)
-      if pair_to_merge(@words(), @directory, home) is some((left, right)) {
-        merge_without(edit @writer, edit @directory, left, right, key)
-        did_merge = true
-      } else {
-        proof leaf_change_is_safe(words, @writer, home, key, none)
-        home.remove(edit @writer, key)
-      }
-    }
-  }
-
+  (previous, did_merge) = remove_key(edit @writer, edit @directory, key)
   @writer.finish()
   Receipt { previous, cost: @writer.device.cost.since(earlier), did_merge }
 }
