@@ -3,6 +3,47 @@
 
 part of logless
 
+// Returns how many keys were new, and how many were already there. The caller finishes the writer.
+fn insert_entries(edit writer: Writer, edit directory: Directory, entries: [Entry]) -> (Int, Int) {
+  spec words = old writer.device.words
+  proved require is_at_rest(writer, directory)
+  claim (fails PowerCut(_)) == not writer.device.has_power()
+  claim writer.follows(old writer) and inserts_in_order(words, writer.device, entries)
+  claim if succeeds {
+    directory.describes(writer.device.words)
+      and is_done_below(words, writer.device.words, entries, largest.key + 1)
+  }
+
+  claim if succeeds {
+    result.0 == key_count(writer.device.words) - key_count(words)
+  }
+
+  claim if succeeds { result.0 + result.1 == latest_entries(entries).size }
+  claim (fails Full(_))
+    == (splits_for(words, leaf_entries(latest_entries(entries))) > (old directory).free_leaves())
+  claim if fails Full(_) {
+    identical(writer, old writer) and identical(directory, old directory)
+  }
+
+  // The largest key isn't kept in a leaf, so it needs no room and can't be part of a run.
+  proof nothing_is_inserted(writer.device, entries)
+  batch = latest_entries(entries)
+  in_leaves = batch[..batch.partition_point(entry => entry.key < largest.key)]
+  proof largest_key_is_last(batch, in_leaves.size)
+  needed = leaves_needed(writer.device.words, directory, in_leaves)
+  if needed > directory.free_leaves() { fail Full {} }
+
+  proof leaves_come_first(words, in_leaves, entries)
+  var added = insert_ascending(edit writer, edit directory, in_leaves)
+  if batch.get(in_leaves.size) is some(top) {
+    proof batch_goes_on(words, writer, entries, largest.key, top)
+    (previous, _) = insert_key(edit writer, edit directory, top)
+    added += Int(previous is none)
+  }
+
+  (added, batch.size - added)
+}
+
 // Returns each key's last entry, in order of key.
 internal fn latest_entries(entries: [Entry]) -> List<Entry> {
   claim is_ascending(result)

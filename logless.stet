@@ -323,27 +323,10 @@ pub fn Tree.insert_batch(edit self, entries: [Entry]) -> BatchReceipt fails Full
   }
 
   @writer.device.check_power()
-  proof nothing_is_inserted(@writer.device, entries)
   earlier = @writer.device.cost
-  spec words = @words()
-  batch = latest_entries(entries)
-  in_leaves = batch[..batch.partition_point(entry => entry.key < largest.key)]
-  proof largest_key_is_last(batch, in_leaves.size)
-  if leaves_needed(@words(), @directory, in_leaves) > @directory.free_leaves() { fail Full {} }
-
-  proof leaves_come_first(words, in_leaves, entries)
-  var added = insert_ascending(edit @writer, edit @directory, in_leaves)
-  if batch.get(in_leaves.size) is some(top) {
-    added += Int(largest.get(@writer.device.words) is none)
-    proof largest_change_is_safe(@writer, top.value)
-    proof batch_goes_on(words, @writer, entries, vacant, top)
-    largest.put(edit @writer, top.value)
-    prove lookup(@writer.device.words, top.key) == top.value
-  }
-
-  prove is_done_below(words, @writer.device.words, entries, vacant + 1)
+  (added, existing) = insert_entries(edit @writer, edit @directory, entries)
   @writer.finish()
-  BatchReceipt { added, existing: batch.size - added, cost: @writer.device.cost.since(earlier) }
+  BatchReceipt { added, existing, cost: @writer.device.cost.since(earlier) }
 }
 
 // Removes a key, if it's there. Once this has returned, the change survives any cut.
@@ -402,29 +385,8 @@ pub fn Tree.remove_range(edit self, first: u64 = 0, last: u64 = largest.key) -> 
 
   @writer.device.check_power()
   earlier = @writer.device.cost
-  dropped = drop_leaves(edit @writer, edit @directory, first, last)
-
-  // Only a few leaves' keys are left. Taking the last one first shifts the fewest entries.
-  rest = @scan(first, last)
-  spec swept = @words()
-  for at, entry in reverse rest {
-    // No cut so far could have touched another key, and the range has just the keys before `at`.
-    invariant only_removes(earlier_device.words, @device(), first, last)
-    invariant key_count(@device().words) == key_count(swept) - (rest.size - at)
-    invariant every left in 0..at { lookup(@device().words, rest[left].key) is not none }
-    invariant every key: u64 {
-      if first <= key <= last and lookup(@device().words, key) is not none {
-        any left in 0..at { rest[left].key == key }
-      }
-    }
-
-    spec words = @words()
-    proof removals_add_up(earlier_device.words, words, first, last)
-    _ = @remove(entry.key)
-    proof one_key_is_counted(words, @words(), entry.key, none)
-  }
-
-  RangeReceipt { removed: dropped + rest.size, cost: @writer.device.cost.since(earlier) }
+  removed = @remove_keys(first, last)
+  RangeReceipt { removed, cost: @writer.device.cost.since(earlier) }
 }
 
 // Gives an entry a greater key, if it's there. That has to be below the tree's next key, and can't
@@ -455,8 +417,7 @@ pub fn Tree.raise(edit self, key: u64, new_key: u64) -> RaiseReceipt fails Canno
   }
 
   value = @get(key)
-  spec words = @words()
-  proof nothing_is_changed(words, @writer.device)
+  proof nothing_is_changed(@words(), @writer.device)
   if value is none or new_key == key { return RaiseReceipt { value, cost: Cost {} } }
   if not key < new_key < largest.key { fail CannotRaise {} }
 
@@ -464,10 +425,7 @@ pub fn Tree.raise(edit self, key: u64, new_key: u64) -> RaiseReceipt fails Canno
   if not in_the_way.is_empty() { fail CannotRaise {} }
 
   earlier = @writer.device.cost
-  home = leaf_for_both(edit @writer, edit @directory, key, new_key)
-  proof leaf_has_its_range(@writer.device.words, home)
-  proof leaf_raise_is_safe(words, @writer, home, key, new_key)
-  home.raise(edit @writer, key, new_key)
+  raise_key(edit @writer, edit @directory, key, new_key)
   @writer.finish()
   RaiseReceipt { value, cost: @writer.device.cost.since(earlier) }
 }

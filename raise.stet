@@ -1,6 +1,25 @@
-// Extends a leaf's range, so that its last key can be raised where it is.
+// Raises a key in its slot. If the new key is past its leaf's range, that range is extended first.
 
 part of logless
+
+// The tree has `key`, and no other up to and including `new_key`. The caller finishes the writer.
+fn raise_key(edit writer: Writer, edit directory: Directory, key: u64, new_key: u64) {
+  spec words = old writer.device.words
+  proved require is_at_rest(writer, directory) and lookup(words, key) is not none
+  proved require key < new_key < largest.key and has_no_keys(words, key + 1, new_key)
+  claim fails == not writer.device.has_power()
+  claim writer.follows(old writer) and only_raises(words, writer.device, key, new_key)
+  claim if succeeds {
+    directory.describes(writer.device.words) and is_raised(words, writer.device.words, key, new_key)
+  }
+
+  claim if succeeds and is_dense(words) { writer.total_due() <= (old writer).total_due() + 8 }
+
+  home = leaf_for_both(edit writer, edit directory, key, new_key)
+  proof leaf_has_its_range(writer.device.words, home)
+  proof leaf_raise_is_safe(words, writer, home, key, new_key)
+  home.raise(edit writer, key, new_key)
+}
 
 // Returns the leaf for `key`, once its range also has `new_key`. The tree has no key above the
 // first of those, up to and including the second.

@@ -1,6 +1,41 @@
-// Removes the leaves that lie wholly inside a range of keys, with one store for each.
+// Removes a range of keys. A leaf that lies wholly inside it goes with one store, and the other
+// keys go one at a time.
 
 part of logless
+
+// Returns how many keys there were from `first` to `last`.
+fn Tree.remove_keys(edit self, first: u64, last: u64) -> Int {
+  spec words = (old self).device().words
+  proved require @device().has_power()
+  claim fails == not @device().has_power()
+  claim @writer.follows(old @writer) and only_removes(words, @device(), first, last)
+  claim if succeeds { has_no_keys(@device().words, first, last) }
+  claim if succeeds { result == key_count(words) - key_count(@device().words) }
+
+  dropped = drop_leaves(edit @writer, edit @directory, first, last)
+
+  // Only a few leaves' keys are left. Taking the last one first shifts the fewest entries.
+  rest = @scan(first, last)
+  spec swept = @words()
+  for at, entry in reverse rest {
+    // No cut so far could have touched another key, and the range has just the keys before `at`.
+    invariant only_removes(words, @device(), first, last)
+    invariant key_count(@device().words) == key_count(swept) - (rest.size - at)
+    invariant every left in 0..at { lookup(@device().words, rest[left].key) is not none }
+    invariant every key: u64 {
+      if first <= key <= last and lookup(@device().words, key) is not none {
+        any left in 0..at { rest[left].key == key }
+      }
+    }
+
+    spec now = @words()
+    proof removals_add_up(words, now, first, last)
+    _ = @remove(entry.key)
+    proof one_key_is_counted(now, @words(), entry.key, none)
+  }
+
+  dropped + rest.size
+}
 
 // Frees all but a few of the leaves that can only have keys from `first` to `last`. Returns how
 // many keys went with them.
