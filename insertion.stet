@@ -54,8 +54,7 @@ fn insert_at(
 
   proof leaf_is_seen_from_key(words, home, entry.key)
   proof change_in_leaf_is_an_insertion(words, home, entry.key, entry.value)
-  proof leaf_insertion_is_safe(writer, home, entry.key, entry.value)
-  proof only_one_key_is_set(writer, entry.key, entry.value)
+  proof leaf_change_is_safe(writer, writer, home, entry.key, entry.value)
   if home.find(writer.device.words, entry.key) is some(slot) {
     previous = home.value(writer.device.words, slot)
     home.replace(edit writer, slot, entry.value)

@@ -279,7 +279,7 @@ pub fn Tree.insert(edit self, key: u64, value: u64) -> Receipt fails Full | Powe
   claim if fails Full(_) and is_dense(@device().words) { is_past_its_room(@device().words) }
 
   @writer.device.check_power()
-  proof nothing_has_happened(@writer.device, key, value)
+  proof call_is_all_or_nothing(@writer, key, value)
   earlier = @writer.device.cost
   (previous, did_split) = insert_key(edit @writer, edit @directory, Entry { key, value })
   @writer.finish()
@@ -353,6 +353,7 @@ pub fn Tree.remove(edit self, key: u64) -> Receipt fails PowerCut {
   claim if not earlier_device.has_power() { identical(self, old self) }
 
   @writer.device.check_power()
+  proof call_is_all_or_nothing(@writer, key, none)
   earlier = @writer.device.cost
   (previous, did_merge) = remove_key(edit @writer, edit @directory, key)
   @writer.finish()
@@ -417,7 +418,7 @@ pub fn Tree.raise(edit self, key: u64, new_key: u64) -> RaiseReceipt fails Canno
   }
 
   value = @get(key)
-  proof nothing_is_changed(@words(), @writer.device)
+  proof saved_words_keep_entries(@words(), @writer.device)
   if value is none or new_key == key { return RaiseReceipt { value, cost: Cost {} } }
   if not key < new_key < largest.key { fail CannotRaise {} }
 

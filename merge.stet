@@ -42,8 +42,7 @@ fn merge_without(
   proved require is_thin_pair(words, left, right)
     or (key >= left.high and right.entry_count(words) == 1)
   claim fails == not writer.device.has_power()
-  claim writer.follows(old writer)
-  claim is_all_or_nothing(words, writer.device, key, none)
+  claim has_only_set(old writer, writer, key, none)
   claim if succeeds { not has_same_headers(words, writer.device.words) }
   claim if succeeds {
     directory.describes(writer.device.words) and lookup(writer.device.words, key) is none
@@ -55,7 +54,7 @@ fn merge_without(
   merged = widen_leaf(edit writer, edit directory, left, right, right.high, moved)
 
   if key < left.high {
-    proof leaf_change_is_safe(words, writer, merged, key, none)
+    proof leaf_change_is_safe(old writer, writer, merged, key, none)
     merged.remove(edit writer, key)
   }
 }

@@ -4,10 +4,10 @@
 import ./directory { lookup, zeros_are_an_empty_tree }
 import ./logless {
   Device, Entry, Full, Tree, copy_reads_the_same, foresees, has_no_stray_header, is_all_or_nothing,
-  is_batch_outcome, is_copy, is_dense, is_for_leaves, is_later_tree, is_outcome, is_protected,
+  is_batch_outcome, is_copy, is_dense, is_for_leaves, is_later_tree, is_key_outcome, is_protected,
   is_raise_outcome, is_range_outcome, key_count, latest_entries, leaf_entries, lines_for,
   listed_value, next_key_is_foreseen, one_key_is_counted, outlook_after, reached, room_for,
-  splits_for, splits_only_rise, words_are_one_outcome, zeros_are_dense,
+  splits_for, splits_only_rise, words_are_a_key_outcome, zeros_are_dense,
 }
 
 // Makes a change, which any cut that was arranged may stop at any store. Then it restarts the
@@ -31,7 +31,7 @@ pub fn change_and_restart(take tree: Tree, key: u64, value: u64?, seed: Int) -> 
 
   // The same of the words, which also stay dense.
   claim if succeeds {
-    is_outcome(tree.device().words, result.0.device().words, key, value)
+    is_key_outcome(tree.device().words, result.0.device().words, key, value)
   }
 
   spec before = tree.device().words
@@ -39,7 +39,7 @@ pub fn change_and_restart(take tree: Tree, key: u64, value: u64?, seed: Int) -> 
   var device = tree.close()
   proof if is_finished { device.keeps_everything() }
   device.restart(seed)
-  prove is_outcome(before, device.words, key, value)
+  prove is_key_outcome(before, device.words, key, value)
   (Tree.open(device), is_finished)
 }
 
@@ -259,7 +259,7 @@ fn is_refused_singly(take tree: Tree, batch: [Entry]) -> Bool {
     proof next_key_is_foreseen(words, now, batch, done)
     proof splits_only_rise(words, batch, done + 1, batch.size)
     _ = tree.insert(entry.key, entry.value) catch Full(_) { return true }
-    proof words_are_one_outcome(now, tree.device(), entry.key, entry.value)
+    proof words_are_a_key_outcome(now, tree.device(), entry.key, entry.value)
     proof one_key_is_counted(now, tree.device().words, entry.key, entry.value)
   }
 

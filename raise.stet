@@ -40,7 +40,7 @@ fn leaf_for_both(edit writer: Writer, edit directory: Directory, key: u64, new_k
 
   claim if succeeds and is_dense(words) { writer.total_due() <= (old writer).total_due() + 5 }
 
-  proof nothing_is_changed(words, writer.device)
+  proof saved_words_keep_entries(words, writer.device)
   var home = directory.leaf_for(key)
   while home.high <= new_key {
     invariant is_at_rest(writer, directory) and writer.follows(old writer)

@@ -8,7 +8,7 @@ fn remove_key(edit writer: Writer, edit directory: Directory, key: u64) -> (u64?
   spec words = old writer.device.words
   proved require is_at_rest(writer, directory)
   claim fails == not writer.device.has_power()
-  claim writer.follows(old writer) and is_all_or_nothing(words, writer.device, key, none)
+  claim has_only_set(old writer, writer, key, none)
   claim if succeeds {
     directory.describes(writer.device.words)
       and lookup(writer.device.words, key) is none
@@ -17,8 +17,6 @@ fn remove_key(edit writer: Writer, edit directory: Directory, key: u64) -> (u64?
 
   claim if succeeds { result.1 == not has_same_headers(words, writer.device.words) }
 
-  proof nothing_has_happened(writer.device, key, none)
-  proof only_one_key_is_set(writer, key, none)
   if key == largest.key {
     previous = largest.get(writer.device.words)
     proof largest_change_is_safe(writer, none)
@@ -35,7 +33,7 @@ fn remove_key(edit writer: Writer, edit directory: Directory, key: u64) -> (u64?
     return (previous, true)
   }
 
-  proof leaf_change_is_safe(words, writer, home, key, none)
+  proof leaf_change_is_safe(writer, writer, home, key, none)
   home.remove(edit writer, key)
   (previous, false)
 }

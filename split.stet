@@ -13,8 +13,7 @@ fn split(edit writer: Writer, edit directory: Directory, full: Leaf, entry: Entr
   proved require directory.describes(words) and is_leaf_for(words, full, entry.key)
   proved require full.gap(words) == slots and value_in(words, full.start, entry.key) is none
   claim (fails PowerCut(_)) == not writer.device.has_power()
-  claim writer.follows(old writer)
-  claim is_all_or_nothing(words, writer.device, entry.key, entry.value)
+  claim has_only_set(old writer, writer, entry.key, entry.value)
   claim if succeeds {
     directory.describes(writer.device.words)
       and lookup(writer.device.words, entry.key) == entry.value
@@ -32,18 +31,15 @@ fn split(edit writer: Writer, edit directory: Directory, full: Leaf, entry: Entr
   }
 
   proof full_tree_has_many_keys(words, full)
-  proof nothing_has_happened(writer.device, entry.key, entry.value)
   if directory.free_leaves() == 0 { fail Full {} }
 
   moved = entries_to_move(writer.device.words, full, entry)
   proof split_adds_at_most_its_key(words, full, entry, moved)
   left = split_off_leaf(edit writer, edit directory, full, moved)
   if entry.key < left.high {
-    proof leaf_change_is_safe(words, writer, left, entry.key, entry.value)
+    proof leaf_change_is_safe(old writer, writer, left, entry.key, entry.value)
     left.insert(edit writer, entry)
   }
-
-  proof words_are_one_outcome(words, writer.device, entry.key, entry.value)
 }
 
 // Returns the last few of a full leaf's entries, counting the new one.

@@ -83,83 +83,47 @@ proof fn leaf_differs_as_tree_does(before: [u64], after: [u64], leaf: Leaf, key:
   other_leaves_read_the_same(before, after, leaf.start)
 }
 
-proof fn nothing_has_happened(memory: Device, key: u64, value: u64?) {
-  require is_tree(memory.words) and not memory.has_unsaved_stores()
-  claim is_all_or_nothing(memory.words, memory, key, value)
+// A call starts with everything saved, so all that a cut could leave comes from its own stores.
+proof fn call_is_all_or_nothing(writer: Writer, key: u64, value: u64?) {
+  require is_tree(writer.device.words) and not writer.device.has_unsaved_stores()
+  claim every now: Writer {
+    if has_only_set(writer, now, key, value) {
+      now.follows(writer) and is_all_or_nothing(writer.device.words, now.device, key, value)
+    }
+  }
 
-  memory.keeps_everything()
+  writer.device.keeps_everything()
 }
 
-internal proof fn words_are_one_outcome(before: [u64], memory: Device, key: u64, value: u64?) {
+internal proof fn words_are_a_key_outcome(before: [u64], memory: Device, key: u64, value: u64?) {
   require is_all_or_nothing(before, memory, key, value)
-  claim is_outcome(before, memory.words, key, value)
+  claim is_key_outcome(before, memory.words, key, value)
 }
 
-// This is cited before the change, so that it also covers a change that's cut.
-proof fn leaf_change_is_safe(before: [u64], writer: Writer, leaf: Leaf, key: u64, value: u64?) {
+// This is cited before the change, so that it also covers a change that's cut. `earlier` is the
+// writer before any split or merge that led up to it.
+proof fn leaf_change_is_safe(earlier: Writer, writer: Writer, leaf: Leaf, key: u64, value: u64?) {
+  spec before = earlier.device.words
   spec words = writer.device.words
 
-  require is_all_or_nothing(before, writer.device, key, value) and is_leaf_for(words, leaf, key)
+  require has_only_set(earlier, writer, key, value) and is_leaf_for(words, leaf, key)
   require value is not none or not is_dense(before) or can_spare_a_key(words, leaf)
 
   claim every now: Writer {
     if leaf.only_set(writer, now, key, value) {
-      now.follows(writer)
-        and is_all_or_nothing(before, now.device, key, value)
+      has_only_set(earlier, now, key, value)
         and has_same_leaves(words, now.device.words)
         and lookup(now.device.words, key) == value_in(now.device.words, leaf.start, key)
     }
   } by {
-    words_are_one_outcome(before, writer.device, key, value)
     leaf_differs_as_tree_does(words, now.device.words, leaf, key, value)
     prove every image: List<u64> {
-      if now.device.could_leave(image) and not writer.device.could_leave(image) {
-        is_outcome(before, image, key, value)
+      if leaf.differs_at_most(words, image, key, value) {
+        is_key_outcome(before, image, key, value)
       }
     } by {
+      leaf_differs_as_tree_does(words, image, leaf, key, value)
       if is_dense(before) { change_stays_dense(words, image, leaf, key, value) }
-    }
-  }
-}
-
-// The same, for a change that may follow stores which aren't saved yet.
-proof fn leaf_insertion_is_safe(writer: Writer, leaf: Leaf, key: u64, value: u64) {
-  spec words = writer.device.words
-
-  require is_tree(words) and is_leaf_for(words, leaf, key)
-
-  claim every now: Writer {
-    if leaf.only_set(writer, now, key, value) {
-      has_only_set(writer, now, key, value)
-        and has_same_leaves(words, now.device.words)
-        and lookup(now.device.words, key) == value_in(now.device.words, leaf.start, key)
-    }
-  } by {
-    leaf_differs_as_tree_does(words, now.device.words, leaf, key, value)
-    prove every image: List<u64> {
-      if leaf.differs_at_most(words, image, key, value) { is_outcome(words, image, key, value) }
-    } by {
-      if is_dense(words) { change_stays_dense(words, image, leaf, key, value) }
-    }
-  }
-}
-
-// For a writer that has saved everything, the two ways to say that one key was set are the same.
-proof fn only_one_key_is_set(writer: Writer, key: u64, value: u64?) {
-  spec words = writer.device.words
-
-  require is_tree(words)
-
-  claim every now: Writer {
-    if now.follows(writer) and is_all_or_nothing(words, now.device, key, value) {
-      has_only_set(writer, now, key, value)
-    }
-  }
-
-  claim every now: Writer {
-    if has_only_set(writer, now, key, value)
-        and is_all_or_nothing(words, writer.device, key, value) {
-      now.follows(writer) and is_all_or_nothing(words, now.device, key, value)
     }
   }
 }
@@ -183,7 +147,7 @@ proof fn largest_change_is_safe(writer: Writer, value: u64?) {
   } by {
     prove every image: List<u64> {
       if largest.differs_at_most(words, image, value) {
-        is_outcome(words, image, largest.key, value)
+        is_key_outcome(words, image, largest.key, value)
       }
     } by {
       largest_differs_as_tree_does(words, image, value)

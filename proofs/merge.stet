@@ -22,7 +22,7 @@ proof fn merge_removes_at_most_its_key(
   spec merged = Leaf { start: left.start, high: right.high }
   claim every after: List<u64> {
     if is_widened(words, after, left, right, right.high, moved) {
-      is_outcome(words, after, key, none)
+      is_key_outcome(words, after, key, none)
         and not has_same_headers(words, after)
         and is_leaf_for(after, merged, key)
         and (lookup(after, key) is none) == (key >= left.high)

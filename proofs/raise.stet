@@ -2,7 +2,7 @@
 
 part of logless
 
-proof fn nothing_is_changed(before: [u64], memory: Device) {
+proof fn saved_words_keep_entries(before: [u64], memory: Device) {
   require has_same_entries(before, memory.words) and not memory.has_unsaved_stores()
   claim keeps_entries(before, memory)
 

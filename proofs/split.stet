@@ -24,7 +24,7 @@ proof fn split_adds_at_most_its_key(words: [u64], full: Leaf, entry: Entry, move
   claim every parted: List<u64> {
     every right: Leaf {
       if has_taken_over(words, parted, full, right, moved) {
-        is_outcome(words, parted, entry.key, entry.value)
+        is_key_outcome(words, parted, entry.key, entry.value)
           and not has_same_headers(words, parted)
           and is_leaf(parted, left)
           and (if entry.key < left.high {

@@ -2,6 +2,15 @@
 
 part of logless
 
+// `after` is a tree of the same size, which is still dense and safe to copy if `before` was.
+pub spec fn is_later_tree(before: [u64], after: [u64]) -> Bool {
+  after.size == before.size and is_tree(after) and stays_dense_and_safe(before, after)
+}
+
+spec fn stays_dense_and_safe(before: [u64], after: [u64]) -> Bool {
+  (is_dense(after) or not is_dense(before)) and stays_safe_to_copy(before, after)
+}
+
 // `after` is a tree that reads as `before` does, except that `key` may now have `value`. A value of
 // none means that the key is gone.
 pub spec fn differs_at_most(before: [u64], after: [u64], key: u64, value: u64?) -> Bool {
@@ -13,28 +22,34 @@ pub spec fn differs_at_most(before: [u64], after: [u64], key: u64, value: u64?) 
 }
 
 // That's so, and it's still dense and safe to copy if it was.
-pub spec fn is_outcome(before: [u64], after: [u64], key: u64, value: u64?) -> Bool {
-  differs_at_most(before, after, key, value) and is_later_tree(before, after)
+pub spec fn is_key_outcome(before: [u64], after: [u64], key: u64, value: u64?) -> Bool {
+  differs_at_most(before, after, key, value) and stays_dense_and_safe(before, after)
 }
 
-// That's true of all that a cut could leave on the device.
+// That's true of all that a cut could leave on the device. This is what the public calls promise.
 pub spec fn is_all_or_nothing(before: [u64], memory: Device, key: u64, value: u64?) -> Bool {
   opaque
   every image: List<u64> {
-    if memory.could_leave(image) { is_outcome(before, image, key, value) }
+    if memory.could_leave(image) { is_key_outcome(before, image, key, value) }
   }
 }
 
-// That's true of the words now, and of all that a cut could leave since `earlier`.
+// That's true of the words now, and of all that a cut could leave since `earlier`. Every step
+// inside a call claims this, because in a batch a cut could also undo the keys that came before.
 spec fn has_only_set(earlier: Writer, now: Writer, key: u64, value: u64?) -> Bool {
   opaque
   now.follows(earlier)
-    and is_outcome(earlier.device.words, now.device.words, key, value)
+    and is_key_outcome(earlier.device.words, now.device.words, key, value)
     and every image: List<u64> {
       if now.device.could_leave(image) and not earlier.device.could_leave(image) {
-        is_outcome(earlier.device.words, image, key, value)
+        is_key_outcome(earlier.device.words, image, key, value)
       }
     }
+}
+
+// An earlier name for `is_key_outcome`, which other programs' claims may still use.
+pub spec fn is_outcome(before: [u64], after: [u64], key: u64, value: u64?) -> Bool {
+  is_key_outcome(before, after, key, value)
 }
 
 // The last entry before `end` that has this key, or -1.
@@ -59,14 +74,6 @@ pub spec fn listed_value(entries: [Entry], key: u64) -> u64? {
 // A key's value once the whole batch has happened.
 pub spec fn value_after(words: [u64], entries: [Entry], key: u64) -> u64? {
   listed_value(entries, key) else lookup(words, key)
-}
-
-// `after` is a tree of the same size, which is still dense and safe to copy if `before` was.
-pub spec fn is_later_tree(before: [u64], after: [u64]) -> Bool {
-  after.size == before.size
-    and is_tree(after)
-    and (is_dense(after) or not is_dense(before))
-    and stays_safe_to_copy(before, after)
 }
 
 // No key has changed, unless it and all the smaller keys are as the batch leaves them.
