@@ -49,6 +49,8 @@ internal fn latest_entries(entries: [Entry]) -> List<Entry> {
   claim is_ascending(result)
   claim every key: u64 { listed_value(result, key) == listed_value(entries, key) }
 
+  // The sort is stable, and `dedup_by` keeps the first of equal keys. Reversing the list beforehand
+  // makes that the one which was listed last.
   var latest = entries.reversed()
   latest.sort_by(entry => entry.key)
   latest.dedup_by(entry => entry.key)

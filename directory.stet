@@ -24,7 +24,7 @@ pub type Directory {
     every earlier in 0..later { @free[earlier] != @free[later] }
   }
 
-// Reads every leaf on a device. Returns none if they aren't something that a tree could have left.
+// Reads a device's first line and every leaf. Returns none if either breaks its rules.
 pub fn Directory.read(words: [u64]) -> Directory? {
   proved require words.size >= first_leaf + words_per_leaf
   claim (result is not none) == is_tree(words)
@@ -56,6 +56,7 @@ fn read_headers(words: [u64]) -> (List<(u64, Size)>, List<Size>) {
   claim lists_used(words, result.0, 0) and is_sorted_by_low(result.0)
   claim lists_free(words, result.1, 0)
 
+  // `allocate` takes the last of `free`, so going backward has it use the lowest addresses first.
   var used = List<(u64, Size)>(), free = List<Size>()
   for number in reverse 0..first_line.size_in_leaves(words) {
     start = first_leaf + number * words_per_leaf

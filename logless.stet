@@ -1,5 +1,8 @@
 // An ordered index from u64 keys to u64 values, on simulated persistent memory. It needs no log,
 // because whatever a power cut leaves on the device can be read as it is.
+//
+// This file has the public calls and their promises. The work is in the parts that it lists, and
+// spec/ defines the terms that the claims use.
 
 pub module
 

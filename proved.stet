@@ -1,5 +1,6 @@
-// The rules about power cuts, in the package's own calls. This file is only here for its proofs,
-// and the package's users can't import it.
+// The rules that span several calls, in the package's own calls: what survives a power cut, when
+// room can run out, and which copies of a device open. This file is only here for its proofs, and
+// the package's users can't import it.
 
 import ./directory { lookup, zeros_are_an_empty_tree }
 import ./logless {
