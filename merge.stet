@@ -48,7 +48,6 @@ fn merge_without(
     directory.describes(writer.device.words) and lookup(writer.device.words, key) is none
   }
 
-  proof leaf_has_its_range(words, left)
   moved = entries_without(writer.device.words, right, key)
   proof merge_removes_at_most_its_key(words, left, right, key, moved)
   merged = widen_leaf(edit writer, edit directory, left, right, right.high, moved)

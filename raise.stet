@@ -45,6 +45,8 @@ fn leaf_for_both(edit writer: Writer, edit directory: Directory, key: u64, new_k
   while home.high <= new_key {
     invariant is_at_rest(writer, directory) and writer.follows(old writer)
     invariant is_leaf_for(writer.device.words, home, key)
+
+    // No entry has changed so far, and no cut could have changed one.
     invariant keeps_entries(words, writer.device) and has_same_entries(words, writer.device.words)
     invariant if is_dense(words) {
       writer.total_due() <= (old writer).total_due() + if new_key < home.high { 5 } else { 0 }

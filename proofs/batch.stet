@@ -153,7 +153,6 @@ proof fn append_adds_its_run(words: [u64], full: Leaf, run: [Entry]) {
       }
     }
   } by {
-    prove every key: u64 { not left.high <= key < vacant or lookup(words, key) is none }
     entries_count_keys(words, full)
     entries_count_keys(after, right)
     append_stays_dense(words, after, full, left, right)

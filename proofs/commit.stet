@@ -253,23 +253,6 @@ proof fn widening_is_committed(
   }
 }
 
-// Freeing the right leaf undoes a split.
-proof fn freeing_is_a_split_undone(
-  parted: [u64],
-  whole: [u64],
-  left: Leaf,
-  right: Leaf,
-  moved: [Entry],
-) {
-  require is_tree(parted) and are_neighbors(parted, left, right)
-  require is_widened(parted, whole, left, right, right.high, moved)
-  claim has_split_leaves(whole, parted, Leaf { start: left.start, high: right.high }, left, right)
-
-  leaf_has_its_range(parted, left)
-  leaf_has_its_range(parted, right)
-  split_parts_one_leaf(whole, parted, Leaf { start: left.start, high: right.high }, left, right)
-}
-
 proof fn drop_stays_dense(parted: [u64], whole: [u64], merged: Leaf, left: Leaf, right: Leaf) {
   require has_split_leaves(whole, parted, merged, left, right)
   require every key: u64 {
@@ -328,7 +311,6 @@ proof fn boundary_takes_only_its_range(words: [u64], left: Leaf, right: Leaf, hi
     }
   } by {
     if high == right.high {
-      freeing_is_a_split_undone(words, after, left, right, [])
       entries_count_keys(words, left)
       entries_count_keys(words, right)
       drop_stays_dense(words, after, Leaf { start: left.start, high }, left, right)

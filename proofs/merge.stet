@@ -31,8 +31,9 @@ proof fn merge_removes_at_most_its_key(
   } by {
     leaf_has_its_range(words, right)
     range_is_listed(words, right, left.high, key, none, moved)
-    freeing_is_a_split_undone(words, after, left, right, moved)
-    prove differs_at_most(words, after, key, none)
+
+    // Freeing the right leaf undoes a split.
+    prove has_split_leaves(after, words, merged, left, right)
     merge_stays_dense(words, after, merged, left, right, key)
   }
 }

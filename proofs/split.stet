@@ -46,8 +46,6 @@ proof fn split_adds_at_most_its_key(words: [u64], full: Leaf, entry: Entry, move
   } by {
     leaf_has_its_range(words, full)
     range_is_listed(words, full, left.high, entry.key, entry.value, moved)
-    same_slots_read_the_same(words, parted, full.start)
-    prove differs_at_most(words, parted, entry.key, entry.value)
     split_stays_dense(words, parted, full, left, right, entry, moved.size)
     split_is_an_insertion(words, parted, full, left, right, entry, moved.size)
   }
