@@ -1,65 +1,109 @@
 # Tree Without a Log
 
-An ordered index from `u64` keys to `u64` values, on simulated persistent memory. It shifts sorted
-entries one word at a time, in an order that leaves at most one duplicate for readers to skip. So
-whatever a power cut leaves can be read as it is, with no log and no repair.
+This package is an ordered index from `u64` keys to `u64` values, kept on simulated persistent memory.
+It's for engineers who write sample software for such memory, and who need an index that survives a
+power failure while it saves as seldom as it can. Whatever a failure leaves can be read as it is, with
+no log and no repair. You can make the power fail at any step, and every change reports what it cost.
 
-Add it to a program with `stet add PATH/TO/THIS/FOLDER pmem/logless`, and then:
+This page uses a few terms for what the simulated *device* does:
+- A *store* writes one eight-byte word. Eight words make a cache *line*.
+- A *flush* asks the device to save a line, and a *fence* waits for the flushes before it. A store is
+  only sure to be saved once its line has been flushed and then fenced.
+- A *cut* is a power failure. It may keep or lose the stores that weren't yet sure to be saved.
+- A *restart* brings the power back, with one of the things that the cut could have left.
+
+The index is a *tree*, which keeps its entries in *leaves* of up to 15. It splits a leaf that's full,
+and merges leaves that have grown thin.
+
+## A first example
+In your program's folder, run `stet add PATH/TO/THIS/FOLDER pmem/logless`. Then put this in
+src/main.stet:
 
 ```stet
-import pmem/logless { Device, Entry, PowerCut, Tree, lines_for }
+import pmem/logless { Device, PowerCut, Tree, lines_for }
 
 fn main() {
-  var tree = Tree.open(Device(lines_for(1000)))
-  for key in [u64(10), 20, 30] { _ = tree.insert(key, key * 10) }
-  Console.print("{tree.insert(40, 400).cost}")  // 2 stores, 1 flush, 1 fence
+  var tree = Tree.open(Device(lines_for(100)))
+  _ = tree.insert(10, 100)
+  Console.print("Inserting 30 took {tree.insert(30, 300).cost}.")
 
   // The power fails at the third store of the next insertion.
   tree.cut_power_after(3)
-  _ = tree.insert(15, 150) catch PowerCut(_) { Console.print("cut") }
+  _ = tree.insert(20, 200) catch PowerCut(_) { Console.print("Inserting 20 was cut.") }
 
   var device = tree.close()
   device.restart(seed: 7)  // The seed chooses which unsaved stores survive.
-  tree = Tree.open(device)
-  for entry in tree.scan(10, 30) { Console.print("{entry.key}={entry.value}") }  // 10, 20 and 30
-
-  // Many keys in one call take far fewer flushes.
-  loaded = tree.insert_batch(List.filled_by(900, i => Entry { key: u64(100 + i), value: 1 }))
-  Console.print("{loaded.added} new keys, {loaded.cost.flushes} flushes")  // 900 and 242
-  expired = tree.remove_range(100, 699)
-  Console.print("{expired.removed} removed, {expired.cost.flushes} flushes")  // 600 and 65
-
-  // A key can go up in place, so long as it stays below the next one.
-  Console.print("{tree.raise(20, 29).cost}")  // 1 store, 1 flush, 1 fence
+  for entry in Tree.open(device).scan() { Console.print("{entry.key}={entry.value}") }
 }
 ```
 
+`stet run src/main.stet` shows that the two insertions which finished have survived:
+
+```text
+Inserting 30 took 2 stores, 1 flush, 1 fence.
+Inserting 20 was cut.
+10=100
+30=300
+```
+
+## Using a tree
 | Call | What it does |
 |-|-|
-| `Device(lines)` | Makes a zeroed device of 64-byte lines. `lines_for(keys)` is always enough for that many keys. Past that number, an insertion can be refused even though the device has held more (see "Sizing a device"). |
-| `Tree.open(device)`, `close()` | Take the device and give it back. Only the one that `close` returns has the changes. A new device has an empty tree. See "What opening notices". |
-| `insert(key, value)` | Adds a key or replaces its value, and splits a full leaf. It fails with `Full` if there's no room. |
-| `remove(key)` | Removes a key, and merges thin leaves. |
-| `insert_batch(entries)` | Adds or replaces many keys, listed in any order. Only a key's last entry counts. If they don't all fit, it fails with `Full` and changes nothing. |
-| `remove_range(first, last)` | Removes every key in a range, and frees its leaves. Both ends are included, and each is optional. |
-| `raise(key, new_key)` | Gives an entry a greater key, and keeps its value. It needs no room. It fails with `CannotRaise`, and changes nothing, if the new key is below the old one, reaches or passes the tree's next key, or is the largest `u64`. |
-| `get(key)`, `scan(first, last, limit)` | Read, with no flush or fence. A range includes both ends, and each argument of `scan` is optional. |
-| `cut_power_after(stores)` | Makes that store, and every later read or change, fail with `PowerCut`. |
-| `device.restart(seed)` | Brings the power back with one of the things that a cut could leave. |
-| `device.restarts()` | Gives each of those things as a restarted copy, one at a time: `for restarted in device.restarts() { … }`. You can stop whenever you like. It takes the memory of a few devices, and leaves the cut one as it is. |
-| `device.possible_restarts()` | Lists the same copies at once, in the same order. A cut batch can have thousands, so this is for very small devices. |
-| `start_trace()`, `stop_trace()`, `device().trace` | Record each store, flush and fence. A trace grows until it's stopped, even through a restart, and can still be read afterward. Starting it empties it. Both calls work on a tree or a device, with or without power. |
-| `raw_leaves()` | Shows the slots as they are on the device. To see them after a cut, restart and open it first. |
+| `Device(lines)` | Makes a zeroed device, which has an empty tree. |
+| `lines_for(keys)` | Returns enough lines for that many keys. |
+| `Tree.open(device)` | Takes a device, and opens its tree. |
+| `close()` | Gives the device back. |
+| `get(key)` | Returns a key's value, if it has one. |
+| `scan(first, last, limit)` | Returns a range's entries, in order. |
+| `insert(key, value)` | Adds a key, or replaces its value. |
+| `insert_batch(entries)` | Adds or replaces many keys. |
+| `remove(key)` | Removes a key. |
+| `remove_range(first, last)` | Removes a range's keys, and frees its leaves. |
+| `raise(key, new_key)` | Gives an entry a greater key, and keeps its value. |
 
-`insert` and `remove` return a `Receipt`, which has the key's `previous` value, the `cost` in stores,
-flushes and fences, and `did_split` and `did_merge`. A `BatchReceipt` has the `cost`, and how many
-keys were `added` and how many were `existing`. A `RangeReceipt` has the `cost`, and how many keys
-were `removed`. A `RaiseReceipt` has the `cost` and the entry's `value`, which is none if the old key
-isn't there. Raising such a key, or raising a key to itself, costs nothing and is never refused.
+- **Only the device that `close` returns has the changes.** The one that you gave to `open` doesn't.
+- A range includes both ends, and each argument of `scan` and `remove_range` is optional.
+- `get` and `scan` never flush or fence.
+- `insert` fails with `Full` if there's no room, and so does a batch whose keys don't all fit. Nothing
+  is changed then.
+- A batch may list its keys in any order. Only a key's last entry counts.
+- A raise needs no room. It fails with `CannotRaise`, and changes nothing, if the new key is below the
+  old one, reaches or passes the tree's next key, or is the largest `u64`. Raising a key that isn't
+  there, or raising a key to itself, costs nothing and is never refused.
+
+Each change returns a receipt, whose `cost` counts its stores, flushes and fences.
+
+| Call | Its receipt | What else that has |
+|-|-|-|
+| `insert`, `remove` | `Receipt` | The key's `previous` value, `did_split` and `did_merge`. |
+| `insert_batch` | `BatchReceipt` | How many keys were `added`, and how many were `existing`. |
+| `remove_range` | `RangeReceipt` | How many keys were `removed`. |
+| `raise` | `RaiseReceipt` | The entry's `value`, or none if the old key isn't there. |
+
+## Cutting the power
+| Call | What it does |
+|-|-|
+| `cut_power_after(stores)` | Arranges a cut at that store from now, counting from 1. |
+| `device.restart(seed)` | Restarts the device in the way that the seed chooses. |
+| `device.restarts()` | Gives a copy for each possible restart, one at a time. |
+| `device.possible_restarts()` | Lists the same copies at once, in the same order. |
+| `start_trace()`, `stop_trace()` | Record each store, flush and fence in the device's `trace`. |
+| `device()` | Lets you read a tree's device, or copy it. |
+| `raw_leaves()` | Shows the leaves' slots as they are on the device. |
+
+The store that's cut, and every later read or change, fails with `PowerCut`. So does `raw_leaves`. To
+carry on, close the tree, restart its device and open that.
 
 A cut leaves a change to one key, or a raise, wholly done or not at all. It leaves a batch done up to
-some key, so a loader can carry on from there. It may leave any of a range's keys, and repeating the
-call removes the rest.
+some key, so a loader can carry on from there. It may leave any of a range's keys, even the smallest,
+and repeating the call removes the rest.
+
+To try everything that a cut could leave, write `for restarted in device.restarts() { … }`, and stop
+whenever you like. That takes the memory of a few devices, and leaves the cut one as it is. A cut batch
+can have thousands of restarts, so **`possible_restarts` is only for very small devices.**
+
+**A trace grows until it's stopped,** even through a restart, and can still be read afterward. Starting
+it empties it. You can start or stop one on a tree or on a device, with or without power.
 
 ## Sizing a device
 A device that starts new at `lines_for(n)` has room for any n keys, whatever came before. It often
@@ -86,6 +130,8 @@ values, or be back after they were removed. A device that was never a tree still
 to look like one, as a zeroed device does, and the next change writes over it.
 
 ## How it works
+An insertion shifts a leaf's sorted entries one word at a time, in an order that leaves at most one
+duplicate for readers to skip. In this folder,
 `stet build demo/main.stet -o tmp/demo && tmp/demo` cuts one insertion at each of its stores:
 
 ```text
@@ -103,12 +149,13 @@ store  the leaf's slots                     what a scan shows
 ```
 
 - **The device** saves lines in any order unless they're flushed and fenced. The stores to one line
-  are saved in order (device.stet, and see NOTES.md).
+  are saved in order, so a cut keeps the first few of them and loses the rest (device.stet and
+  restarts.stet).
 - **A leaf** has 15 entries in four lines. Of two slots with the same key, only the second counts, so
   the first can be given another value unseen (leaf.stet). A shift flushes a line as it leaves it
   (writer.stet).
 - **A split or a merge** copies entries to where no reader looks, and commits with one store to a
-  leaf's header (split.stet and merge.stet).
+  leaf's header, which says where its range of keys begins (commit.stet).
 - **The first line** has the largest key's entry, and the device's size. A split saves that size
   before it uses another leaf, which is how `open` knows a short copy (first_line.stet).
 - **A batch** first counts the leaves that it will need (forecast.stet). Then it inserts its keys in
@@ -169,7 +216,8 @@ A raise takes one store, one flush and one fence, unless it takes a leaf's last 
 leaf's range, or a cut left a duplicate of its key. Those take at most ten flushes.
 
 ## What's proved, and what's tested
-Proved, for a cut at any store and any way in which the device could then be left:
+`stet prove` proves these rules, for a cut at any store and any way in which the device could then be
+left:
 - What's left can be opened. A change to one key happened wholly or not at all, and no other key
   changed, even in a split or a merge. So a lookup never gives another key's value.
 - In a batch, no key has changed unless all of the batch's smaller keys have their new values. A key
@@ -204,10 +252,10 @@ Proved, for a cut at any store and any way in which the device could then be lef
   the same once a split has given it another leaf.
 - A copy with zeroed lines added opens, with the same entries.
 
-The claims are on the calls in logless.stet and device.stet, and proved.stet puts those calls together
-from a new device on. spec/ defines their terms, and proofs/ has the lemmas.
+The claims are on the calls in logless.stet, device.stet and restarts.stet, and proved.stet puts those
+calls together from a new device on. spec/ defines their terms, and proofs/ has the lemmas.
 
-Where the proofs stop:
+The proofs have these limits:
 - They're about the simulated device. spec/device.stet says what a cut can keep, and the simulator's
   restarts are proved to keep to that. On hardware that saves one line's words out of order, a cut
   could give a key another key's value.
@@ -218,19 +266,21 @@ Where the proofs stop:
   out before `lines_for` says. A raise, a range removal or a batch above every key can also go over
   its limit on flushes, and removing a range with no keys may not be free.
 
-Only tested:
-- That `restarts` leaves nothing out and comes to an end, its order and its memory, and that seeds
-  reach all of those restarts. `possible_restarts` just collects what `restarts` gives.
-- The trace and stopping it, what `raw_leaves` shows, and which error `open` gives.
-- That the rules for the first line allow nothing that calls and cuts couldn't leave there.
-- That an earlier version's device opens, and that only a first split costs more.
-- That an `insert` flushes no line that it didn't change, and the exact cost of chosen operations.
+These rules are only tested, by `stet test --scripts`:
+- `restarts` leaves nothing out, comes to an end, and keeps to its order and its memory. Seeds reach
+  all of those restarts, and `possible_restarts` just collects them.
+- A trace records what happened until it's stopped, `raw_leaves` shows the right slots, and `open`
+  gives the right error.
+- The rules for the first line allow nothing that calls and cuts couldn't leave there.
+- An earlier version's device opens, and only a first split costs more.
+- An `insert` flushes no line that it didn't change, and chosen operations have their exact costs.
   No claim limits the flushes of a split or a removal, or the fences of anything.
-- All five limits on what a batch or a range removal costs, under "What it costs". Also that it costs
-  nothing to `insert` a value that's already there, or to `remove` a key that isn't.
-- That an ordinary raise takes just one store, one flush and one fence.
-- That a short scan, a small batch and a small range are quick in a million keys.
-- That a store, a flush or a fence is quick, however much of the device is unsaved.
+- A batch and a range removal keep to the five limits under "What it costs". It also costs nothing to
+  `insert` a value that's already there, or to `remove` a key that isn't.
+- An ordinary raise takes just one store, one flush and one fence.
+- A short scan, a small batch and a small range are quick in a million keys. The last two are quick
+  even if the device is full.
+- A store, a flush or a fence is quick, however much of the device is unsaved.
 
 The tests also check the proved rules against a Map. They cut every insertion, removal and raise in
 every shape of leaf at each of its stores, do the same for chosen splits, merges, batches, ranges and
