@@ -131,8 +131,8 @@ to look like one, as a zeroed device does, and the next change writes over it.
 
 ## How it works
 An insertion shifts a leaf's sorted entries one word at a time, in an order that leaves at most one
-duplicate for readers to skip. In this folder,
-`stet build demo/main.stet -o tmp/demo && tmp/demo` cuts one insertion at each of its stores:
+duplicate for readers to skip. The demo shows this by cutting one insertion at each of its stores. Run
+it from this folder, with `stet build demo/main.stet -o tmp/demo && tmp/demo`:
 
 ```text
 Inserting 15=150 takes 8 stores, 2 flushes, 2 fences. A cut can leave:
